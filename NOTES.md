@@ -1,0 +1,24 @@
+# Notes
+
+## Open questions
+- **Is an edit to another column of a matched row "unrelated"?** Taken as yes. An update's effect
+  is the row's key and the old and new value of each cell that changes, and that is all that
+  approvers are shown. So correcting an item's title doesn't cancel an approval to move it. A script
+  that depends on the title can say so in a `where` or a `require`. A delete's effect is the whole
+  row, so any edit to that row cancels its approval.
+- **Does a row that matches, but already has the new values, count as an effect?** Taken as yes,
+  from "including which rows match".
+- **How many sign-offs does a proposal need, and whose?** A number that's chosen when the store is
+  made, from anyone but the author. Names are taken on trust.
+- **Does "other work" need approval?** Taken as no: anyone can commit a script directly.
+
+## Rules that must always hold
+1. A proposal commits exactly the row changes that I approved, on exactly the rows that I saw, or
+   it doesn't commit.
+2. No proposal commits until enough different colleagues of its author have signed it.
+3. When a proposal's effects change, no earlier sign-off counts again, even if they change back.
+4. A commit that leaves a proposal's effects alone never costs it a sign-off.
+5. A pending proposal changes no rows and holds up nobody's work.
+6. What I'm shown is true now: the preview, the differences since I signed, and which proposals
+   would spoil which.
+7. What a command has reported as done survives a crash, and no command is ever half done.
