@@ -1,0 +1,41 @@
+// The committed tables and their rows.
+import bytes { Bytes }
+import ./effects { Effects, RowId }
+import ./values { Kind, Row, Value }
+
+pub data Column { name: Text, kind: Kind }
+
+// Each table's columns. The first is its key. They never change, so a script that has been checked
+// against them stays valid for as long as it's pending.
+pub type Schema = Map<Text, List<Column>>
+
+pub type Database {
+  pub readonly schema: Schema,
+  pub readonly rows: Map<Text, Map<Value, Row>>,  // by table, and then by key
+}
+
+pub Database is Bytes
+pub Database is Equal
+
+pub fn Database.new() -> Database { Database { schema: Map(), rows: Map() } }
+
+pub fn Database.add_table(edit self, name: Str, take columns: List<Column>) {
+  require not @schema.has(name)
+
+  @schema[name] = columns
+  @rows[name] = Map()
+}
+
+pub fn Database.row(self, id: RowId) -> Row? {
+  rows = try @rows.get(id.table_name)
+  rows.get(id.key)
+}
+
+pub fn Database.apply(edit self, changes: Effects) {
+  for id, change in changes { @set_row(id, change.applied_to(@row(id))) }
+}
+
+fn Database.set_row(edit self, id: RowId, take row: Row?) {
+  edit rows = @rows[id.table_name]
+  if row is some(cells) { rows[id.key] = cells } else { rows.swap_remove(id.key) }
+}
