@@ -1,0 +1,95 @@
+// A script, once its names and types have been checked, and what its expressions mean.
+import ./values { Row, Value }
+
+// `answer(n)` is the result of the script's nth query, counted from 0.
+pub type Term = literal(Value) | column(Size) | answer(Size)
+pub data Addend { term: Term, is_subtracted: Bool = false }
+pub type Expression = text(Term) | number(List<Addend>)
+
+// A symbol comes before any other that it starts with, since the parser tries them in order.
+pub table Comparison | symbol: Str {
+  not_equal          | "<>"
+  at_most            | "<="
+  at_least           | ">="
+  equal              | "="
+  less               | "<"
+  greater            | ">"
+}
+
+pub type Condition =
+  | texts(Term, Comparison, Term)
+  | numbers(List<Addend>, Comparison, List<Addend>)
+  | all_of(List<Condition>)
+  | any_of(List<Condition>)
+  | negated(Condition)
+
+pub data Selection { table_name: Text, condition: Condition }
+pub type Query = count | sum(List<Addend>) | single(Expression)
+
+pub type Action =
+  | insert(Text, List<Expression>)
+  | update(Selection, Map<Size, Expression>)
+  | delete(Selection)
+  | demand(Condition)
+  // A `(select …)` becomes a step of its own, just before the step that uses its answer.
+  | ask(Selection, Query)
+
+pub data Step { line: Int, action: Action }
+pub type Script = List<Step>
+
+fn Term.value(self, row: [Value], answers: [Value]) -> read Value {
+  match self {
+    :literal(value) => value
+    :column(column) => row[column]
+    :answer(query) => answers[query]
+  }
+}
+
+fn Term.as_text(self, row: [Value], answers: [Value]) -> Str {
+  :text(text) = @value(row, answers) else panic("the parser checked that this is text")
+  text
+}
+
+// The sum is exact, so testing a condition can't fail. That's what makes a row irrelevant to a
+// script whose conditions it doesn't meet.
+pub fn total(addends: [Addend], row: [Value], answers: [Value]) -> i128 {
+  var sum: i128 = 0
+  for addend in addends {
+    :int(number) =
+      addend.term.value(row, answers) else panic("the parser checked that this is a number")
+    if addend.is_subtracted { sum -= number } else { sum += number }
+  }
+
+  sum
+}
+
+// Returns none if the result is a number that's too large for a cell.
+pub fn Expression.value(self, row: [Value], answers: [Value]) -> Value? {
+  match self {
+    :text(term) => term.value(row, answers)
+    :number(addends) => :int(try Int.of(total(addends, row, answers)))
+  }
+}
+
+fn compare<T: Ordered>(left: T, comparison: Comparison, right: T) -> Bool {
+  match comparison {
+    :not_equal => left != right
+    :at_most => left <= right
+    :at_least => left >= right
+    :equal => left == right
+    :less => left < right
+    :greater => left > right
+  }
+}
+
+pub fn Condition.holds(self, row: [Value], answers: [Value]) -> Bool {
+  match self {
+    :texts(left, comparison, right) =>
+      compare(left.as_text(row, answers), comparison, right.as_text(row, answers))
+    :numbers(left, comparison, right) =>
+      compare(total(left, row, answers), comparison, total(right, row, answers))
+    :all_of(parts) => parts.all(part => part.holds(row, answers))
+    :any_of(parts) => parts.any(part => part.holds(row, answers))
+    :negated(inner) => not inner.holds(row, answers)
+  }
+}
