@@ -24,7 +24,7 @@ pub type Condition =
   | negated(Condition)
 
 pub data Selection { table_name: Text, condition: Condition }
-pub type Query = count | sum(List<Addend>) | single(Expression)
+pub type Query = count | sum(column: Size) | single(column: Size)
 
 pub type Action =
   | insert(Text, List<Expression>)

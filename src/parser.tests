@@ -1,0 +1,62 @@
+import ./samples
+
+fn parsed(source: Str) -> Script { parse(source, samples.empty_council().schema) }
+
+fn mistake(source: Str) -> Text {
+  _ = parsed(source) catch e { return "{e.line}:{e.column} {e.message}" }
+  "accepted"
+}
+
+test "case, spacing and comments don't matter" {
+  expect parsed("DELETE  From Items WHERE id=1; -- done")
+    == parsed("delete from items where id = 1")
+}
+
+test "not binds tighter than and, which binds tighter than or" {
+  expect parsed("require not 1 = 1 and 2 = 2 or 3 = 3")
+    == parsed("require ((not (1 = 1)) and 2 = 2) or 3 = 3")
+}
+
+test "a query is asked before the step that uses it" {
+  expect parsed("delete from items where cost > (select sum(budget) from committees)")
+    is [Step { action: :ask(_, :sum(1)), .. }, Step { action: :delete(_), .. }]
+}
+
+test "a mistake is reported where it is" {
+  expect mistake("") == "1:1 expected insert, update, delete or require"
+  expect mistake("delete items") == "1:8 expected from"
+  expect mistake("delete from\n  itemz") == "2:3 there's no table named itemz"
+  expect mistake("delete from items wher id = 1").starts_with("1:19 expected")
+  expect mistake("delete from items where id") == "1:27 expected =, <>, <, <=, > or >="
+  expect mistake("delete from items where id = '1'") == "1:28 text can't be compared with a number"
+  expect mistake("update items set id = 2") == "1:18 a row's key can't be changed"
+  expect mistake("update items set cost = 1, cost = 2") == "1:28 this column is set twice"
+  expect mistake("update items set cost = status") == "1:25 cost has to be a number"
+  expect mistake("update items set cost = 1 + status") == "1:29 expected a number"
+  expect mistake("update items set status = open") == "1:27 there's no column named open here"
+  expect mistake("update items set status = 'open") == "1:27 this quote is never closed"
+  expect mistake("insert into committees values ('a')")
+    == "1:35 expected a comma and a value for budget"
+
+  expect mistake("require 9223372036854775808 > 0") == "1:9 expected a number that fits in 64 bits"
+  expect mistake("require (select sum(status) from items) > 0") == "1:21 only numbers can be summed"
+  expect mistake("require (select id(cost) from items) > 0")
+    == "1:17 expected count, sum or a column"
+
+  expect mistake("require " + "(".repeat(100_000)) == "1:209 parentheses are nested too deeply"
+}
+
+test "a damaged script is accepted or refused, and never crashes" (position: u16, new_byte: u8?) {
+  var source = concat([
+    "insert into items values (-1, 'a''b', '', 2), (2, '', '', 1 - 1); -- note\n",
+    "update items set cost = cost + (select sum(budget) from committees) where not (id < 3);",
+    "require (select count(*) from items) > 0 or (select name from committees) <> 'x'",
+  ])
+
+  at = Int(position) % source.size
+  if new_byte is some(byte) { source[at] = byte } else { source.truncate(at) }
+  _ = mistake(source.utf8_lossy())
+}
+
+expect is_name("due_2027")
+expect not is_name(each("", "2nd", "Items", "a b", "where"))
