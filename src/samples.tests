@@ -1,5 +1,7 @@
 // The council that the tests share.
 import ./database { Column, Database }
+import ./parser
+import ./preview
 
 pub fn item_columns() -> List<Column> {
   [
@@ -19,4 +21,19 @@ pub fn empty_council() -> Database {
   ])
 
   council
+}
+
+pub const first_rows = """
+  insert into items values
+    (1, 'parks', 'open', 10), (2, 'parks', 'open', 20),
+    (3, 'parks', 'closed', 30), (4, 'roads', 'open', 40);
+  insert into committees values ('parks', 100), ('roads', 200)
+  """
+
+pub fn council() -> Database {
+  var filled = empty_council()
+  :changes(changes) = preview.run(parser.parse(first_rows, filled.schema), filled)
+    else panic("the keys are all different")
+  filled.apply(changes)
+  filled
 }

@@ -50,6 +50,11 @@ fn Term.as_text(self, row: [Value], answers: [Value]) -> Str {
   text
 }
 
+pub fn as_number(value: Value) -> Int {
+  :int(number) = value else panic("the parser checked that this is a number")
+  number
+}
+
 // The sum is exact, so testing a condition can't fail. That's what makes a row irrelevant to a
 // script whose conditions it doesn't meet.
 pub fn total(addends: [Addend], row: [Value], answers: [Value]) -> i128 {
