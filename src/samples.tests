@@ -1,6 +1,7 @@
 // The council that the tests share.
 import ./database { Column, Database }
 import ./parser
+import ./people { Stamp }
 import ./preview
 
 pub fn item_columns() -> List<Column> {
@@ -37,3 +38,5 @@ pub fn council() -> Database {
   filled.apply(changes)
   filled
 }
+
+pub fn clerk(name: Str) -> Stamp { Stamp { by: people.named(name), at: Moment.epoch() } }
