@@ -1,0 +1,152 @@
+// Keeps an engine in a folder of three files:
+// - `journal` has every event, in order, and only grows.
+// - `head` says how much of the journal counts, and has its checksum. Replacing it is what commits
+//   a change. So whatever a crash leaves past that point is ignored, and anything that's wrong
+//   before it is reported as damage, and never mistaken for an unfinished write.
+// - `checkpoint` is the engine as of some point in the journal. It only saves time.
+import bytes { Bytes }
+import crc
+import io
+import ./engine { Engine }
+import ./events { Event }
+
+pub type StoreError =
+  | not_a_store
+  | already_a_store
+  | damaged(file_name: Text)
+  | unconfirmed(io.Error)  // Saving the head failed, perhaps after it had been replaced.
+
+// A point in the journal, with the checksum of all that comes before it.
+data Position { offset: Size = 0, checksum: u64 = 0 }
+data Head { end: Position = Position {} }
+data Checkpoint { position: Position, state: Engine }
+
+Head is Bytes { is_saved = true }
+Checkpoint is Bytes { is_saved = true }
+
+type Loaded { head: Head, state: Engine, checkpoint_offset: Size }
+
+// The engine after a change, and the events that were saved for it.
+pub data Changed { state: Engine, saved: List<Event> }
+
+pub fn create(folder: Path) {
+  io.make_folders(folder)
+  _lock = lock(folder, is_shared: false)
+  if io.exists("{folder}/head") or io.exists("{folder}/journal") { fail StoreError.already_a_store }
+  save_head(folder, Head {})
+}
+
+pub fn snapshot(folder: Path) -> Engine {
+  _lock = lock(folder, is_shared: true)
+  load(folder).state
+}
+
+// Every command that writes goes through here, one at a time.
+pub fn change<E>(folder: Path, decide: fn(Engine) -> Event fails E) -> Changed {
+  _lock = lock(folder, is_shared: false)
+  var loaded = load(folder)
+  event = decide(loaded.state)
+  loaded.state.apply(event)
+  saved: List<Event> = [event]
+
+  end = append(folder, loaded.head.end, saved)
+  save_head(folder, Head { ..loaded.head, end })
+
+  unsaved_bytes = end.offset - loaded.checkpoint_offset
+  checkpoint = Checkpoint { position: end, state: take loaded.state }
+  save_checkpoint_if_due(folder, checkpoint, unsaved_bytes) catch e {
+    Log.line("docket: the change is saved, but a checkpoint couldn't be: {e}")
+  }
+
+  Changed { state: take checkpoint.state, saved }
+}
+
+// Passes on every event that the store has saved, oldest first.
+pub fn each_event(folder: Path, visit: fn(Event)) {
+  // This needs no lock, since the part of the journal that a head covers never changes.
+  read_journal(folder, Position {}, read_head(folder).end, visit)
+}
+
+fn lock(folder: Path, is_shared: Bool) -> io.Lock {
+  io.lock("{folder}/", shared: is_shared) catch io.Error { reason: :missing, .. } {
+    fail StoreError.not_a_store
+  }
+}
+
+fn load(folder: Path) -> Loaded {
+  head = read_head(folder)
+  var checkpoint = read_checkpoint(folder)
+    else Checkpoint { position: Position {}, state: Engine.new() }
+  start = copy checkpoint.position
+  read_journal(folder, start, head.end, event => checkpoint.state.apply(event))
+  Loaded { head, state: take checkpoint.state, checkpoint_offset: start.offset }
+}
+
+fn read_head(folder: Path) -> Head {
+  contents = io.read("{folder}/head") catch io.Error { reason: :missing, .. } {
+    if io.exists("{folder}/journal") { fail StoreError.damaged("head") }
+    fail StoreError.not_a_store
+  }
+
+  // A writer may have been killed before its head was durable. Nobody should be shown a state that
+  // a power cut could still take back.
+  io.sync(folder)
+  bytes.try_decode<Head>(unsealed(contents, "head")) else fail StoreError.damaged("head")
+}
+
+fn save_head(folder: Path, head: Head) {
+  io.save("{folder}/head", sealed(bytes.encode(head))) catch e { fail StoreError.unconfirmed(e) }
+}
+
+fn read_checkpoint(folder: Path) -> Checkpoint? {
+  contents = io.read("{folder}/checkpoint") catch io.Error { reason: :missing, .. } { return none }
+  bytes.try_decode<Checkpoint>(unsealed(contents, "checkpoint"))
+    else fail StoreError.damaged("checkpoint")
+}
+
+// Waiting until the journal has grown by half a checkpoint keeps the cost of checkpoints in
+// proportion to the changes, and the cost of replaying in proportion to the data.
+fn save_checkpoint_if_due(folder: Path, checkpoint: Checkpoint, unsaved_bytes: Int) {
+  path: Path = "{folder}/checkpoint"
+  if io.stat(path) is some(last) and unsaved_bytes < last.size / 2 { return }
+  io.save(path, sealed(bytes.encode(checkpoint)))
+}
+
+fn read_journal(folder: Path, start: Position, end: Position, visit: fn(Event)) {
+  if start == end { return }
+  if start.offset > end.offset { fail StoreError.damaged("head") }
+  records = io.open("{folder}/journal").read_exact(start.offset, end.offset - start.offset)
+    else fail StoreError.damaged("journal")
+  if start.after(records) != end { fail StoreError.damaged("journal") }
+
+  var at = 0
+  while at < records.size {
+    visit(bytes.try_decode_at<Event>(records, edit at) else fail StoreError.damaged("journal"))
+  }
+}
+
+fn append(folder: Path, end: Position, new_events: [Event]) -> Position {
+  var records = List<u8>()
+  for event in new_events { bytes.encode_to(event, edit records) }
+
+  journal = io.open_to_write("{folder}/journal", create: end.offset == 0)
+  if journal.size() < end.offset { fail StoreError.damaged("journal") }
+  journal.write_at(end.offset, records)
+  journal.sync()
+  end.after(records)
+}
+
+fn Position.after(self, records: [u8]) -> Position {
+  Position { offset: @offset + records.size, checksum: crc.crc64(@checksum, records) }
+}
+
+fn sealed(take contents: List<u8>) -> List<u8> {
+  contents.put_le64(crc.crc64(0, contents))
+  contents
+}
+
+fn unsealed(contents: [u8], file_name: Str) -> [u8] {
+  size = Size.of(contents.size - 8) else fail StoreError.damaged(file_name)
+  if contents.le64(size) != crc.crc64(0, contents[..size]) { fail StoreError.damaged(file_name) }
+  contents[..size]
+}

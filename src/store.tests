@@ -1,0 +1,72 @@
+import system { FakeDisk }
+import ./samples { clerk }
+
+with Fs, Disk, FileInfo, FileControl = FakeDisk.new()
+
+fn add_item(id: Int) -> Engine {
+  source = "insert into items values ({id}, 'parks', 'open', 0)"
+  change("db", state => state.execute(source, clerk("Ann"))).state
+}
+
+fn fill(item_count: Int) {
+  create("db")
+  _ = change("db", state => state.create_table("items", samples.item_columns()))
+  for id in 0..item_count { _ = add_item(id) }
+}
+
+fn count_events() -> Int {
+  var count = 0
+  each_event("db", _ => count += 1)
+  count
+}
+
+test "a store reads back as it was left, with or without its checkpoint" {
+  fill(0)
+  for id in 0..40 {
+    left = add_item(id)
+    expect snapshot("db") == left
+  }
+
+  with_checkpoint = snapshot("db")
+  expect Fs.files.has("db/checkpoint")
+  io.remove("db/checkpoint")
+  expect snapshot("db") == with_checkpoint
+  expect count_events() == 41
+}
+
+test "a store has to be created, and only once" {
+  expect snapshot("db") fails StoreError.not_a_store
+  fill(1)
+  expect create("db") fails StoreError.already_a_store
+  io.remove("db/head")
+  expect create("db") fails StoreError.already_a_store
+  expect snapshot("db") fails StoreError.damaged("head")
+}
+
+test "what a crash left at the end of the journal is ignored" {
+  fill(1)
+  io.save("db/journal", concat([io.read("db/journal"), "torn".repeat(each(1, 500))]))
+  expect add_item(1).commit_count == 2
+  expect count_events() == 3
+}
+
+fn read_everything() {
+  _ = snapshot("db")
+  _ = count_events()
+}
+
+test "a file that's changed or cut short is reported" (position: u16, is_cut: Bool) {
+  fill(3)
+  name = each("head", "journal", "checkpoint")
+  var contents = io.read("db/{name}")
+  at = Int(position) % contents.size
+  if is_cut { contents.truncate(at) } else { contents[at] ^= 1 }
+  io.save("db/{name}", contents)
+  expect read_everything() fails StoreError.damaged(_)
+}
+
+test "nothing is added to a journal that has lost its end" {
+  fill(1)
+  io.save("db/journal", "")
+  expect add_item(1) fails StoreError.damaged("journal")
+}
