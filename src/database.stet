@@ -5,6 +5,8 @@ import ./values { Kind, Row, Value }
 
 pub data Column { name: Text, kind: Kind }
 
+pub fn Column.declaration(self) -> Text { "{@name}:{@kind.name}" }
+
 // Each table's columns. The first is its key. They never change, so a script that has been checked
 // against them stays valid for as long as it's pending.
 pub type Schema = Map<Text, List<Column>>

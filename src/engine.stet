@@ -10,6 +10,7 @@ import ./preview { Failure, Preview }
 
 pub type Refusal =
   | invalid_name(Text)
+  | no_such_table(Text)
   | table_exists(Text)
   | repeated_column(Text)
   | script_fails(Failure)

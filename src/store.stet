@@ -129,9 +129,13 @@ fn append(folder: Path, end: Position, new_events: [Event]) -> Position {
   var records = List<u8>()
   for event in new_events { bytes.encode_to(event, edit records) }
 
-  journal = io.open_to_write("{folder}/journal", create: end.offset == 0)
-  if journal.size() < end.offset { fail StoreError.damaged("journal") }
-  journal.write_at(end.offset, records)
+  var journal = io.open_appender("{folder}/journal", none)
+  if journal.size < end.offset { fail StoreError.damaged("journal") }
+
+  // Writing over what's left of a failed change isn't enough: if its sync failed, a power cut could
+  // lose the new bytes too.
+  journal.cut_to(end.offset)
+  journal.add(records)
   journal.sync()
   end.after(records)
 }

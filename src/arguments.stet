@@ -1,0 +1,41 @@
+// The command line. The comments on its types are what --help prints.
+import cli
+import unicode
+import ./database { Column }
+import ./values { Kind }
+
+// Keeps tables in the folder STORE, and commits a proposed change only as it was approved.
+pub data Arguments { store: cli.File, command: Command }
+
+pub type Command =
+  | init  // make a new store
+  | create_table(name: Text, columns: Columns)  // add a table, whose first column is its key
+  | tables  // list the tables
+  | rows(name: Text)  // print a table's rows
+  | exec(script: Text?, Actor)  // commit a script, or standard input, with no approval
+  | log  // print every commit
+
+pub data Actor { by: Label }
+
+pub data ColumnArgument { column: Column }
+
+pub ColumnArgument is Shown, FromText {
+  misfit = "must be NAME:int or NAME:text"
+
+  fn text(self) -> Text { @column.declaration() }
+
+  fn read(text: Str) -> ColumnArgument? {
+    (name, kind) = text.cut(':')
+    ColumnArgument { column: Column { name, kind: try Kind.from_name(try kind) } }
+  }
+}
+
+type Columns = List<ColumnArgument> where it.size > 0
+type Label = Text where is_label(it), "must be one line of text"
+
+pub Arguments is cli.Cli { store as "STORE", command as "COMMAND" }
+pub Actor is cli.Cli { by as "--by NAME" }
+
+fn is_label(text: Str) -> Bool {
+  not unicode.trim(text).is_empty() and not text.chars.any(c => c.is_unsafe_to_print())
+}
