@@ -2,18 +2,23 @@
 import cli
 import unicode
 import ./database { Column }
+import ./engine { Quorum }
 import ./values { Kind }
 
 // Keeps tables in the folder STORE, and commits a proposed change only as it was approved.
 pub data Arguments { store: cli.File, command: Command }
 
 pub type Command =
-  | init  // make a new store
+  | init(Policy)  // make a new store
   | create_table(name: Text, columns: Columns)  // add a table, whose first column is its key
   | tables  // list the tables
   | rows(name: Text)  // print a table's rows
   | exec(script: Text?, Actor)  // commit a script, or standard input, with no approval
   | log  // print every commit
+
+pub data Policy {
+  sign_offs: Quorum = 1,  // how many colleagues have to approve a proposal
+}
 
 pub data Actor { by: Label }
 

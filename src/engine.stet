@@ -3,10 +3,14 @@
 import bytes { Bytes }
 import ./database { Column, Database }
 import ./effects { Effects }
-import ./events { Commit, Event }
+import ./events { Approval, Commit, Event }
 import ./parser
 import ./people { Stamp }
 import ./preview { Failure, Preview }
+import ./proposal { Proposal, Request }
+
+pub type Quorum = Int where it >= 1
+pub type Ending = committed(number: Int) | withdrawn
 
 pub type Refusal =
   | invalid_name(Text)
@@ -14,13 +18,27 @@ pub type Refusal =
   | table_exists(Text)
   | repeated_column(Text)
   | script_fails(Failure)
+  | no_such_proposal
+  | closed(Ending)
+  | own_proposal
+  | not_the_author
+  | other_revision(current: Int)
+  | already_signed
+  | too_few_sign_offs(count: Int, needed: Int)
+  | effects_differ
 
-pub type Engine { pub readonly database: Database, pub readonly commit_count: Int = 0 }
+pub type Engine {
+  pub readonly quorum: Quorum,  // how many sign-offs a proposal needs
+  pub readonly database: Database,
+  pub readonly commit_count: Int = 0,
+  pub readonly pending: Map<Int, Proposal> = Map(),  // oldest first
+  endings: Map<Int, Ending> = Map(),
+}
 
 pub Engine is Bytes
 pub Engine is Equal
 
-pub fn Engine.new() -> Engine { Engine { database: Database.new() } }
+pub fn Engine.new(quorum: Quorum) -> Engine { Engine { quorum, database: Database.new() } }
 
 pub fn Engine.create_table(self, name: Str, columns: [Column]) -> Event {
   require not columns.is_empty()
@@ -38,18 +56,72 @@ pub fn Engine.create_table(self, name: Str, columns: [Column]) -> Event {
 
 // Commits a script directly, as work that needs no approval.
 pub fn Engine.execute(self, source: Str, stamp: Stamp) -> Event {
-  :committed(Commit { number: @commit_count + 1, stamp, source, changes: @effects_of(source) })
+  changes = @effects_of(source)
+  :committed(Commit { number: @commit_count + 1, stamp, origin: :direct(source), changes })
 }
 
-fn preview_of(source: Str, snapshot: Database) -> Preview {
-  preview.run(parser.parse(source, snapshot.schema), snapshot)
+pub fn Engine.propose(self, request: Request) -> Event {
+  :proposed(@pending.size + @endings.size + 1, request, @effects_of(request.source))
+}
+
+// The approver names the revision that they saw, since another may have replaced it as they read.
+pub fn Engine.approve(self, id: Int, revision: Int, stamp: Stamp) -> Event {
+  parked = @find(id)
+  if parked.is_by(stamp.by) { fail Refusal.own_proposal }
+  if revision != parked.revision { fail Refusal.other_revision(parked.revision) }
+  if parked.preview is :blocked(failure) { fail Refusal.script_fails(failure) }
+  if parked.last_signed_by(stamp.by) == revision { fail Refusal.already_signed }
+  :signed(id, stamp)
+}
+
+pub fn Engine.commit(self, id: Int, stamp: Stamp) -> Event {
+  parked = @find(id)
+
+  // The preview should be up to date already. Running the script again means that a commit doesn't
+  // depend on that.
+  changes = @effects_of(parked.request.source)
+  if not (parked.preview is :changes(seen) and changes == seen) { fail Refusal.effects_differ }
+
+  sign_offs = parked.approvals()
+  if sign_offs.size < @quorum { fail Refusal.too_few_sign_offs(sign_offs.size, @quorum) }
+  approval = Approval { id, request: parked.request, revision: parked.revision, sign_offs }
+  :committed(Commit { number: @commit_count + 1, stamp, origin: :approved(approval), changes })
+}
+
+pub fn Engine.withdraw(self, id: Int, stamp: Stamp) -> Event {
+  if not @find(id).is_by(stamp.by) { fail Refusal.not_the_author }
+  :withdrawn(id, stamp)
+}
+
+pub fn Engine.find(self, id: Int) -> read Proposal {
+  if @pending.get(id) is some(parked) { return parked }
+  if @endings.get(id) is some(ending) { fail Refusal.closed(ending) }
+  fail Refusal.no_such_proposal
 }
 
 fn Engine.effects_of(self, source: Str) -> Effects {
-  match preview_of(source, @database) {
+  match preview.run(parser.parse(source, @database.schema), @database) {
     :changes(changes) => changes
     :blocked(failure) => fail Refusal.script_fails(failure)
   }
+}
+
+// Applies a new event, and brings the previews up to date. Returns all that happened, which has to
+// be saved as one change: a preview that lagged could miss effects that change and change back.
+pub fn Engine.record(edit self, take event: Event) -> List<Event> {
+  marked: List<Int> = if event is :committed(_) { @pending.keys() } else { [] }
+  @apply(event)
+
+  var happened: List<Event> = [event]
+  for id in marked {
+    parked = @pending.get(id) else continue  // This is the one that was committed.
+    outcome = parked.rerun(@database)
+    finding: Event = if outcome == parked.preview { :confirmed(id) } else { :revised(id, outcome) }
+    @apply(finding)
+    happened.push(finding)
+  }
+
+  happened
 }
 
 // Every change goes through here, whether it's new or is being replayed from the journal.
@@ -59,6 +131,17 @@ pub fn Engine.apply(edit self, event: Event) {
     :committed(commit) => {
       @database.apply(commit.changes)
       @commit_count = commit.number
+      if commit.origin is :approved(approval) { @close(approval.id, :committed(commit.number)) }
     }
+    :proposed(id, request, changes) => @pending[id] = Proposal.new(request, :changes(changes))
+    :signed(id, stamp) => @pending[id].sign(stamp)
+    :withdrawn(id, _) => @close(id, :withdrawn)
+    :confirmed(_) => {}
+    :revised(id, outcome) => @pending[id].revise(outcome)
   }
+}
+
+fn Engine.close(edit self, id: Int, ending: Ending) {
+  @pending.retain((other, _) => other != id)
+  @endings[id] = ending
 }

@@ -1,8 +1,31 @@
 import ./samples { clerk }
 
-fn council() -> Engine { Engine { database: samples.council() } }
+fn council() -> Engine { Engine { quorum: 2, database: samples.council() } }
 
-fn Engine.run(edit self, source: Str) { @apply(@execute(source, clerk("Dee"))) }
+fn Engine.run(edit self, source: Str) -> ignorable List<Event> {
+  @record(@execute(source, clerk("Dee")))
+}
+
+fn Engine.park(edit self, source: Str) {
+  _ = @record(@propose(Request { title: "A change", source, author: clerk("Ann") }))
+}
+
+fn Engine.sign(edit self, name: Str, revision: Int = 1) {
+  _ = @record(@approve(1, revision, clerk(name)))
+}
+
+fn Engine.finish(edit self) { _ = @record(@commit(1, clerk("Ann"))) }
+
+const move_open_items =
+  "update items set committee = 'roads' where committee = 'parks' and status = 'open'"
+
+fn approved(source: Str) -> Engine {
+  var engine = council()
+  engine.park(source)
+  engine.sign("Bob")
+  engine.sign("Cy")
+  engine
+}
 
 test "a table needs a new name, and columns that a script can tell apart" {
   columns = samples.item_columns()
@@ -21,4 +44,87 @@ test "a script commits directly, unless it fails" {
   expect engine.run("delete from items; require 1 = 2") fails Refusal.script_fails(_)
   expect engine.database.rows["items"].size == 1
   expect engine.commit_count == 1
+}
+
+test "a proposal needs enough colleagues, and commits once" {
+  var engine = council()
+  engine.park(move_open_items)
+  expect engine.sign(" ANN") fails Refusal.own_proposal
+  engine.sign("Bob")
+  expect engine.sign("bob") fails Refusal.already_signed
+  expect engine.finish() fails Refusal.too_few_sign_offs(1, 2)
+  engine.sign("Cy")
+  expect engine.database == samples.council()
+
+  engine.finish()
+  engine.run("require (select count(*) from items where committee = 'roads') = 3")
+  expect engine.finish() fails Refusal.closed(:committed(1))
+}
+
+test "a commit that leaves the effects alone keeps the approval" {
+  var engine = approved(move_open_items)
+  engine.run(
+    each(
+      "update committees set budget = 0",
+      "insert into items values (5, 'parks', 'closed', 0)",
+      "delete from items where id = 4",
+      "update items set cost = 11 where id = 1",
+      "update items set status = 'open' where id = 1",
+    )
+  )
+  engine.finish()
+}
+
+test "a proposal doesn't undo an edit to a column that it leaves alone" {
+  var engine = approved(move_open_items)
+  engine.run("update items set cost = 11 where id = 1")
+  engine.finish()
+  engine.run("require (select cost from items where id = 1 and committee = 'roads') = 11")
+}
+
+test "when other rows match, the proposal has to be approved again" {
+  var engine = approved(move_open_items)
+  engine.run(
+    each(
+      "insert into items values (5, 'parks', 'open', 0)",
+      "update items set status = 'open' where id = 3",
+      "update items set status = 'closed' where id = 1",
+      "delete from items where id = 2; insert into items values (5, 'parks', 'open', 20)",
+    )
+  )
+  expect engine.finish() fails Refusal.too_few_sign_offs(0, 2)
+  expect engine.sign("Bob") fails Refusal.other_revision(2)
+  engine.sign("Bob", 2)
+  engine.sign("Cy", 2)
+  engine.finish()
+}
+
+test "a new match counts even if that row wouldn't change" {
+  var engine = approved("update items set status = 'closed' where committee = 'parks'")
+  engine.run("insert into items values (5, 'parks', 'closed', 0)")
+  expect engine.finish() fails Refusal.too_few_sign_offs(0, 2)
+}
+
+test "a proposal whose script fails is blocked until it works again" {
+  var engine = approved("insert into committees values ('arts', 5)")
+  engine.run("insert into committees values ('arts', 9)")
+  expect engine.sign("Bob", 2) fails Refusal.script_fails(_)
+  expect engine.finish() fails Refusal.script_fails(_)
+  engine.run("delete from committees where name = 'arts'")
+  expect engine.finish() fails Refusal.too_few_sign_offs(0, 2)
+}
+
+test "a commit is refused even if the change to its effects went unnoticed" {
+  var engine = approved(move_open_items)
+  engine.apply(engine.execute("delete from items where id = 1", clerk("Dee")))
+  expect engine.finish() fails Refusal.effects_differ
+}
+
+test "only the author can withdraw a proposal, and its number isn't used again" {
+  var engine = approved(move_open_items)
+  expect engine.withdraw(1, clerk("Bob")) fails Refusal.not_the_author
+  expect engine.withdraw(2, clerk("Ann")) fails Refusal.no_such_proposal
+  _ = engine.record(engine.withdraw(1, clerk("Ann")))
+  engine.park(move_open_items)
+  expect engine.finish() fails Refusal.closed(:withdrawn)
 }

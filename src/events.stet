@@ -3,9 +3,21 @@ import bytes { Bytes }
 import ./database { Column }
 import ./effects { Effects }
 import ./people { Stamp }
+import ./preview { Preview }
+import ./proposal { Request, SignOff }
 
-pub data Commit { number: Int, stamp: Stamp, source: Text, changes: Effects }
+pub data Approval { id: Int, request: Request, revision: Int, sign_offs: List<SignOff> }
+pub type Origin = direct(source: Text) | approved(Approval)
+pub data Commit { number: Int, stamp: Stamp, origin: Origin, changes: Effects }
 
-pub type Event = table_created(Text, List<Column>) | committed(Commit)
+// An `id` is a proposal's number.
+pub type Event =
+  | table_created(Text, List<Column>)
+  | committed(Commit)
+  | proposed(id: Int, Request, Effects)
+  | signed(id: Int, Stamp)
+  | withdrawn(id: Int, Stamp)
+  | confirmed(id: Int)         // A rerun gave the same preview.
+  | revised(id: Int, Preview)  // A rerun gave this one instead.
 
 pub Event is Bytes { is_saved = true }

@@ -44,8 +44,8 @@ fn main() -> u8 {
 
 fn run(folder: Path, command: Command) -> Lines {
   match command {
-    :init => {
-      store.create(folder)
+    :init(policy) => {
+      store.create(folder, policy.sign_offs)
       ["created a store"]
     }
     :create_table(name, columns) =>

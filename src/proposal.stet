@@ -1,7 +1,10 @@
 // A pending proposal: its latest preview, and who has signed which revision of it.
 import bytes { Bytes }
+import ./database { Database, Schema }
+import ./parser
 import ./people { Person, Stamp }
 import ./preview { Preview }
+import ./script { Script }
 
 pub data Request { title: Text, source: Text, author: Stamp }
 pub data SignOff { stamp: Stamp, revision: Int }
@@ -49,6 +52,14 @@ pub fn Proposal.sign(edit self, stamp: Stamp) {
   require not @is_by(stamp.by)
 
   @sign_offs[stamp.by.key] = SignOff { stamp, revision: @revision }
+}
+
+pub fn Proposal.steps(self, schema: Schema) -> Script {
+  parser.parse(@request.source, schema) catch _ { panic("it parsed when it was proposed") }
+}
+
+pub fn Proposal.rerun(self, snapshot: Database) -> Preview {
+  preview.run(@steps(snapshot.schema), snapshot)
 }
 
 // Takes in the result of a rerun.

@@ -2,7 +2,7 @@
 import ./database { Column, Database, Schema }
 import ./effects { Change, Effects, RowId }
 import ./engine { Engine, Refusal }
-import ./events { Commit, Event }
+import ./events { Approval, Commit, Event, Origin }
 import ./people { Stamp }
 import ./preview { Failure, Preview }
 import ./values { Row }
@@ -24,21 +24,57 @@ pub fn rows(snapshot: Database, table_name: Str) -> Lines {
 }
 
 // Says what a command did, given the state that it left.
-pub fn receipt(saved: [Event], _state: Engine) -> Lines {
-  saved.flat_map(event => event_lines(event))
+pub fn receipt(saved: [Event], state: Engine) -> Lines {
+  saved.flat_map(event => event_lines(event, state))
 }
 
-fn event_lines(event: Event) -> Lines {
+fn event_lines(event: Event, state: Engine) -> Lines {
   match event {
     :table_created(name, _) => ["created table {name}"]
     :committed(commit) => ["commit {commit.number}: {row_count(commit.changes.size)}"]
+    :proposed(id, _, _) => {
+      parked = state.pending[id]
+      headed(status_line(id, state), preview_lines(parked.preview, state.database.schema))
+    }
+    :signed(id, _) => [status_line(id, state)]
+    :withdrawn(id, _) => ["withdrew proposal {id}"]
+    :confirmed(id) => ["reran proposal {id}: its effects are the same"]
+    :revised(id, _) => headed(
+      "reran proposal {id}: its effects changed, so no earlier sign-off counts",
+      [status_line(id, state)],
+    )
   }
 }
 
+fn status_line(id: Int, state: Engine) -> Text {
+  parked = state.pending[id]
+  count = parked.approvals().size
+  status: Text = match parked.preview {
+    :blocked(_) => "blocked"
+    :changes(_) if count >= state.quorum => "ready to commit"
+    :changes(_) => "{count} of {state.quorum} sign-offs"
+  }
+
+  "proposal {id}, revision {parked.revision}, {status}: {parked.request.title}"
+}
+
 pub fn commit_lines(commit: Commit, schema: Schema) -> Lines {
-  var lines: Lines = ["commit {commit.number} {byline(commit.stamp)}"]
-  lines += script_lines(commit.source)
-  lines + indented(effect_lines(commit.changes, schema))
+  headed(
+    "commit {commit.number} {byline(commit.stamp)}",
+    origin_lines(commit.origin) + effect_lines(commit.changes, schema),
+  )
+}
+
+fn origin_lines(origin: Origin) -> Lines {
+  match origin {
+    :direct(source) => script_lines(source)
+    :approved(Approval { id, request, revision, sign_offs }) => {
+      var lines: Lines = ["proposal {id}, revision {revision}: {request.title}"]
+      lines.push("proposed {byline(request.author)}")
+      for sign_off in sign_offs { lines.push("signed {byline(sign_off.stamp)}") }
+      lines + script_lines(request.source)
+    }
+  }
 }
 
 pub fn refusal_line(refusal: Refusal) -> Text {
@@ -48,6 +84,15 @@ pub fn refusal_line(refusal: Refusal) -> Text {
     :table_exists(name) => "there's already a table named {name}"
     :repeated_column(name) => "two columns are named {name}"
     :script_fails(failure) => failure_line(failure)
+    :no_such_proposal => "there's no such proposal"
+    :closed(:committed(number)) => "the proposal has been committed, as commit {number}"
+    :closed(:withdrawn) => "the proposal has been withdrawn"
+    :own_proposal => "you can't approve your own proposal"
+    :not_the_author => "only its author can withdraw a proposal"
+    :other_revision(current) => "the proposal is at revision {current}, so review that one"
+    :already_signed => "you've already signed this revision"
+    :too_few_sign_offs(count, needed) => "the proposal has {count} of {needed} sign-offs"
+    :effects_differ => "the script no longer does what was previewed, so propose it again"
   }
 }
 
@@ -102,10 +147,10 @@ fn failure_line(failure: Failure) -> Text {
   "the script fails at line {failure.line}: {reason}"
 }
 
-fn script_lines(source: Str) -> Lines { source.lines().map(line => "  | {values.escaped(line)}") }
+fn script_lines(source: Str) -> Lines { source.lines().map(line => "| {values.escaped(line)}") }
 
 fn byline(stamp: Stamp) -> Text { "by {stamp.by.name} at {stamp.at}" }
 
 fn row_count(count: Int) -> Text { count.with_noun("row", "rows") }
 
-fn indented(lines: Lines) -> Lines { lines.map(line => "  {line}") }
+fn headed(take heading: Text, lines: Lines) -> Lines { [heading] + lines.map(line => "  {line}") }

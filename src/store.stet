@@ -7,7 +7,7 @@
 import bytes { Bytes }
 import crc
 import io
-import ./engine { Engine }
+import ./engine { Engine, Quorum }
 import ./events { Event }
 
 pub type StoreError =
@@ -18,7 +18,7 @@ pub type StoreError =
 
 // A point in the journal, with the checksum of all that comes before it.
 data Position { offset: Size = 0, checksum: u64 = 0 }
-data Head { end: Position = Position {} }
+data Head { quorum: Quorum, end: Position = Position {} }
 data Checkpoint { position: Position, state: Engine }
 
 Head is Bytes { is_saved = true }
@@ -29,11 +29,11 @@ type Loaded { head: Head, state: Engine, checkpoint_offset: Size }
 // The engine after a change, and the events that were saved for it.
 pub data Changed { state: Engine, saved: List<Event> }
 
-pub fn create(folder: Path) {
+pub fn create(folder: Path, quorum: Quorum) {
   io.make_folders(folder)
   _lock = lock(folder, is_shared: false)
   if io.exists("{folder}/head") or io.exists("{folder}/journal") { fail StoreError.already_a_store }
-  save_head(folder, Head {})
+  save_head(folder, Head { quorum })
 }
 
 pub fn snapshot(folder: Path) -> Engine {
@@ -46,8 +46,7 @@ pub fn change<E>(folder: Path, decide: fn(Engine) -> Event fails E) -> Changed {
   _lock = lock(folder, is_shared: false)
   var loaded = load(folder)
   event = decide(loaded.state)
-  loaded.state.apply(event)
-  saved: List<Event> = [event]
+  saved = loaded.state.record(event)
 
   end = append(folder, loaded.head.end, saved)
   save_head(folder, Head { ..loaded.head, end })
@@ -76,7 +75,7 @@ fn lock(folder: Path, is_shared: Bool) -> io.Lock {
 fn load(folder: Path) -> Loaded {
   head = read_head(folder)
   var checkpoint = read_checkpoint(folder)
-    else Checkpoint { position: Position {}, state: Engine.new() }
+    else Checkpoint { position: Position {}, state: Engine.new(head.quorum) }
   start = copy checkpoint.position
   read_journal(folder, start, head.end, event => checkpoint.state.apply(event))
   Loaded { head, state: take checkpoint.state, checkpoint_offset: start.offset }

@@ -9,7 +9,7 @@ fn add_item(id: Int) -> Engine {
 }
 
 fn fill(item_count: Int) {
-  create("db")
+  create("db", 1)
   _ = change("db", state => state.create_table("items", samples.item_columns()))
   for id in 0..item_count { _ = add_item(id) }
 }
@@ -37,9 +37,9 @@ test "a store reads back as it was left, with or without its checkpoint" {
 test "a store has to be created, and only once" {
   expect snapshot("db") fails StoreError.not_a_store
   fill(1)
-  expect create("db") fails StoreError.already_a_store
+  expect create("db", 1) fails StoreError.already_a_store
   io.remove("db/head")
-  expect create("db") fails StoreError.already_a_store
+  expect create("db", 1) fails StoreError.already_a_store
   expect snapshot("db") fails StoreError.damaged("head")
 }
 
