@@ -14,6 +14,12 @@ pub type Command =
   | tables  // list the tables
   | rows(name: Text)  // print a table's rows
   | exec(script: Text?, Actor)  // commit a script, or standard input, with no approval
+  | propose(script: Text?, Pitch)  // preview a script, or standard input, and park it
+  | list  // list the pending proposals
+  | show(proposal: Int)  // print a proposal's script, sign-offs and effects
+  | approve(proposal: Int, Signature)  // sign off on a proposal's effects
+  | commit(proposal: Int, Actor)  // commit an approved proposal
+  | withdraw(proposal: Int, Actor)  // take back your proposal
   | log  // print every commit
 
 pub data Policy {
@@ -21,6 +27,12 @@ pub data Policy {
 }
 
 pub data Actor { by: Label }
+pub data Pitch { by: Label, title: Label }
+
+pub data Signature {
+  by: Label,
+  revision: Int,  // the revision that you reviewed
+}
 
 pub data ColumnArgument { column: Column }
 
@@ -39,6 +51,8 @@ type Columns = List<ColumnArgument> where it.size > 0
 type Label = Text where is_label(it), "must be one line of text"
 
 pub Arguments is cli.Cli { store as "STORE", command as "COMMAND" }
+pub Pitch is cli.Cli { by as "--by NAME" }
+pub Signature is cli.Cli { by as "--by NAME" }
 pub Actor is cli.Cli { by as "--by NAME" }
 
 fn is_label(text: Str) -> Bool {

@@ -1,4 +1,4 @@
-import ./samples { clerk }
+import ./samples { clerk, move_open_items }
 
 fn council() -> Engine { Engine { quorum: 2, database: samples.council() } }
 
@@ -15,9 +15,6 @@ fn Engine.sign(edit self, name: Str, revision: Int = 1) {
 }
 
 fn Engine.finish(edit self) { _ = @record(@commit(1, clerk("Ann"))) }
-
-const move_open_items =
-  "update items set committee = 'roads' where committee = 'parks' and status = 'open'"
 
 fn approved(source: Str) -> Engine {
   var engine = council()

@@ -11,6 +11,7 @@ import ./database { Schema }
 import ./engine { Engine, Refusal }
 import ./events { Event }
 import ./people { Stamp }
+import ./proposal { Request }
 import ./report { Lines }
 import ./store { StoreError }
 
@@ -56,6 +57,17 @@ fn run(folder: Path, command: Command) -> Lines {
       source = script else read_script()
       change(folder, state => state.execute(source, stamp(actor.by)))
     }
+    :propose(script, pitch) => {
+      source = script else read_script()
+      request = Request { title: pitch.title, source, author: stamp(pitch.by) }
+      change(folder, state => state.propose(request))
+    }
+    :list => report.pending(store.snapshot(folder))
+    :show(id) => report.details(id, store.snapshot(folder))
+    :approve(id, signature) =>
+      change(folder, state => state.approve(id, signature.revision, stamp(signature.by)))
+    :commit(id, actor) => change(folder, state => state.commit(id, stamp(actor.by)))
+    :withdraw(id, actor) => change(folder, state => state.withdraw(id, stamp(actor.by)))
     :log => commit_log(folder)
   }
 }

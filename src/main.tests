@@ -1,4 +1,5 @@
 // These tests run the real main on a simulated machine.
+import tasks
 import server/scenarios { CommandResult, check_all_or_nothing, check_concurrent, run_command }
 import ./samples
 
@@ -61,22 +62,119 @@ test "each kind of failure has its exit code" with scenarios {
   })
 }
 
+fn propose(title: Str, source: Str) -> ignorable Text {
+  docket("propose --by Ann --title {title} \"{source}\"")
+}
+
+fn exec(source: Str) -> ignorable Text { docket("exec --by Dee \"{source}\"") }
+
+// Proposal 1 moves items 1 and 2, and Bob has approved it.
+fn with_approved_move(scene: fn()) {
+  with_council(() => {
+    expect propose("Move", samples.move_open_items) == """
+      proposal 1, revision 1, 0 of 1 sign-offs: Move
+        update items 1: committee 'parks' -> 'roads'
+        update items 2: committee 'parks' -> 'roads'
+      """
+    expect docket("approve 1 --revision 1 --by Bob")
+      == "proposal 1, revision 1, ready to commit: Move"
+    scene()
+  })
+}
+
+fn without_times(text: Str) -> Text {
+  text.lines()
+    .map(line => if line.ends_with("Z") { line.cut_text(" at ").0 } else { line })
+    .join("\n")
+}
+
+test "an approval outlasts weeks of unrelated work, and the log says who gave it" with scenarios {
+  with_approved_move(() => {
+    exec("update committees set budget = 0")
+    _ = tasks.sleep(24h * 30)
+    expect docket("commit 1 --by Cy") == "commit 3: 2 rows"
+    expect docket("list") == ""
+    expect refusal("show 1") == "1 the proposal has been committed, as commit 3"
+    expect without_times(docket("log")).ends_with("""
+      commit 3 by Cy
+        proposal 1, revision 1: Move
+        proposed by Ann
+        signed by Bob
+        | {samples.move_open_items}
+        update items 1: committee 'parks' -> 'roads'
+        update items 2: committee 'parks' -> 'roads'
+      """)
+  })
+}
+
+test "a new matching row sends a proposal back for approval" with scenarios {
+  with_approved_move(() => {
+    expect exec("insert into items values (5, 'parks', 'open', 50)") == """
+      commit 2: 1 row
+      reran proposal 1: its effects changed, so no earlier sign-off counts
+        proposal 1, revision 2, 0 of 1 sign-offs: Move
+      """
+    expect without_times(docket("show 1")) == """
+      proposal 1, revision 2, 0 of 1 sign-offs: Move
+        proposed by Ann
+        no longer counts: revision 1 signed by Bob
+        | {samples.move_open_items}
+        update items 1: committee 'parks' -> 'roads'
+        update items 2: committee 'parks' -> 'roads'
+        update items 5: committee 'parks' -> 'roads'
+      """
+    expect refusal("commit 1 --by Ann") == "1 the proposal has 0 of 1 sign-offs"
+    expect refusal("approve 1 --revision 1 --by Cy")
+      == "1 the proposal is at revision 2, so review that one"
+    expect docket("withdraw 1 --by Ann") == "withdrew proposal 1"
+  })
+}
+
 table Writer   | arguments: Str {
   create_table | "db create-table minutes id:int"
   exec         | "db exec --by Dee 'delete from items where id = 1'"
+  propose      | "db propose --by Cy --title Clear 'delete from items'"
+  approve      | "db approve 2 --revision 1 --by Cy"
+  commit       | "db commit 1 --by Ann"
+  withdraw     | "db withdraw 1 --by Ann"
 }
 
-const readers: List<Text> = ["db tables", "db rows items"]
+const readers: List<Text> = ["db tables", "db rows items", "db list"]
+
+fn with_two_proposals(scene: fn()) {
+  with_approved_move(() => {
+    propose("Drop", "delete from items where id = 1")
+    scene()
+  })
+}
 
 test "two commands at once act as if one ran after the other" (first: Writer, second: Writer)
     with scenarios {
-  with_council(() => check_concurrent(first.arguments, second.arguments, reads: readers))
+  with_two_proposals(() => check_concurrent(first.arguments, second.arguments, reads: readers))
 }
 
 test "a reader sees all of a change or none of it" (writer: Writer) with scenarios {
-  with_council(() => check_concurrent("db rows items", writer.arguments, reads: readers))
+  with_two_proposals(() => check_concurrent("db list", writer.arguments, reads: readers))
+}
+
+// A command may succeed without its checkpoint, so that file's bytes aren't compared. The reads
+// still go through it.
+fn check_faults(writer: Writer, reads: [Text]) {
+  check_all_or_nothing(writer.arguments, reads: reads, ignored_files: ["db/checkpoint"])
 }
 
 test "whatever fails, a command is done completely or not at all" with scenarios {
-  with_council(() => check_all_or_nothing(each(Writer.all).arguments, reads: readers))
+  with_two_proposals(() => check_faults(each(Writer.all), readers))
+}
+
+test "whatever fails, a store is made completely or not at all" with scenarios {
+  scenarios.run(main, autostart: false, () => check_all_or_nothing("db init", reads: ["db tables"]))
+}
+
+test "the first change, which starts the journal and the checkpoint, is all or nothing"
+    with scenarios {
+  scenarios.run(main, autostart: false, () => {
+    _ = docket("init")
+    check_faults(:create_table, ["db tables"])
+  })
 }

@@ -5,6 +5,7 @@ import ./engine { Engine, Refusal }
 import ./events { Approval, Commit, Event, Origin }
 import ./people { Stamp }
 import ./preview { Failure, Preview }
+import ./proposal { Request, SignOff }
 import ./values { Row }
 
 pub type Lines = List<Text>
@@ -21,6 +22,14 @@ pub fn rows(snapshot: Database, table_name: Str) -> Lines {
   var all_rows = snapshot.rows[table_name].values()
   all_rows.sort_by(row => row[0].sort_key())
   all_rows.map(row => row_line(table_name, row, columns))
+}
+
+pub fn pending(state: Engine) -> Lines { state.pending.map((id, _) => status_line(id, state)) }
+
+pub fn details(id: Int, state: Engine) -> Lines {
+  parked = state.find(id)
+  about = request_lines(parked.request, parked.sign_offs.values(), parked.revision)
+  headed(status_line(id, state), about + preview_lines(parked.preview, state.database.schema))
 }
 
 // Says what a command did, given the state that it left.
@@ -69,12 +78,25 @@ fn origin_lines(origin: Origin) -> Lines {
   match origin {
     :direct(source) => script_lines(source)
     :approved(Approval { id, request, revision, sign_offs }) => {
-      var lines: Lines = ["proposal {id}, revision {revision}: {request.title}"]
-      lines.push("proposed {byline(request.author)}")
-      for sign_off in sign_offs { lines.push("signed {byline(sign_off.stamp)}") }
-      lines + script_lines(request.source)
+      heading: Lines = ["proposal {id}, revision {revision}: {request.title}"]
+      heading + request_lines(request, sign_offs, revision)
     }
   }
+}
+
+fn request_lines(request: Request, sign_offs: [SignOff], revision: Int) -> Lines {
+  var lines: Lines = ["proposed {byline(request.author)}"]
+  for sign_off in sign_offs {
+    lines.push(
+      if sign_off.revision == revision {
+        "signed {byline(sign_off.stamp)}"
+      } else {
+        "no longer counts: revision {sign_off.revision} signed {byline(sign_off.stamp)}"
+      }
+    )
+  }
+
+  lines + script_lines(request.source)
 }
 
 pub fn refusal_line(refusal: Refusal) -> Text {

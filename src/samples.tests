@@ -31,6 +31,9 @@ pub const first_rows = """
   insert into committees values ('parks', 100), ('roads', 200)
   """
 
+pub const move_open_items =
+  "update items set committee = 'roads' where committee = 'parks' and status = 'open'"
+
 pub fn council() -> Database {
   var filled = empty_council()
   :changes(changes) = preview.run(parser.parse(first_rows, filled.schema), filled)
