@@ -4,6 +4,7 @@ import bytes { Bytes }
 import ./database { Column, Database }
 import ./effects { Effects }
 import ./events { Approval, Commit, Event }
+import ./marking { Footprint }
 import ./parser
 import ./people { Stamp }
 import ./preview { Failure, Preview }
@@ -106,10 +107,16 @@ fn Engine.effects_of(self, source: Str) -> Effects {
   }
 }
 
+// The pending proposals that have to be rerun if these changes are committed.
+fn Engine.marked_by(self, changes: Effects) -> List<Int> {
+  footprint = Footprint.new(changes, @database)
+  @pending.keys().filter(id => footprint.may_affect(@pending[id].steps(@database.schema)))
+}
+
 // Applies a new event, and brings the previews up to date. Returns all that happened, which has to
 // be saved as one change: a preview that lagged could miss effects that change and change back.
 pub fn Engine.record(edit self, take event: Event) -> List<Event> {
-  marked: List<Int> = if event is :committed(_) { @pending.keys() } else { [] }
+  marked: List<Int> = if event is :committed(commit) { @marked_by(commit.changes) } else { [] }
   @apply(event)
 
   var happened: List<Event> = [event]

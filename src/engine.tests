@@ -125,3 +125,10 @@ test "only the author can withdraw a proposal, and its number isn't used again" 
   engine.park(move_open_items)
   expect engine.finish() fails Refusal.closed(:withdrawn)
 }
+
+test "only a proposal that may be affected is rerun" {
+  var engine = approved(move_open_items)
+  expect engine.run("update items set cost = 0 where id = 4") is [:committed(_)]
+  expect engine.run("update items set cost = 0 where id = 1") is [:committed(_), :confirmed(1)]
+  expect engine.run("delete from items where id = 1") is [:committed(_), :revised(1, _)]
+}

@@ -1,7 +1,7 @@
 // Runs a script on a snapshot, to find out what it would do. The snapshot is only read.
 import ./database { Database }
 import ./effects { Effects, RowId }
-import ./script { Action, Condition, Expression, Query, Script, Selection, Term }
+import ./script { Action, Condition, Expression, Query, Script, Selection }
 import ./values { Row, Value }
 
 pub type Obstacle = unmet_requirement | duplicate_key(RowId) | not_one_row | number_too_large
@@ -95,7 +95,7 @@ fn Transaction.matches(self, selection: Selection) -> List<Row> {
 // Rows come in no particular order, so nothing in a preview may depend on it.
 fn Transaction.each_match(self, selection: Selection, visit: fn(Row)) {
   Selection { table_name, condition } = selection
-  if only_key(condition) is some(key) {
+  if condition.only_key() is some(key) {
     if @row(table_name, key) is some(row) and condition.holds(row, @answers) { visit(row) }
     return
   }
@@ -109,21 +109,6 @@ fn Transaction.each_match(self, selection: Selection, visit: fn(Row)) {
   for _, state in own_rows {
     if state is some(row) and condition.holds(row, @answers) { visit(row) }
   }
-}
-
-// If the condition says `KEY = literal`, one lookup can replace a scan of the table.
-fn only_key(condition: Condition) -> Value? {
-  match condition {
-    :texts(left, :equal, right) => key_in(left, right)
-    :numbers([left], :equal, [right]) if not left.is_subtracted and not right.is_subtracted =>
-      key_in(left.term, right.term)
-    :all_of(parts) => parts.filter_map(part => only_key(part)).first()
-    else => none
-  }
-}
-
-fn key_in(left: Term, right: Term) -> Value? {
-  if left is :column(0) and right is :literal(key) { key } else { none }
 }
 
 fn Transaction.net_effects(self) -> Effects {

@@ -98,3 +98,18 @@ pub fn Condition.holds(self, row: [Value], answers: [Value]) -> Bool {
     :negated(inner) => not inner.holds(row, answers)
   }
 }
+
+// If the condition says `KEY = literal`, one lookup can replace a scan of the table.
+pub fn Condition.only_key(self) -> Value? {
+  match self {
+    :texts(left, :equal, right) => key_in(left, right)
+    :numbers([left], :equal, [right]) if not left.is_subtracted and not right.is_subtracted =>
+      key_in(left.term, right.term)
+    :all_of(parts) => parts.filter_map(part => part.only_key()).first()
+    else => none
+  }
+}
+
+fn key_in(left: Term, right: Term) -> Value? {
+  if left is :column(0) and right is :literal(key) { key } else { none }
+}
