@@ -17,6 +17,7 @@ pub type Command =
   | propose(script: Text?, Pitch)  // preview a script, or standard input, and park it
   | list  // list the pending proposals
   | show(proposal: Int)  // print a proposal's script, sign-offs and effects
+  | diff(proposal: Int, Baseline)  // print how its effects differ from the previous revision's
   | approve(proposal: Int, Signature)  // sign off on a proposal's effects
   | commit(proposal: Int, Actor)  // commit an approved proposal
   | withdraw(proposal: Int, Actor)  // take back your proposal
@@ -33,6 +34,11 @@ pub data Signature {
   by: Label,
   revision: Int,  // the revision that you reviewed
 }
+
+pub data Baseline {
+  approver: Label?,  // compare with the revision that this person last signed
+  since: Int?,       // compare with this revision
+} where approver is none or since is none, "give --for or --since, but not both"
 
 pub data ColumnArgument { column: Column }
 
@@ -53,6 +59,7 @@ type Label = Text where is_label(it), "must be one line of text"
 pub Arguments is cli.Cli { store as "STORE", command as "COMMAND" }
 pub Pitch is cli.Cli { by as "--by NAME" }
 pub Signature is cli.Cli { by as "--by NAME" }
+pub Baseline is cli.Cli { approver as "--for NAME", since as "--since REVISION" }
 pub Actor is cli.Cli { by as "--by NAME" }
 
 fn is_label(text: Str) -> Bool {

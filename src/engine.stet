@@ -20,6 +20,8 @@ pub type Refusal =
   | repeated_column(Text)
   | script_fails(Failure)
   | no_such_proposal
+  | no_such_revision
+  | never_signed
   | closed(Ending)
   | own_proposal
   | not_the_author

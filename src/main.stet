@@ -6,7 +6,7 @@ import cli
 import io
 import scan
 import system
-import ./arguments { Actor, Arguments, Command }
+import ./arguments { Actor, Arguments, Baseline, Command }
 import ./database { Schema }
 import ./engine { Engine, Refusal }
 import ./events { Event }
@@ -64,6 +64,7 @@ fn run(folder: Path, command: Command) -> Lines {
     }
     :list => report.pending(store.snapshot(folder))
     :show(id) => report.details(id, store.snapshot(folder))
+    :diff(id, baseline) => difference(id, baseline, store.snapshot(folder))
     :approve(id, signature) =>
       change(folder, state => state.approve(id, signature.revision, stamp(signature.by)))
     :commit(id, actor) => change(folder, state => state.commit(id, stamp(actor.by)))
@@ -75,6 +76,17 @@ fn run(folder: Path, command: Command) -> Lines {
 fn change<E>(folder: Path, decide: fn(Engine) -> Event fails E) -> Lines {
   changed = store.change(folder, decide)
   report.receipt(changed.saved, changed.state)
+}
+
+fn difference(id: Int, baseline: Baseline, state: Engine) -> Lines {
+  parked = state.find(id)
+  since = if baseline.approver is some(name) {
+    parked.last_signed_by(people.named(name)) else fail Refusal.never_signed
+  } else {
+    baseline.since else max(parked.revision - 1, 1)
+  }
+
+  report.difference(id, since, state)
 }
 
 fn commit_log(folder: Path) -> Lines {

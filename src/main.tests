@@ -130,6 +130,42 @@ test "a new matching row sends a proposal back for approval" with scenarios {
   })
 }
 
+test "an approver is shown just what differs from the revision that they signed" with scenarios {
+  with_approved_move(() => {
+    exec("insert into items values (5, 'parks', 'open', 0), (6, 'parks', 'open', 0)")
+    exec("delete from items where id = 1 or id = 6")
+    expect docket("diff 1 --for bob") == """
+      proposal 1, revision 3, 0 of 1 sign-offs: Move
+      differences from revision 1
+        - update items 1: committee 'parks' -> 'roads'
+        + update items 5: committee 'parks' -> 'roads'
+      """
+    expect docket("diff 1") == docket("diff 1 --since 2")
+    expect docket("diff 1 --since 3").ends_with("\nno differences from revision 3")
+    expect refusal("diff 1 --since {each(0, 4)}") == "1 the proposal has no such revision"
+    expect refusal("diff 1 --for Cy").starts_with("1 they haven't signed")
+  })
+}
+
+test "a difference shows a changed value, and a script that now fails" with scenarios {
+  with_council(() => {
+    propose(
+      "Raise",
+      "update items set cost = (select budget from committees where name = 'parks') where id = 1",
+    )
+    exec("update committees set budget = 7")
+    expect docket("diff 1")
+      .ends_with("- update items 1: cost 10 -> 100\n  + update items 1: cost 10 -> 7")
+    exec("delete from committees")
+    expect docket("diff 1") == """
+      proposal 1, revision 3, blocked: Raise
+      differences from revision 2
+        + the script fails at line 1: the select doesn't match exactly one row
+        - update items 1: cost 10 -> 7
+      """
+  })
+}
+
 table Writer   | arguments: Str {
   create_table | "db create-table minutes id:int"
   exec         | "db exec --by Dee 'delete from items where id = 1'"

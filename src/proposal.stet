@@ -1,6 +1,7 @@
 // A pending proposal: its latest preview, and who has signed which revision of it.
 import bytes { Bytes }
 import ./database { Database, Schema }
+import ./differences { Difference }
 import ./parser
 import ./people { Person, Stamp }
 import ./preview { Preview }
@@ -14,7 +15,9 @@ pub type Proposal {
   pub readonly preview: Preview,
   pub readonly revision: Int = 1,                      // goes up each time that the preview changes
   pub readonly sign_offs: Map<Text, SignOff> = Map(),  // each person's latest, by their key
+  history: List<Difference> = [],                      // from each revision to the next
 }
+  claim @revision == @history.size + 1
   // Nobody counts twice, and the author doesn't count at all.
   claim every key, sign_off in @sign_offs {
     key == sign_off.stamp.by.key and key != @request.author.by.key
@@ -71,6 +74,15 @@ pub fn Proposal.revise(edit self, rerun: Preview) {
   }
 
   if rerun == @preview { return }
+  @history.push(differences.between(@preview, rerun))
   @preview = rerun
   @revision += 1
+}
+
+// Returns none if there's no such revision.
+pub fn Proposal.difference_since(self, revision: Int) -> Difference? {
+  if not (1 <= revision <= @revision) { return none }
+  var earlier = copy @preview
+  for difference in reverse @history[revision - 1..] { earlier = difference.undo(earlier) }
+  differences.between(earlier, @preview)
 }

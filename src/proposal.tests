@@ -34,3 +34,26 @@ test "a sign-off doesn't come back when the effects do" {
   signed.sign(clerk("Bob"))
   expect signed.approvals().size == 1
 }
+
+type SmallKey = Int where 0 <= it <= 3
+
+test "the difference from any revision has just the rows that differ" (
+  reruns: List<List<SmallKey>?>,
+) {
+  var parked = signed_by_bob()
+  var seen: List<(Int, List<Int>)> = [(1, [1, 2])]
+  for rerun in reruns {
+    keys: List<Int> = if rerun is some(found) { found.map(key => Int(key)) } else { [] }
+    failure = preview.Failure { line: 1, obstacle: :unmet_requirement }
+    parked.revise(if rerun is none { :blocked(failure) } else { deleting(keys) })
+    seen.push((parked.revision, keys))
+
+    for (revision, earlier_keys) in seen {
+      difference = parked.difference_since(revision) else panic("the revision exists")
+      for key in 0..=3 {
+        expect difference.rows.has(RowId { table_name: "items", key: :int(key) })
+          == (earlier_keys.has(key) != keys.has(key))
+      }
+    }
+  }
+}

@@ -1,5 +1,6 @@
 // Words what the engine knows, for people to read.
 import ./database { Column, Database, Schema }
+import ./differences { Difference, RowDifference }
 import ./effects { Change, Effects, RowId }
 import ./engine { Engine, Refusal }
 import ./events { Approval, Commit, Event, Origin }
@@ -30,6 +31,29 @@ pub fn details(id: Int, state: Engine) -> Lines {
   parked = state.find(id)
   about = request_lines(parked.request, parked.sign_offs.values(), parked.revision)
   headed(status_line(id, state), about + preview_lines(parked.preview, state.database.schema))
+}
+
+pub fn difference(id: Int, since: Int, state: Engine) -> Lines {
+  found = state.find(id).difference_since(since) else fail Refusal.no_such_revision
+  lines = difference_lines(found, state.database.schema)
+  summary = if lines.is_empty() { "no differences" } else { "differences" }
+  [status_line(id, state)] + headed("{summary} from revision {since}", lines)
+}
+
+fn difference_lines(found: Difference, schema: Schema) -> Lines {
+  var lines: Lines = []
+  if found.was_blocked != found.now_blocked {
+    if found.was_blocked is some(failure) { lines.push("- {failure_line(failure)}") }
+    if found.now_blocked is some(failure) { lines.push("+ {failure_line(failure)}") }
+  }
+
+  for id in effects.in_order(found.rows.keys()) {
+    RowDifference { was, now } = found.rows[id]
+    if was is some(change) { lines.push("- {change_line(id, change, schema)}") }
+    if now is some(change) { lines.push("+ {change_line(id, change, schema)}") }
+  }
+
+  lines
 }
 
 // Says what a command did, given the state that it left.
@@ -107,6 +131,8 @@ pub fn refusal_line(refusal: Refusal) -> Text {
     :repeated_column(name) => "two columns are named {name}"
     :script_fails(failure) => failure_line(failure)
     :no_such_proposal => "there's no such proposal"
+    :no_such_revision => "the proposal has no such revision"
+    :never_signed => "they haven't signed any revision, so use show to see all of it"
     :closed(:committed(number)) => "the proposal has been committed, as commit {number}"
     :closed(:withdrawn) => "the proposal has been withdrawn"
     :own_proposal => "you can't approve your own proposal"
