@@ -18,6 +18,7 @@ pub type Command =
   | list  // list the pending proposals
   | show(proposal: Int)  // print a proposal's script, sign-offs and effects
   | diff(proposal: Int, Baseline)  // print how its effects differ from the previous revision's
+  | conflicts  // list the pending proposals that would spoil each other
   | approve(proposal: Int, Signature)  // sign off on a proposal's effects
   | commit(proposal: Int, Actor)  // commit an approved proposal
   | withdraw(proposal: Int, Actor)  // take back your proposal

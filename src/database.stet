@@ -37,6 +37,11 @@ pub fn Database.apply(edit self, changes: Effects) {
   for id, change in changes { @set_row(id, change.applied_to(@row(id))) }
 }
 
+// Puts these rows back as they are in `original`.
+pub fn Database.restore(edit self, ids: [RowId], original: Database) {
+  for id in ids { @set_row(id, original.row(id)) }
+}
+
 fn Database.set_row(edit self, id: RowId, take row: Row?) {
   edit rows = @rows[id.table_name]
   if row is some(cells) { rows[id.key] = cells } else { rows.swap_remove(id.key) }

@@ -65,6 +65,10 @@ fn run(folder: Path, command: Command) -> Lines {
     :list => report.pending(store.snapshot(folder))
     :show(id) => report.details(id, store.snapshot(folder))
     :diff(id, baseline) => difference(id, baseline, store.snapshot(folder))
+    :conflicts => {
+      state = store.snapshot(folder)
+      report.warnings(state.pending.keys(), state)
+    }
     :approve(id, signature) =>
       change(folder, state => state.approve(id, signature.revision, stamp(signature.by)))
     :commit(id, actor) => change(folder, state => state.commit(id, stamp(actor.by)))

@@ -166,6 +166,22 @@ test "a difference shows a changed value, and a script that now fails" with scen
   })
 }
 
+test "a conflict is mentioned from when it arises until it's gone" with scenarios {
+  with_approved_move(() => {
+    warning = "warning: committing proposal 2 would change the effects of proposal 1"
+    expect not propose("Close", "update items set status = 'closed' where cost > 35")
+      .contains("warning")
+    expect exec("update items set cost = 99 where id = 1").ends_with(warning)
+    expect docket("show {each(1, 2)}").ends_with(warning)
+    expect docket("approve 2 --revision 2 --by Bob").ends_with(warning)
+    expect docket("conflicts") == warning
+    _ = docket("withdraw 2 --by Ann")
+    expect docket("conflicts") == ""
+    expect propose("Reopen", "update items set status = 'open'")
+      .ends_with(warning.replace("2", "3"))
+  })
+}
+
 table Writer   | arguments: Str {
   create_table | "db create-table minutes id:int"
   exec         | "db exec --by Dee 'delete from items where id = 1'"

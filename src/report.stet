@@ -1,4 +1,5 @@
 // Words what the engine knows, for people to read.
+import ./conflicts
 import ./database { Column, Database, Schema }
 import ./differences { Difference, RowDifference }
 import ./effects { Change, Effects, RowId }
@@ -30,7 +31,14 @@ pub fn pending(state: Engine) -> Lines { state.pending.map((id, _) => status_lin
 pub fn details(id: Int, state: Engine) -> Lines {
   parked = state.find(id)
   about = request_lines(parked.request, parked.sign_offs.values(), parked.revision)
-  headed(status_line(id, state), about + preview_lines(parked.preview, state.database.schema))
+  shown = preview_lines(parked.preview, state.database.schema)
+  headed(status_line(id, state), about + shown) + warnings([id], state)
+}
+
+pub fn warnings(ids: [Int], state: Engine) -> Lines {
+  conflicts.involving(ids, state).map(found => {
+    "warning: committing proposal {found.spoiler} would change the effects of proposal {found.spoiled}"
+  })
 }
 
 pub fn difference(id: Int, since: Int, state: Engine) -> Lines {
@@ -59,6 +67,14 @@ fn difference_lines(found: Difference, schema: Schema) -> Lines {
 // Says what a command did, given the state that it left.
 pub fn receipt(saved: [Event], state: Engine) -> Lines {
   saved.flat_map(event => event_lines(event, state))
+    + warnings(saved.filter_map(event => proposal_to_warn_about(event)), state)
+}
+
+fn proposal_to_warn_about(event: Event) -> Int? {
+  match event {
+    :proposed(id, _, _) | :signed(id, _) | :confirmed(id) | :revised(id, _) => id
+    :table_created(_, _) | :committed(_) | :withdrawn(_, _) => none
+  }
 }
 
 fn event_lines(event: Event, state: Engine) -> Lines {

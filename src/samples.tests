@@ -1,5 +1,6 @@
 // The council that the tests share.
 import ./database { Column, Database }
+import ./engine { Engine }
 import ./parser
 import ./people { Stamp }
 import ./preview
@@ -40,6 +41,17 @@ pub fn council() -> Database {
     else panic("the keys are all different")
   filled.apply(changes)
   filled
+}
+
+// A proposal needs two sign-offs here.
+pub fn council_engine() -> Engine {
+  var state = Engine.new(2)
+  for name, columns in empty_council().schema {
+    _ = state.record(state.create_table(name, columns))
+  }
+
+  _ = state.record(state.execute(first_rows, clerk("Dee")))
+  state
 }
 
 pub fn clerk(name: Str) -> Stamp { Stamp { by: people.named(name), at: Moment.epoch() } }
