@@ -34,6 +34,10 @@ pub fn Database.row(self, id: RowId) -> Row? {
 }
 
 pub fn Database.apply(edit self, changes: Effects) {
+  // The listed rows change as it says, and no others do.
+  claim every id: RowId { changes.has(id) or @row(id) == (old self).row(id) }
+  claim every id, change in changes { @row(id) == change.applied_to((old self).row(id)) }
+
   for id, change in changes { @set_row(id, change.applied_to(@row(id))) }
 }
 

@@ -13,8 +13,22 @@ pub data Difference {
 }
 
 pub fn between(earlier: Preview, later: Preview) -> Difference {
+  // It has every row whose change differs, with both sides, and no other row.
+  claim every id: RowId {
+    result.rows.has(id) == (change_of(earlier, id) != change_of(later, id))
+  }
+
+  claim every id, row in result.rows {
+    row.was == change_of(earlier, id) and row.now == change_of(later, id)
+  }
+
   var rows = Map<RowId, RowDifference>()
-  for id in row_ids(earlier) + row_ids(later) {
+  ids = row_ids(earlier) + row_ids(later)
+  for at, id in ids {
+    invariant every done in ids[..at] {
+      rows.has(done) or change_of(earlier, done) == change_of(later, done)
+    }
+
     was = change_of(earlier, id)
     now = change_of(later, id)
     if was != now { rows[id] = RowDifference { was, now } }
@@ -40,6 +54,8 @@ pub fn Difference.undo(self, take later: Preview) -> Preview {
 }
 
 fn row_ids(shown: Preview) -> List<RowId> {
+  claim every id: RowId { result.has(id) or change_of(shown, id) is none }
+
   if shown is :changes(all) { all.keys() } else { [] }
 }
 

@@ -39,6 +39,12 @@ pub fn Change.applied_to(self, before: Row?) -> Row? {
 }
 
 fn with_cells(row: Row, cells: Map<Size, CellChange>) -> Row {
+  // An update leaves the row's other cells alone, whoever has changed them since the preview.
+  claim result.size == row.size
+  claim every column in 0..row.size {
+    result[column] == if cells.has(column) { cells[column].to } else { row[column] }
+  }
+
   List.filled_by(row.size, column => {
     if cells.get(column) is some(cell) { cell.to } else { row[column] }
   })

@@ -69,6 +69,13 @@ pub fn Engine.propose(self, request: Request) -> Event {
 
 // The approver names the revision that they saw, since another may have replaced it as they read.
 pub fn Engine.approve(self, id: Int, revision: Int, stamp: Stamp) -> Event {
+  claim if succeeds {
+    result == :signed(id, stamp)
+      and @pending.get(id) is some(signed)
+      and signed.revision == revision
+      and signed.request.author.by.key != stamp.by.key
+  }
+
   parked = @find(id)
   if parked.is_by(stamp.by) { fail Refusal.own_proposal }
   if revision != parked.revision { fail Refusal.other_revision(parked.revision) }
@@ -78,11 +85,25 @@ pub fn Engine.approve(self, id: Int, revision: Int, stamp: Stamp) -> Event {
 }
 
 pub fn Engine.commit(self, id: Int, stamp: Stamp) -> Event {
+  // What's committed is what was previewed, and enough people signed that very revision.
+  claim if succeeds {
+    result is :committed(commit)
+      and @pending.get(id) is some(signed)
+      and signed.preview is :changes(previewed)
+      and commit.changes == previewed
+      and signed.sign_offs.values().count(given => given.revision == signed.revision) >= @quorum
+  }
+
+  // With those sign-offs, all that decides it is whether a rerun gives the same preview.
+  claim if @pending.get(id) is some(signed) and signed.approvals().size >= @quorum {
+    succeeds == (signed.preview is :changes(_) and signed.rerun(@database) == signed.preview)
+  }
+
   parked = @find(id)
 
   // The preview should be up to date already. Running the script again means that a commit doesn't
   // depend on that.
-  changes = @effects_of(parked.request.source)
+  changes = unless_blocked(parked.rerun(@database))
   if not (parked.preview is :changes(seen) and changes == seen) { fail Refusal.effects_differ }
 
   sign_offs = parked.approvals()
@@ -103,7 +124,11 @@ pub fn Engine.find(self, id: Int) -> read Proposal {
 }
 
 fn Engine.effects_of(self, source: Str) -> Effects {
-  match preview.run(parser.parse(source, @database.schema), @database) {
+  unless_blocked(preview.run(parser.parse(source, @database.schema), @database))
+}
+
+fn unless_blocked(take outcome: Preview) -> Effects {
+  match take outcome {
     :changes(changes) => changes
     :blocked(failure) => fail Refusal.script_fails(failure)
   }
@@ -117,7 +142,16 @@ fn Engine.marked_by(self, changes: Effects) -> List<Int> {
 
 // Applies a new event, and brings the previews up to date. Returns all that happened, which has to
 // be saved as one change: a preview that lagged could miss effects that change and change back.
-pub fn Engine.record(edit self, take event: Event) -> List<Event> {
+pub fn Engine.record(edit self, event: Event) -> List<Event> {
+  // A commit leaves a proposal and its sign-offs alone if its script still gives the same preview.
+  claim if event is :committed(_) {
+    every id, now in @pending {
+      (old @pending).get(id) is some(was)
+        and (identical(now, was)
+          or (was.rerun(@database) != was.preview and now.approvals().is_empty()))
+    }
+  }
+
   marked: List<Int> = if event is :committed(commit) { @marked_by(commit.changes) } else { [] }
   @apply(event)
 
@@ -135,6 +169,9 @@ pub fn Engine.record(edit self, take event: Event) -> List<Event> {
 
 // Every change goes through here, whether it's new or is being replayed from the journal.
 pub fn Engine.apply(edit self, event: Event) {
+  // Nothing that's done with a proposal touches the tables, short of committing it.
+  claim event is :committed(_) | :table_created(_, _) or identical(@database, old @database)
+
   match event {
     :table_created(name, columns) => @database.add_table(name, columns)
     :committed(commit) => {

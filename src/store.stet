@@ -43,6 +43,10 @@ pub fn snapshot(folder: Path) -> Engine {
 
 // Every command that writes goes through here, one at a time.
 pub fn change<E>(folder: Path, decide: fn(Engine) -> Event fails E) -> Changed {
+  // The head only ever points to what has been synced, and success means that it has been saved.
+  claim before save_head(_, head) { last append returned synced and head.end == synced }
+  claim if succeeds { save_head returned _ }
+
   _lock = lock(folder, is_shared: false)
   var loaded = load(folder)
   event = decide(loaded.state)
@@ -125,6 +129,8 @@ fn read_journal(folder: Path, start: Position, end: Position, visit: fn(Event)) 
 }
 
 fn append(folder: Path, end: Position, new_events: [Event]) -> Position {
+  claim if succeeds { io.Appender.sync returned _ }
+
   var records = List<u8>()
   for event in new_events { bytes.encode_to(event, edit records) }
 
