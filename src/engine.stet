@@ -2,7 +2,7 @@
 // changes nothing itself.
 import bytes { Bytes }
 import ./database { Column, Database }
-import ./effects { Effects }
+import ./effects { Effects, RowId }
 import ./events { Approval, Commit, Event }
 import ./marking { Footprint }
 import ./parser
@@ -171,6 +171,24 @@ pub fn Engine.record(edit self, event: Event) -> List<Event> {
 pub fn Engine.apply(edit self, event: Event) {
   // Nothing that's done with a proposal touches the tables, short of committing it.
   claim event is :committed(_) | :table_created(_, _) or identical(@database, old @database)
+
+  // A commit makes its changes and no others, and closes no proposal but its own.
+  claim if event is :committed(commit) {
+    every id: RowId {
+      @database.row(id)
+        == if commit.changes.has(id) {
+          commit.changes[id].applied_to((old @database).row(id))
+        } else {
+          (old @database).row(id)
+        }
+    }
+  }
+
+  claim if event is :committed(commit) {
+    every id, _ in old @pending {
+      @pending.has(id) != (commit.origin is :approved(approval) and approval.id == id)
+    }
+  }
 
   match event {
     :table_created(name, columns) => @database.add_table(name, columns)
