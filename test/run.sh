@@ -17,3 +17,18 @@ for clerk in $(seq 20); do
 done
 wait
 same "$(docket rows items)" 'items 1: cost 20'
+
+# Two approved proposals fit the budget apart but not together, and four clerks race to commit them.
+docket exec --by Dee 'insert into items values (2, 20)'
+for id in 1 2; do
+  docket propose --by Ann --title Raise \
+    "update items set cost = 70 where id = $id; require (select sum(cost) from items) <= 100"
+  docket approve "$id" --revision 1 --by Bob
+done
+for id in 1 2 1 2; do
+  { code=0; docket commit "$id" --by Ann || code=$?; echo "$code" >> codes; } &
+done
+wait
+same "$(sort codes | tr -d '\n')" 0111
+same "$(docket rows items | grep -c 'cost 70')" 1
+same "$(docket list | grep -c blocked)" 1
