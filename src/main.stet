@@ -105,7 +105,8 @@ fn commit_log(folder: Path) -> Lines {
 
 fn read_script() -> Text {
   input = io.read_stdin() catch e { fail UnreadableScript { reason: "{e}" } }
-  input.into_text() else fail UnreadableScript { reason: "it isn't UTF-8" }
+  text = input.utf8() else fail UnreadableScript { reason: "it isn't UTF-8" }
+  text.trim_prefix("\u{feff}")  // Some editors start a file with a byte-order mark.
 }
 
 fn stamp(name: Str) -> Stamp { Stamp { by: people.named(name), at: Clock.now() } }

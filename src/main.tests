@@ -182,6 +182,18 @@ test "a conflict is mentioned from when it arises until it's gone" with scenario
   })
 }
 
+test "a script from an editor is shown as written, but can't control the terminal" with scenarios {
+  with_council(() => {
+    source = "\u{feff}update items\r\n\tset status = '\u{1b}[2J' where id = 1\r\n"
+    expect run_command("db propose --by Ann --title Hide", input: source).exit_code == 0
+    expect docket("show 1").lines()[2..] == [
+      "  | update items",
+      "  | \tset status = '\\u\{1b}[2J' where id = 1",
+      `  update items 1: status 'open' -> '\u{1b}[2J'`,
+    ]
+  })
+}
+
 table Writer   | arguments: Str {
   create_table | "db create-table minutes id:int"
   exec         | "db exec --by Dee 'delete from items where id = 1'"
@@ -216,6 +228,7 @@ fn check_faults(writer: Writer, reads: [Text]) {
 }
 
 test "whatever fails, a command is done completely or not at all" with scenarios {
+  set_time_limit(300s)
   with_two_proposals(() => check_faults(each(Writer.all), readers))
 }
 

@@ -211,7 +211,9 @@ fn failure_line(failure: Failure) -> Text {
   "the script fails at line {failure.line}: {reason}"
 }
 
-fn script_lines(source: Str) -> Lines { source.lines().map(line => "| {values.escaped(line)}") }
+fn script_lines(source: Str) -> Lines {
+  source.lines().map(line => "| " + line.split('\t').map(part => values.escaped(part)).join("\t"))
+}
 
 fn byline(stamp: Stamp) -> Text { "by {stamp.by.name} at {stamp.at}" }
 
