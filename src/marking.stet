@@ -59,11 +59,6 @@ fn Footprint.may_be_in(self, selection: Selection) -> Bool {
 
 // Whether the condition could come out as `verdict`, when its queries could have any answers.
 fn may_be(verdict: Bool, condition: Condition, row: [Value]) -> Bool {
-  // A proof would need a definition of well-typed scripts, since `holds` panics on others.
-  tested claim every answers: List<Value> {
-    if condition.holds(row, answers) returns actual { result or actual != verdict }
-  }
-
   match condition {
     :texts(left, _, right) =>
       left is :answer(_) or right is :answer(_) or condition.holds(row, []) == verdict

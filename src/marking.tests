@@ -1,6 +1,7 @@
 import ./parser
 import ./preview
 import ./samples { move_open_items }
+import ./script { Comparison, Term }
 
 fn is_marked(proposed: Str, committed: Str) -> Bool {
   council = samples.council()
@@ -40,4 +41,48 @@ test "what a query reads is marked, and so is any row that its answer could sele
   expect is_marked(source, "update committees set budget = 0")
   expect is_marked(source, "update items set cost = 0 where id = 1")
   expect not is_marked(source, "update items set cost = 0 where id = 3")
+}
+
+// These generate well-typed conditions. A row and the answers both have a number and then a text.
+type Small = Int where 0 <= it <= 2
+type Operand = literal(Small) | column | answer
+
+type Shape =
+  | numbers(Operand, Comparison, Operand)
+  | texts(Operand, Comparison, Operand)
+  | both(Shape, Shape)
+  | either(Shape, Shape)
+  | negated(Shape)
+
+fn cells(number: Int, text: Int) -> Row { [:int(number), :text("{text}")] }
+
+fn Operand.term(self, position: Size) -> Term {
+  match self {
+    :literal(small) => :literal(cells(small, small)[position])
+    :column => :column(position)
+    :answer => :answer(position)
+  }
+}
+
+fn Shape.condition(self) -> Condition {
+  match self {
+    :numbers(left, comparison, right) =>
+      :numbers([Addend { term: left.term(0) }], comparison, [Addend { term: right.term(0) }])
+    :texts(left, comparison, right) => :texts(left.term(1), comparison, right.term(1))
+    :both(first, second) => :all_of([first.condition(), second.condition()])
+    :either(first, second) => :any_of([first.condition(), second.condition()])
+    :negated(inner) => :negated(inner.condition())
+  }
+}
+
+test "a row that some answers would select is always marked" (shape: Shape) {
+  selection = Selection { table_name: "items", condition: shape.condition() }
+  states = List.filled_by(9, n => cells(n / 3, n % 3))
+  for row in states {
+    var changes: Effects = Map()
+    changes[effects.RowId { table_name: "items", key: row[0] }] = :insert(row)
+    if states.any(answers => selection.condition.holds(row, answers)) {
+      expect Footprint.new(changes, samples.empty_council()).may_be_in(selection)
+    }
+  }
 }
