@@ -22,3 +22,18 @@
 6. What I'm shown is true now: the preview, the differences since I signed, and which proposals
    would spoil which.
 7. What a command has reported as done survives a crash, and no command is ever half done.
+
+## Other rules that a user would notice
+- Names that differ only in case or spacing are the same person.
+- Anyone may commit an approved proposal. Nothing commits by itself, and nothing expires.
+- A sign-off can't be taken back, and a proposal can't be edited. Its author can withdraw it.
+- A script that fails can't be proposed, but one that matches no rows can.
+- Becoming blocked, failing for another reason and working again each make a new revision. A blocked
+  proposal can't be signed, and is in no conflict warning.
+- Effects are net: a row that one script inserts and then deletes isn't shown.
+- A table's columns, a row's key and a store's number of sign-offs never change.
+- A table or a column is named with a-z, 0-9 and _, starting with a letter, and not `and`, `from`,
+  `not`, `or`, `select`, `set` or `where`. A script may write names and keywords in any case.
+- Text is compared by its bytes. It's printed with control characters as `\u{…}`, and `\` doubled.
+- Parentheses nest up to 200 deep.
+- If the disk fails as a change is being confirmed, the command says that it may have been saved.
