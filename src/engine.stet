@@ -156,7 +156,15 @@ pub fn Engine.record(edit self, event: Event) -> List<Event> {
   @apply(event)
 
   var happened: List<Event> = [event]
+  spec applied = @pending
   for id in marked {
+    // The proof can be found without this, but only by a long search.
+    invariant every other, now in @pending {
+      applied.get(other) is some(was)
+        and (identical(now, was)
+          or (was.rerun(@database) != was.preview and now.approvals().is_empty()))
+    }
+
     parked = @pending.get(id) else continue  // This is the one that was committed.
     outcome = parked.rerun(@database)
     finding: Event = if outcome == parked.preview { :confirmed(id) } else { :revised(id, outcome) }
