@@ -1,6 +1,9 @@
+import random
 import ./parser
+import ./plain
 import ./report
 import ./samples
+import ./sketches
 
 fn shown(source: Str) -> Text {
   council = samples.council()
@@ -64,4 +67,24 @@ test "a script that can't finish has no effects" {
   expect shown(
     "update items set cost = {Int.max_value()}; require (select sum(cost) from items) > 0"
   ) == "the script fails at line 1: a number doesn't fit in 64 bits"
+}
+
+test "a condition on the key finds every row that meets it" {
+  expect shown("update items set cost = 0 where {each("id = 1 + 1", "id + 1 = 3", "2 = id")}")
+    == "update items 2: cost 20 -> 0"
+  expect shown("update committees set budget = 0 where name {each(">= 'parks'", "<= 'roads'")}")
+    == "update committees 'parks': budget 100 -> 0; update committees 'roads': budget 200 -> 0"
+}
+
+test "any script has the effects that its plain meaning gives" (seed: u32) {
+  var rng = random.new(seed)
+  first_rows = sketches.draw_first_rows(edit rng)
+  snapshot = samples.filled_by(first_rows)
+  rows = plain.run(first_rows, Map()).rows
+  for _ in 0..100 {
+    sketch = sketches.draw(edit rng)
+    source = sketches.source(sketch)
+    expect (source, run(parser.parse(source, snapshot.schema), snapshot))
+      == (source, plain.run(sketch, rows).shown)
+  }
 }

@@ -4,6 +4,7 @@ import ./engine { Engine }
 import ./parser
 import ./people { Stamp }
 import ./preview
+import ./sketches { Sketch }
 
 pub fn item_columns() -> List<Column> {
   [
@@ -35,9 +36,18 @@ pub const first_rows = """
 pub const move_open_items =
   "update items set committee = 'roads' where committee = 'parks' and status = 'open'"
 
-pub fn council() -> Database {
-  var filled = empty_council()
-  :changes(changes) = preview.run(parser.parse(first_rows, filled.schema), filled)
+pub fn council() -> Database { with_rows(empty_council(), first_rows) }
+
+// The tables that sketches use, with the rows that this one inserts.
+pub fn filled_by(sketch: Sketch) -> Database {
+  var empty = Database.new()
+  for one in sketches.Table.all { empty.add_table(one.name, one.columns()) }
+  with_rows(empty, sketches.source(sketch))
+}
+
+fn with_rows(take empty: Database, inserts: Str) -> Database {
+  var filled = empty
+  :changes(changes) = preview.run(parser.parse(inserts, filled.schema), filled)
     else panic("the keys are all different")
   filled.apply(changes)
   filled
