@@ -1,19 +1,21 @@
 // Compares the engine with a slow model that's written from the spec. The model has no parser, no
 // marks and no stored differences: it works out every proposal again after every step.
+import bytes
 import random
 import ./conflicts
-import ./effects { Change }
-import ./engine { Engine }
-import ./preview { Preview }
-import ./proposal { Request }
+import ./differences { RowDifference }
+import ./effects { Effects, RowId }
+import ./engine { Engine, Quorum }
+import ./events { Event }
+import ./plain { Rows }
+import ./preview { Failure, Preview }
+import ./proposal { Proposal, Request }
 import ./samples { clerk }
-import ./database { Column }
-import ./events
-import ./script
+import ./sketches { Filter, Formula, Sketch }
 
 type Small = Int where 0 <= it <= 2
 
-// Each kind of script, on a table of (id, group, cost).
+// Seven kinds of script that often collide in one table, and any other script.
 type Job =
   | add(id: Small, group: Small)
   | add_next(group: Small)
@@ -22,175 +24,153 @@ type Job =
   | drop(group: Small, cost: Small)
   | raise_within_budget(group: Small)
   | gather_cheaper_than(id: Small)
+  | fill(seed: u32)
+  | drawn(seed: u32)
 
-fn Job.source(self) -> Text {
-  match self {
-    :add(id, group) => "insert into t values ({id}, {group}, 1)"
-    :add_next(group) =>
-      "insert into t values ((select count(*) from t where group = {group}) + 2, {group}, 0)"
-    :move(from, to) => "update t set group = {to} where group = {from}"
-    :price(id, cost) => "update t set cost = {cost} where id = {id}"
-    :drop(group, cost) => "delete from t where not (group <> {group} or cost < {cost})"
-    :raise_within_budget(group) =>
-      "update t set cost = cost + 1 where group = {group}; require (select sum(cost) from t) <= 5"
-    :gather_cheaper_than(id) =>
-      "update t set group = 0 where group > 0 and cost < (select cost from t where id = {id})"
-  }
+const id_column: Size = 0
+const group_column: Size = 1
+const cost_column: Size = 2
+
+fn number(value: Int) -> Formula { :literal(:int(value)) }
+
+fn cell_is(column: Size, symbol: Str, value: Int) -> Filter {
+  :compare(:column(column), symbol, number(value))
 }
 
-data Item { group: Int, cost: Int }
-type Items = Map<Int, Item>
+fn in_group(group: Int) -> Filter { cell_is(group_column, "=", group) }
 
-fn next_id(items: Items, group: Int) -> Int { items.count((_, item) => item.group == group) + 2 }
-
-// Returns the table that the job would leave, or none if it would fail.
-fn Job.result_on(self, items: Items) -> Items? {
-  var after = copy items
+fn Job.sketch(self) -> Sketch {
   match self {
-    :add(id, group) => if after.put(id, Item { group, cost: 1 }) is not none { return none }
+    :add(id, group) => [:insert(:items, [[number(id), number(group), number(1)]])]
     :add_next(group) => {
-      id = next_id(items, group)
-      if after.put(id, Item { group, cost: 0 }) is not none { return none }
+      id = Formula.plus(:query(:count, :items, in_group(group)), number(2))
+      [:insert(:items, [[id, number(group), number(0)]])]
     }
-    :move(from, to) => for id, item in items {
-      if item.group == from { after[id].group = to }
+    :move(from, to) => [:update(:items, [(group_column, number(to))], in_group(from))]
+    :price(id, cost) => [
+      :update(:items, [(cost_column, number(cost))], cell_is(id_column, "=", id)),
+    ]
+    :drop(group, cost) => {
+      spared = Filter.either(cell_is(group_column, "<>", group), cell_is(cost_column, "<", cost))
+      [:delete(:items, :negated(spared))]
     }
-    :price(id, cost) => if items.has(id) { after[id].cost = cost }
-    :drop(group, cost) => after.retain((_, item) => item.group != group or item.cost < cost)
-    :raise_within_budget(group) => {
-      for id, item in items {
-        if item.group == group { after[id].cost += 1 }
-      }
-
-      if after.values().sum(item => item.cost) > 5 { return none }
+    :raise_within_budget(group) => [
+      :update(:items, [(cost_column, :plus(:column(cost_column), number(1)))], in_group(group)),
+      :demand(:compare(:query(:sum(cost_column), :items, :all_rows), "<=", number(5))),
+    ]
+    :gather_cheaper_than(id) => {
+      limit = Formula.query(:single(cost_column), :items, cell_is(id_column, "=", id))
+      cheaper =
+        Filter.both(cell_is(group_column, ">", 0), :compare(:column(cost_column), "<", limit))
+      [:update(:items, [(group_column, number(0))], cheaper)]
     }
-    :gather_cheaper_than(other) => {
-      limit = try items.get(other)
-      for id, item in items {
-        if item.group > 0 and item.cost < limit.cost { after[id].group = 0 }
-      }
+    :fill(seed) | :drawn(seed) => {
+      var rng = random.new(seed)
+      if self is :fill(_) { sketches.draw_first_rows(edit rng) } else { sketches.draw(edit rng) }
     }
   }
-
-  after
-}
-
-// What an approver sees of each row.
-type Seen = Map<Int, Text>
-
-fn Job.seen_on(self, items: Items) -> Seen? {
-  after = try @result_on(items)
-  var seen: Seen = Map()
-  for id, now in after {
-    if not items.has(id) { seen[id] = "insert {now.group} {now.cost}" }
-  }
-
-  for id, was in items {
-    now = after.get(id) else {
-      seen[id] = "delete {was.group} {was.cost}"
-      continue
-    }
-
-    if self is :move(from, _) and was.group == from { seen[id] = "" }
-    if self is :price(priced, _) and id == priced { seen[id] = "" }
-    if was.group != now.group { seen[id] = "1: {was.group} to {now.group}" }
-    if was.cost != now.cost { seen[id] = "2: {was.cost} to {now.cost}" }
-  }
-
-  seen
 }
 
 type Name = ann | bob | cy | dee
 
-// Ann is the author of every proposal.
-data Parked { job: Job, revisions: List<Seen?>, signers: Set<Name> = Set() }
+data Parked { sketch: Sketch, author: Name, revisions: List<Preview>, signers: Set<Text> = Set() }
 
-fn Parked.seen(self) -> Seen? { @revisions[@revisions.size - 1] }
+fn Parked.shown(self) -> Preview { @revisions[@revisions.size - 1] }
 
 // `nth` picks among the pending proposals.
 type Step =
   | exec(Job)
-  | propose(Job)
+  | propose(Job, Name)
   | approve(nth: u8, Name, is_late: Bool)
-  | commit(nth: u8)
-  | withdraw(nth: u8)
+  | commit(nth: u8, Name)
+  | withdraw(nth: u8, Name)
 
-type Pair { real: Engine, items: Items = Map(), parked: Map<Int, Parked> = Map(), last_id: Int = 0 }
+type Pair {
+  real: Engine,
+  replayed: Engine,  // This sees only what the real one would have put in its journal.
+  quorum: Int,
+  rows: Rows = Map(),
+  parked: Map<Int, Parked> = Map(),
+  last_id: Int = 0,
+  commit_count: Int = 0,
+}
 
-fn Pair.new() -> Pair {
-  var real = Engine.new(2)
-  _ = real.record(real.create_table("t", ["id", "group", "cost"].map(name => Column {
-    name,
-    kind: :int,
-  })))
+fn Pair.new(quorum: Quorum) -> Pair {
+  var pair = Pair { real: Engine.new(quorum), replayed: Engine.new(quorum), quorum }
+  for one in sketches.Table.all {
+    expect pair.accepts(real => real.create_table(one.name, one.columns()))
+  }
 
-  Pair { real }
+  pair
 }
 
 fn Pair.pick(self, nth: u8) -> Int {
   if @parked.is_empty() { @last_id } else { @parked.key_at(Int(nth) % @parked.size) }
 }
 
-fn Pair.accepts<E>(edit self, decide: fn(Engine) -> events.Event fails E) -> Bool {
+fn Pair.accepts<E>(edit self, decide: fn(Engine) -> Event fails E) -> Bool {
   event = decide(@real) catch _ { return false }
-  _ = @real.record(event)
+  for saved in @real.record(event) {
+    @replayed.apply(bytes.try_decode<Event>(bytes.encode(saved)) else panic("an event reads back"))
+  }
+
   true
 }
 
 fn Pair.take_step(edit self, step: Step) {
   match step {
     :exec(job) => {
-      after = job.result_on(@items)
-      expect @accepts(real => real.execute(job.source(), clerk("dee"))) == (after is not none)
-      if after is some(items) { @items = items }
+      sketch = job.sketch()
+      works = plain.run(sketch, @rows).shown is :changes(_)
+      expect @accepts(real => real.execute(sketches.source(sketch), clerk("dee"))) == works
+      if works { @commit_in_model(sketch) }
     }
-    :propose(job) => {
-      seen = job.seen_on(@items)
-      request = Request { title: "A change", source: job.source(), author: clerk("Ann") }
-      expect @accepts(real => real.propose(request)) == (seen is not none)
-      if seen is none { return }
+    :propose(job, author) => {
+      sketch = job.sketch()
+      shown = plain.run(sketch, @rows).shown
+      request = Request {
+        title: "A change",
+        source: sketches.source(sketch),
+        author: clerk(author.name),
+      }
+
+      expect @accepts(real => real.propose(request)) == (shown is :changes(_))
+      if shown is :blocked(_) { return }
       @last_id += 1
-      @parked[@last_id] = Parked { job, revisions: [seen] }
+      @parked[@last_id] = Parked { sketch, author, revisions: [shown] }
     }
     :approve(nth, name, is_late) => {
       id = @pick(nth)
       revision = (@parked.get(id) else return).revisions.size - if is_late { 1 } else { 0 }
       is_allowed = not is_late
-        and name != :ann
-        and @parked[id].seen() is not none
-        and not @parked[id].signers.has(name)
+        and name != @parked[id].author
+        and @parked[id].shown() is :changes(_)
+        and not @parked[id].signers.has(name.name)
       expect @accepts(real => real.approve(id, revision, clerk(name.name))) == is_allowed
-      if is_allowed { @parked[id].signers.add(name) }
+      if is_allowed { @parked[id].signers.add(name.name) }
     }
-    :commit(nth) => {
+    :commit(nth, name) => {
       id = @pick(nth)
-      is_allowed = @parked.get(id) is some(parked) and parked.signers.size >= 2
-      expect @accepts(real => real.commit(id, clerk("Ann"))) == is_allowed
-      if not is_allowed { return }
-      @items = @parked[id].job.result_on(@items) else panic("an approved job works")
-      @parked.swap_remove(id)
+      is_allowed = @parked.get(id) is some(parked) and parked.signers.size >= @quorum
+      expect @accepts(real => real.commit(id, clerk(name.name))) == is_allowed
+      if is_allowed and @parked.swap_remove(id) is some(closed) { @commit_in_model(closed.sketch) }
     }
-    :withdraw(nth) => {
+    :withdraw(nth, name) => {
       id = @pick(nth)
-      expect @accepts(real => real.withdraw(id, clerk("Ann"))) == @parked.has(id)
-      @parked.swap_remove(id)
+      is_allowed = @parked.get(id)?.author == name
+      expect @accepts(real => real.withdraw(id, clerk(name.name))) == is_allowed
+      if is_allowed { @parked.swap_remove(id) }
     }
   }
 }
 
-// Failing for another reason is a new revision too. Only this job has more than one.
-fn Job.wants_another_id(self, before: Items, after: Items) -> Bool {
-  self is :add_next(group) and next_id(before, group) != next_id(after, group)
-}
-
-fn Pair.rerun_model(edit self, before: Items) {
+fn Pair.commit_in_model(edit self, sketch: Sketch) {
+  @rows = plain.run(sketch, @rows).rows
+  @commit_count += 1
   for id in @parked.keys() {
-    seen = @parked[id].job.seen_on(@items)
-    if seen == @parked[id].seen() and not @parked[id].job.wants_another_id(before, @items) {
-      continue
-    }
-
-    @parked[id].revisions.push(seen)
+    shown = plain.run(@parked[id].sketch, @rows).shown
+    if shown == @parked[id].shown() { continue }
+    @parked[id].revisions.push(shown)
     @parked[id].signers = Set()
   }
 }
@@ -198,74 +178,96 @@ fn Pair.rerun_model(edit self, before: Items) {
 fn Pair.model_conflicts(self) -> List<(Int, Int)> {
   var found = List<(Int, Int)>()
   for first, spoiler in @parked {
-    after = spoiler.job.result_on(@items) else continue
+    after = plain.run(spoiler.sketch, @rows).rows
     for second, other in @parked {
-      if first != second and other.seen() is not none and other.job.seen_on(after) != other.seen() {
-        found.push((first, second))
-      }
+      if first == second or other.shown() is :blocked(_) { continue }
+      if plain.run(other.sketch, after).shown != other.shown() { found.push((first, second)) }
     }
   }
 
   found.sorted()
 }
 
-fn seen_in(shown: Preview) -> Seen? {
-  :changes(changes) = shown else return none
-  Map.of_pairs(changes.map((id, change) => (script.as_number(id.key), describe(change))))
-}
-
-fn describe(change: Change) -> Text {
-  match change {
-    :insert(row) => "insert {row[1].literal()} {row[2].literal()}"
-    :delete(row) => "delete {row[1].literal()} {row[2].literal()}"
-    :update(cells) => cells
-      .map((column, cell) => "{column}: {cell.from.literal()} to {cell.to.literal()}")
-      .join(", ")
-  }
+fn Pair.real_conflicts(self, ids: [Int]) -> List<(Int, Int)> {
+  conflicts.involving(ids, @real).map(found => (found.spoiler, found.spoiled))
 }
 
 fn Pair.expect_agreement(self) {
-  rows = @real.database.rows["t"].map((_, row) => row.map(cell => script.as_number(cell)))
-  expect Map.of(rows, row => (row[0], Item { group: row[1], cost: row[2] })) == @items
+  var rows: Rows = Map()
+  for table_name, by_key in @real.database.rows {
+    for key, row in by_key { rows[RowId { table_name, key }] = row }
+  }
+
+  expect (rows, @real.commit_count) == (@rows, @commit_count)
   expect @real.pending.keys() == @parked.keys().sorted()
-  expect conflicts.involving(@parked.keys(), @real).map(found => (found.spoiler, found.spoiled))
-    == @model_conflicts()
+  expect @replayed == @real
 
+  pairs = @model_conflicts()
+  expect @real_conflicts(@parked.keys()) == pairs
   for id, parked in @parked {
-    real = @real.pending[id]
-    expect seen_in(real.preview) == parked.seen()
-    expect (real.revision, real.approvals().size) == (parked.revisions.size, parked.signers.size)
-
-    now: Seen = parked.seen() else Map()
-    for index, earlier in parked.revisions {
-      was: Seen = earlier else Map()
-      difference = real.difference_since(index + 1) else panic("the revision exists")
-      expect Set.of(difference.rows.map((row, _) => script.as_number(row.key)))
-        == Set.of((was.keys() + now.keys()).filter(key => was.get(key) != now.get(key)))
-    }
+    expect @real_conflicts([id]) == pairs.filter(((first, second)) => id == first or id == second)
+    parked.expect_agreement(@real.pending[id])
   }
 }
 
-fn check_history(steps: [Step]) {
-  var pair = Pair.new()
-  for step in steps {
-    before = copy pair.items
-    pair.take_step(step)
-    pair.rerun_model(before)
-    pair.expect_agreement()
+fn Parked.expect_agreement(self, real: Proposal) {
+  expect (real.preview, real.revision) == (@shown(), @revisions.size)
+  expect real.approvals().map(given => given.stamp.by.name).sorted() == @signers.keys().sorted()
+
+  (now, now_blocked) = parts_of(@shown())
+  for index, earlier in @revisions {
+    (was, was_blocked) = parts_of(earlier)
+    ids = (was.keys() + now.keys()).filter(id => was.get(id) != now.get(id))
+    rows = Map.of(ids, id => (id, RowDifference { was: was.get(id), now: now.get(id) }))
+    expect real.difference_since(index + 1)
+      == differences.Difference { was_blocked, now_blocked, rows }
   }
 }
 
-test "the engine agrees with the model" (steps: List<Step>) { check_history(steps) }
+fn parts_of(shown: Preview) -> (Effects, Failure?) {
+  match shown {
+    :changes(changes) => (changes, none)
+    :blocked(failure) => (Map(), failure)
+  }
+}
+
+fn Pair.check(edit self, step: Step) {
+  @take_step(step)
+  @expect_agreement()
+}
+
+type SmallQuorum = Int where 1 <= it <= 3
+
+test "the engine agrees with the model" (quorum: SmallQuorum, steps: List<Step>) {
+  var pair = Pair.new(quorum)
+  for step in steps { pair.check(step) }
+}
 
 // Generated histories are short, and seldom gather two sign-offs before a commit.
 test "the engine agrees with the model over long histories with many approvals" {
-  var rng = random.new(each(0..40))
-  check_history(List.filled_by(300, _ => random_step(edit rng)))
+  set_time_limit(120s)
+  var rng = random.new(each(0..40)), pair = Pair.new(2)
+  for _ in 0..300 {
+    job = colliding_job(edit rng)
+    pair.check(pair.random_step(edit rng, job))
+  }
 }
 
-fn random_step(edit rng: random.Rng) -> Step {
-  (a, b, nth) = (rng.below(3), rng.below(3), u8(rng.below(2)))
+test "the engine agrees with the model over histories of any scripts" (
+  seed: u32,
+  quorum: SmallQuorum,
+) {
+  set_time_limit(120s)
+  var rng = random.new(seed), pair = Pair.new(quorum)
+  pair.check(:exec(:fill(seed)))
+  for _ in 0..60 {
+    job = Job.drawn(u32(rng.below(1 << 32)))
+    pair.check(pair.random_step(edit rng, job))
+  }
+}
+
+fn colliding_job(edit rng: random.Rng) -> Job {
+  (a, b) = (rng.below(3), rng.below(3))
   jobs: List<Job> = [
     :add(a, b),
     :add_next(a),
@@ -275,12 +277,18 @@ fn random_step(edit rng: random.Rng) -> Step {
     :raise_within_budget(a),
     :gather_cheaper_than(a),
   ]
-  job = jobs[rng.below(jobs.size)]
-  match rng.below(20) {
+  sketches.one_of(edit rng, jobs)
+}
+
+fn Pair.random_step(self, edit rng: random.Rng, job: Job) -> Step {
+  nth = u8(rng.below(2))
+  name = sketches.one_of(edit rng, Name.all)
+  match rng.below(21) {
     0..=3 => :exec(job)
-    4..=6 => :propose(job)
-    7..=15 => :approve(nth, Name.all[rng.below(4)], rng.below(10) == 0)
-    16..=18 => :commit(nth)
-    else => :withdraw(nth)
+    4..=6 => :propose(job, name)
+    7..=15 => :approve(nth, name, rng.below(10) == 0)
+    16..=18 => :commit(nth, name)
+    19 => :withdraw(nth, name)
+    else => :withdraw(nth, @parked.get(@pick(nth))?.author else name)
   }
 }

@@ -57,8 +57,9 @@ fn Workspace.perform(edit self, statement: Statement) {
       @rows.swap_remove(id)
       @touched.add(id)
     }
-    :demand(filter) =>
-      if not passes(with_answers(filter, @rows), []) { fail Obstacle.unmet_requirement }
+    :demand(filter) => if not passes(with_answers(filter, @rows), []) {
+      fail Obstacle.unmet_requirement
+    }
   }
 }
 

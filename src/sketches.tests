@@ -127,8 +127,12 @@ fn draw_statement(edit rng: Rng) -> Statement {
       }))
     }
     4..=6 => {
-      assigned: List<Size> =
-        if columns.size == 2 { [1] } else { one_of<List<Size>>(edit rng, [[1], [2], [2, 1]]) }
+      assigned: List<Size> = if columns.size == 2 {
+        [1]
+      } else {
+        one_of<List<Size>>(edit rng, [[1], [2], [2, 1]])
+      }
+
       assignments =
         assigned.map(column => (column, draw_formula(edit rng, columns[column].kind, columns, 2)))
       :update(target, assignments, draw_clause(edit rng, columns, 2))
@@ -159,7 +163,11 @@ fn draw_comparison(edit rng: Rng, scope: [Column], depth: Int) -> Filter {
   kind = if is_on_key { scope[0].kind } else { one_of(edit rng, Kind.all) }
   left: Formula = if is_on_key { :column(0) } else { draw_formula(edit rng, kind, scope, depth) }
   symbol = one_of<Text>(edit rng, ["=", "=", "=", "<>", "<", "<=", ">", ">="])
-  :compare(draw_addends(edit rng, left, kind, scope, depth), symbol, draw_formula(edit rng, kind, scope, depth))
+  :compare(
+    draw_addends(edit rng, left, kind, scope, depth),
+    symbol,
+    draw_formula(edit rng, kind, scope, depth),
+  )
 }
 
 fn draw_formula(edit rng: Rng, kind: Kind, scope: [Column], depth: Int) -> Formula {
@@ -167,7 +175,13 @@ fn draw_formula(edit rng: Rng, kind: Kind, scope: [Column], depth: Int) -> Formu
   draw_addends(edit rng, first, kind, scope, depth)
 }
 
-fn draw_addends(edit rng: Rng, take first: Formula, kind: Kind, scope: [Column], depth: Int) -> Formula {
+fn draw_addends(
+  edit rng: Rng,
+  take first: Formula,
+  kind: Kind,
+  scope: [Column],
+  depth: Int,
+) -> Formula {
   var sum = first
   while kind == :int and rng.below(5) == 0 {
     term = draw_term(edit rng, kind, scope, depth)
@@ -185,10 +199,13 @@ fn draw_term(edit rng: Rng, kind: Kind, scope: [Column], depth: Int) -> Formula 
 }
 
 fn draw_query(edit rng: Rng, kind: Kind, depth: Int) -> Formula {
-  target = one_of(edit rng, Table.all.filter(one => not positions_of(kind, one.columns()).is_empty()))
+  target =
+    one_of(edit rng, Table.all.filter(one => not positions_of(kind, one.columns()).is_empty()))
   scope = target.columns()
   column = one_of(edit rng, positions_of(kind, scope))
-  selected: Selected = if kind == :text { :single(column) } else {
+  selected: Selected = if kind == :text {
+    :single(column)
+  } else {
     one_of<Selected>(edit rng, [:count, :sum(column), :single(column)])
   }
 
