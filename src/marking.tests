@@ -1,7 +1,9 @@
+import random
 import ./parser
 import ./preview
 import ./samples { move_open_items }
 import ./script { Comparison, Term }
+import ./sketches
 
 fn is_marked(proposed: Str, committed: Str) -> Bool {
   council = samples.council()
@@ -32,6 +34,28 @@ test "an insert is marked by its key" {
   expect is_marked(
     "insert into items values ((select count(*) from committees) + 3, '', '', 0)",
     add_fifth,
+  )
+}
+
+test "an insert is marked if a query could give it a text key that changes" {
+  expect is_marked(
+    "insert into committees values ((select status from items where id = 1), 0)",
+    "insert into committees values ('open', 0)",
+  )
+}
+
+test "a commit marks scripts on each table that it changes" {
+  expect is_marked(
+    "delete from {each("items", "committees")}",
+    "update items set cost = 0; update committees set budget = 0",
+  )
+}
+
+test "a condition on the key is marked by every row that meets it" {
+  expect is_marked("delete from items where id = 1 + 1", "delete from items where id = 2")
+  expect is_marked(
+    "delete from committees where name >= 'parks'",
+    "delete from committees where name = 'roads'",
   )
 }
 
@@ -84,5 +108,23 @@ test "a row that some answers would select is always marked" (shape: Shape) {
     if states.any(answers => selection.condition.holds(row, answers)) {
       expect Footprint.new(changes, samples.empty_council()).may_be_in(selection)
     }
+  }
+}
+
+test "any commit that changes a script's preview marks it" (seed: u32) {
+  var rng = random.new(seed)
+  before = samples.filled_by(sketches.draw_first_rows(edit rng))
+  sources = List.filled_by(20, _ => sketches.source(sketches.draw(edit rng)))
+  scripts = Map.of(sources, source => (source, parser.parse(source, before.schema)))
+  for committed, committed_steps in scripts {
+    :changes(changes) = preview.run(committed_steps, before) else continue
+    footprint = Footprint.new(changes, before)
+    var after = copy before
+    after.apply(changes)
+    missed = scripts.filter((_, steps) => {
+      not footprint.may_affect(steps) and preview.run(steps, after) != preview.run(steps, before)
+    })
+
+    expect (committed, missed.keys()) == (committed, [])
   }
 }
