@@ -76,6 +76,14 @@ pub fn Engine.approve(self, id: Int, revision: Int, stamp: Stamp) -> Event {
       and signed.request.author.by.key != stamp.by.key
   }
 
+  // Any colleague can sign the current revision, once, unless it's blocked.
+  claim succeeds
+    == (@pending.get(id) is some(signed)
+      and signed.revision == revision
+      and signed.preview is :changes(_)
+      and signed.request.author.by.key != stamp.by.key
+      and not signed.is_signed_by(stamp.by))
+
   parked = @find(id)
   if parked.is_by(stamp.by) { fail Refusal.own_proposal }
   if revision != parked.revision { fail Refusal.other_revision(parked.revision) }

@@ -28,11 +28,16 @@ pub type Proposal {
   claim every method {
     @revision > old @revision or (@revision == old @revision and identical(@preview, old @preview))
   }
+  // Its script and its author never change.
+  claim every method { @request == old @request }
 
 pub Proposal is Bytes
 pub Proposal is Equal
 
 pub fn Proposal.new(take request: Request, take preview: Preview) -> Proposal {
+  claim result.request == request and identical(result.preview, preview)
+  claim result.revision == 1 and result.sign_offs.is_empty()
+
   Proposal { request, preview }
 }
 
@@ -40,6 +45,14 @@ pub fn Proposal.new(take request: Request, take preview: Preview) -> Proposal {
 pub fn Proposal.approvals(self) -> List<SignOff> {
   claim every sign_off in result {
     sign_off.revision == @revision and sign_off.stamp.by.key != @request.author.by.key
+  }
+
+  // It has every sign-off that was given for this revision, and no other, and nobody's twice.
+  claim every _, given in @sign_offs { result.has(given) == (given.revision == @revision) }
+  claim every sign_off in result { @sign_offs.get(sign_off.stamp.by.key) == sign_off }
+  claim result.size == @sign_offs.values().count(given => given.revision == @revision)
+  claim every later in 0..result.size {
+    every earlier in 0..later { result[earlier].stamp.by.key != result[later].stamp.by.key }
   }
 
   @sign_offs.values().filter(sign_off => sign_off.revision == @revision)
@@ -51,8 +64,30 @@ pub fn Proposal.last_signed_by(self, person: Person) -> Int? {
   @sign_offs.get(person.key)?.revision
 }
 
+// Whether this person has a sign-off that counts.
+pub spec fn Proposal.is_signed_by(self, person: Person) -> Bool {
+  @sign_offs.get(person.key) is some(given) and given.revision == @revision
+}
+
+// Whether this is `earlier` with one sign-off for its revision, and with nothing else changed.
+pub spec fn Proposal.adds_sign_off(self, earlier: Proposal, stamp: Stamp) -> Bool {
+  @sign_offs.get(stamp.by.key) == SignOff { stamp, revision: earlier.revision }
+    and (every key: Text {
+      key == stamp.by.key or @sign_offs.get(key) == earlier.sign_offs.get(key)
+    })
+    and identical(
+      (@request, @preview, @history),
+      (earlier.request, earlier.preview, earlier.history),
+    )
+}
+
 pub fn Proposal.sign(edit self, stamp: Stamp) {
   require not @is_by(stamp.by)
+  claim @adds_sign_off(old self, stamp)
+
+  // Signing counts once, however often it's done.
+  claim @approvals().size
+    == (old self).approvals().size + if (old self).is_signed_by(stamp.by) { 0 } else { 1 }
 
   @sign_offs[stamp.by.key] = SignOff { stamp, revision: @revision }
 }
