@@ -59,11 +59,28 @@ pub fn Engine.create_table(self, name: Str, columns: [Column]) -> Event {
 
 // Commits a script directly, as work that needs no approval.
 pub fn Engine.execute(self, source: Str, stamp: Stamp) -> Event {
+  // It commits whenever its script works, whatever is pending, and closes no proposal.
+  claim succeeds == works_on(source, @database)
+  claim if succeeds {
+    result is :committed(commit)
+      and commit.number == @commit_count + 1
+      and commit.stamp == stamp
+      and commit.origin == :direct(source)
+      and has_effects(source, @database, commit.changes)
+  }
+
   changes = @effects_of(source)
   :committed(Commit { number: @commit_count + 1, stamp, origin: :direct(source), changes })
 }
 
 pub fn Engine.propose(self, request: Request) -> Event {
+  claim succeeds == works_on(request.source, @database)
+  claim if succeeds {
+    result is :proposed(_, asked, changes)
+      and asked == request
+      and has_effects(request.source, @database, changes)
+  }
+
   :proposed(@pending.size + @endings.size + 1, request, @effects_of(request.source))
 }
 
@@ -102,6 +119,20 @@ pub fn Engine.commit(self, id: Int, stamp: Stamp) -> Event {
       and signed.sign_offs.values().count(given => given.revision == signed.revision) >= @quorum
   }
 
+  // The commit names this proposal, which closes it, and has the sign-offs that counted, for the
+  // log.
+  claim if succeeds {
+    result is :committed(commit)
+      and commit.number == @commit_count + 1
+      and commit.stamp == stamp
+      and @pending.get(id) is some(signed)
+      and commit.origin is :approved(named)
+      and named.id == id
+      and named.request == signed.request
+      and named.revision == signed.revision
+      and named.sign_offs == signed.approvals()
+  }
+
   // With those sign-offs, all that decides it is whether a rerun gives the same preview.
   claim if @pending.get(id) is some(signed) and signed.approvals().size >= @quorum {
     succeeds == (signed.preview is :changes(_) and signed.rerun(@database) == signed.preview)
@@ -121,6 +152,10 @@ pub fn Engine.commit(self, id: Int, stamp: Stamp) -> Event {
 }
 
 pub fn Engine.withdraw(self, id: Int, stamp: Stamp) -> Event {
+  claim succeeds
+    == (@pending.get(id) is some(parked) and parked.request.author.by.key == stamp.by.key)
+  claim if succeeds { result == :withdrawn(id, stamp) }
+
   if not @find(id).is_by(stamp.by) { fail Refusal.not_the_author }
   :withdrawn(id, stamp)
 }
@@ -129,6 +164,16 @@ pub fn Engine.find(self, id: Int) -> read Proposal {
   if @pending.get(id) is some(parked) { return parked }
   if @endings.get(id) is some(ending) { fail Refusal.closed(ending) }
   fail Refusal.no_such_proposal
+}
+
+spec fn works_on(source: Str, snapshot: Database) -> Bool {
+  steps = parser.parse(source, snapshot.schema) catch _ { return false }
+  preview.run(steps, snapshot) is :changes(_)
+}
+
+spec fn has_effects(source: Str, snapshot: Database, changes: Effects) -> Bool {
+  steps = parser.parse(source, snapshot.schema) catch _ { return false }
+  preview.run(steps, snapshot) == :changes(changes)
 }
 
 fn Engine.effects_of(self, source: Str) -> Effects {
