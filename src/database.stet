@@ -33,10 +33,22 @@ pub fn Database.row(self, id: RowId) -> Row? {
   rows.get(id.key)
 }
 
+// Whether the listed rows have changed as it says since `earlier`, and no others have.
+pub spec fn Database.differs_by(self, changes: Effects, earlier: Database) -> Bool {
+  every id: RowId {
+    if changes.get(id) is some(change) {
+      change.turns(earlier.row(id), @row(id))
+    } else {
+      @row(id) == earlier.row(id)
+    }
+  }
+}
+
 pub fn Database.apply(edit self, changes: Effects) {
   // The listed rows change as it says, and no others do.
   claim every id: RowId { changes.has(id) or @row(id) == (old self).row(id) }
   claim every id, change in changes { @row(id) == change.applied_to((old self).row(id)) }
+  claim @differs_by(changes, old self)
 
   for id, change in changes { @set_row(id, change.applied_to(@row(id))) }
 }

@@ -17,13 +17,47 @@ pub fn in_order(ids: [RowId]) -> List<RowId> {
   ids.sorted_by(id => (id.table_name[..], id.key.sort_key()))
 }
 
+// Whether the change is true to this state of its row: an insert overwrites nothing, a delete shows
+// all that's lost, and an update shows each cell's real value.
+pub spec fn Change.starts_from(self, before: Row?) -> Bool {
+  match self {
+    :insert(_) => before is none
+    :delete(row) => before == row
+    :update(cells) => before is some(was)
+      and every column, cell in cells { was.get(column) == cell.from and cell.from != cell.to }
+  }
+}
+
+// Whether the row ends up as the change says. An update leaves the row's other cells alone.
+pub spec fn Change.turns(self, before: Row?, after: Row?) -> Bool {
+  match self {
+    :insert(row) => after == row
+    :delete(_) => after is none
+    :update(cells) => before is some(was)
+      and after is some(now)
+      and now.size == was.size
+      and every column in 0..was.size {
+        now[column] == if cells.has(column) { cells[column].to } else { was[column] }
+      }
+  }
+}
+
 // Returns the change from one state of a row to another, where none is a row that isn't there.
 pub fn change_between(before: Row?, after: Row?) -> Change? {
+  require if before is some(row) and after is some(other) { row.size == other.size }
+  claim (result is none) == (before is none and after is none)
+  claim if result is some(change) { change.starts_from(before) and change.turns(before, after) }
+
   was = before else return :insert(try after)
   now = after else return :delete(was)
 
   var cells = Map<Size, CellChange>()
   for column, from in was {
+    invariant every done in 0..column { cells.has(done) or was[done] == now[done] }
+    invariant every at, cell in cells {
+      was.get(at) == cell.from and now.get(at) == cell.to and cell.from != cell.to
+    }
+
     if from != now[column] { cells[column] = CellChange { from, to: now[column] } }
   }
 
@@ -31,6 +65,8 @@ pub fn change_between(before: Row?, after: Row?) -> Change? {
 }
 
 pub fn Change.applied_to(self, before: Row?) -> Row? {
+  claim @turns(before, result)
+
   match self {
     :insert(row) => row
     :delete(_) => none

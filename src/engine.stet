@@ -196,6 +196,17 @@ fn Engine.marked_by(self, changes: Effects) -> List<Int> {
 // Applies a new event, and brings the previews up to date. Returns all that happened, which has to
 // be saved as one change: a preview that lagged could miss effects that change and change back.
 pub fn Engine.record(edit self, event: Event) -> List<Event> {
+  // A commit makes its changes and no others, and closes no proposal but its own.
+  claim if event is :committed(commit) { @database.differs_by(commit.changes, old @database) }
+  claim if event is :committed(commit) {
+    every id, _ in old @pending {
+      @pending.has(id) != (commit.origin is :approved(approval) and approval.id == id)
+    }
+  }
+
+  // Nothing else that's done with a proposal touches the tables.
+  claim event is :committed(_) | :table_created(_, _) or identical(@database, old @database)
+
   // A commit leaves a proposal and its sign-offs alone if its script still gives the same preview.
   claim if event is :committed(_) {
     every id, now in @pending {
