@@ -37,6 +37,13 @@ pub type Engine {
   pub readonly pending: Map<Int, Proposal> = Map(),  // oldest first
   endings: Map<Int, Ending> = Map(),
 }
+  // A proposal's number is never used again, and one that has ended is never pending.
+  claim every id, _ in @pending { id <= @pending.size + @endings.size and not @endings.has(id) }
+  claim every id, _ in @endings { id <= @pending.size + @endings.size }
+  claim every method {
+    every id, ending in old @endings { @endings.get(id) == ending }
+  }
+  claim every method { @quorum == old @quorum }
 
 pub Engine is Bytes
 pub Engine is Equal
@@ -76,13 +83,16 @@ pub fn Engine.execute(self, source: Str, stamp: Stamp) -> Event {
 pub fn Engine.propose(self, request: Request) -> Event {
   claim succeeds == works_on(request.source, @database)
   claim if succeeds {
-    result is :proposed(_, asked, changes)
+    result is :proposed(id, asked, changes)
+      and not (@pending.has(id) or @endings.has(id))
       and asked == request
       and has_effects(request.source, @database, changes)
   }
 
-  :proposed(@pending.size + @endings.size + 1, request, @effects_of(request.source))
+  :proposed(@next_id(), request, @effects_of(request.source))
 }
+
+fn Engine.next_id(self) -> Int { @pending.size + @endings.size + 1 }
 
 // The approver names the revision that they saw, since another may have replaced it as they read.
 pub fn Engine.approve(self, id: Int, revision: Int, stamp: Stamp) -> Event {
@@ -193,6 +203,12 @@ fn Engine.marked_by(self, changes: Effects) -> List<Int> {
   @pending.keys().filter(id => footprint.may_affect(@pending[id].steps(@database.schema)))
 }
 
+spec fn Engine.keeps_all_but(self, id: Int, earlier: Engine) -> Bool {
+  every other: Int {
+    other == id or identical(@pending.get(other), earlier.pending.get(other))
+  }
+}
+
 // Applies a new event, and brings the previews up to date. Returns all that happened, which has to
 // be saved as one change: a preview that lagged could miss effects that change and change back.
 pub fn Engine.record(edit self, event: Event) -> List<Event> {
@@ -204,8 +220,35 @@ pub fn Engine.record(edit self, event: Event) -> List<Event> {
     }
   }
 
+  claim if event is :committed(commit) {
+    @commit_count == commit.number
+      and if commit.origin is :approved(approval) {
+        @endings.get(approval.id) == :committed(commit.number)
+      }
+  }
+
   // Nothing else that's done with a proposal touches the tables.
   claim event is :committed(_) | :table_created(_, _) or identical(@database, old @database)
+
+  // Proposing, signing and withdrawing do just that, and leave the other proposals alone.
+  claim if event is :proposed(id, request, changes) {
+    not (old @pending).has(id)
+      and identical(@pending.get(id), Proposal.new(request, :changes(changes)))
+      and @keeps_all_but(id, old self)
+  }
+
+  claim if event is :signed(id, stamp) {
+    (old @pending).get(id) is some(was)
+      and @pending.get(id) is some(now)
+      and now.adds_sign_off(was, stamp)
+      and @keeps_all_but(id, old self)
+  }
+
+  claim if event is :withdrawn(id, _) {
+    not @pending.has(id) and @endings.get(id) == :withdrawn and @keeps_all_but(id, old self)
+  }
+
+  claim if event is :table_created(_, _) { identical(@pending, old @pending) }
 
   // A commit leaves a proposal and its sign-offs alone if its script still gives the same preview.
   claim if event is :committed(_) {
@@ -218,25 +261,62 @@ pub fn Engine.record(edit self, event: Event) -> List<Event> {
 
   marked: List<Int> = if event is :committed(commit) { @marked_by(commit.changes) } else { [] }
   @apply(event)
+  spec applied = self
+  prove if event is :committed(_) {
+    every id, now in @pending { identical((old @pending).get(id), now) }
+  }
 
   var happened: List<Event> = [event]
-  spec applied = @pending
-  for id in marked {
-    // The proof can be found without this, but only by a long search.
-    invariant every other, now in @pending {
-      applied.get(other) is some(was)
-        and (identical(now, was)
-          or (was.rerun(@database) != was.preview and now.approvals().is_empty()))
-    }
-
-    parked = @pending.get(id) else continue  // This is the one that was committed.
-    outcome = parked.rerun(@database)
-    finding: Event = if outcome == parked.preview { :confirmed(id) } else { :revised(id, outcome) }
-    @apply(finding)
-    happened.push(finding)
+  happened.append(@rerun_all(marked))
+  prove every id, now in @pending {
+    applied.pending.get(id) is some(was)
+      and (identical(now, was) or now.is_rerun_of(was, @database))
   }
 
   happened
+}
+
+// Returns what each rerun found.
+fn Engine.rerun_all(edit self, ids: [Int]) -> List<Event> {
+  claim identical((@database, @commit_count, @endings), old (@database, @commit_count, @endings))
+  claim if ids.is_empty() { identical(self, old self) }
+  claim every id: Int { @pending.has(id) == (old @pending).has(id) }
+  claim every id, now in @pending {
+    (old @pending).get(id) is some(was)
+      and if ids.has(id) { now.is_rerun_of(was, @database) } else { identical(now, was) }
+  }
+
+  var findings = List<Event>()
+  for at, id in ids {
+    invariant identical(
+      (@database, @commit_count, @endings),
+      old (@database, @commit_count, @endings),
+    )
+    invariant every other: Int { @pending.has(other) == (old @pending).has(other) }
+    invariant every other, now in @pending {
+      (old @pending).get(other) is some(was)
+        and if ids[..at].has(other) { now.is_rerun_of(was, @database) } else { identical(now, was) }
+    }
+
+    // The one that was just committed is no longer pending.
+    if @pending.has(id) { findings.push(@rerun(id)) }
+  }
+
+  findings
+}
+
+fn Engine.rerun(edit self, id: Int) -> Event {
+  claim identical((@database, @commit_count, @endings), old (@database, @commit_count, @endings))
+  claim @keeps_all_but(id, old self)
+  claim (old @pending).get(id) is some(was)
+    and @pending.get(id) is some(now)
+    and now.is_rerun_of(was, @database)
+
+  parked = @pending[id]
+  outcome = parked.rerun(@database)
+  finding: Event = if outcome == parked.preview { :confirmed(id) } else { :revised(id, outcome) }
+  @apply(finding)
+  finding
 }
 
 // Every change goes through here, whether it's new or is being replayed from the journal.
@@ -262,6 +342,13 @@ pub fn Engine.apply(edit self, event: Event) {
     }
   }
 
+  claim if event is :committed(commit) {
+    @commit_count == commit.number
+      and if commit.origin is :approved(approval) {
+        @endings.get(approval.id) == :committed(commit.number)
+      }
+  }
+
   match event {
     :table_created(name, columns) => @database.add_table(name, columns)
     :committed(commit) => {
@@ -269,7 +356,7 @@ pub fn Engine.apply(edit self, event: Event) {
       @commit_count = commit.number
       if commit.origin is :approved(approval) { @close(approval.id, :committed(commit.number)) }
     }
-    :proposed(id, request, changes) => @pending[id] = Proposal.new(request, :changes(changes))
+    :proposed(id, request, changes) => @open(id, Proposal.new(request, :changes(changes)))
     :signed(id, stamp) => @pending[id].sign(stamp)
     :withdrawn(id, _) => @close(id, :withdrawn)
     :confirmed(_) => {}
@@ -277,7 +364,16 @@ pub fn Engine.apply(edit self, event: Event) {
   }
 }
 
+fn Engine.open(edit self, id: Int, take parked: Proposal) {
+  require id == @next_id()
+
+  @pending[id] = parked
+}
+
 fn Engine.close(edit self, id: Int, ending: Ending) {
+  require @pending.has(id)
+  claim not @pending.has(id) and @keeps_all_but(id, old self)
+
   @pending.retain((other, _) => other != id)
   @endings[id] = ending
 }

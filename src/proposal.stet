@@ -100,6 +100,17 @@ pub fn Proposal.rerun(self, snapshot: Database) -> Preview {
   preview.run(@steps(snapshot.schema), snapshot)
 }
 
+// Whether this is what a rerun should make of `earlier`. It's untouched if the preview is the same.
+// Otherwise it has the new preview, as a later revision for which no sign-off counts.
+pub spec fn Proposal.is_rerun_of(self, earlier: Proposal, snapshot: Database) -> Bool {
+  outcome = earlier.rerun(snapshot)
+  if outcome == earlier.preview { return identical(self, earlier) }
+  identical(@preview, outcome)
+    and @request == earlier.request
+    and @revision > earlier.revision
+    and @approvals().is_empty()
+}
+
 // Takes in the result of a rerun.
 pub fn Proposal.revise(edit self, rerun: Preview) {
   claim if rerun == old @preview {
