@@ -37,6 +37,69 @@ pub type Action =
 pub data Step { line: Int, action: Action }
 pub type Script = List<Step>
 
+// These say what expressions mean, for the claims. Unlike the code, they have a result even for a
+// script that's ill typed, so no proof has to trust the parser's checks.
+spec fn Term.meaning(self, row: [Value], answers: [Value]) -> Value? {
+  match self {
+    :literal(value) => value
+    :column(column) => row.get(column)
+    :answer(query) => answers.get(query)
+  }
+}
+
+pub spec fn number_in(value: Value?) -> Int {
+  if value is some(:int(number)) { number } else { 0 }
+}
+
+spec fn are_numbers(addends: [Addend], row: [Value], answers: [Value]) -> Bool {
+  every addend in addends { addend.term.meaning(row, answers) is some(:int(_)) }
+}
+
+spec fn exact_total(addends: [Addend], row: [Value], answers: [Value]) -> Int {
+  addends.sum(addend => {
+    number = number_in(addend.term.meaning(row, answers))
+    if addend.is_subtracted { -number } else { number }
+  })
+}
+
+// It's none if the number is too large for a cell.
+pub spec fn cell_for(number: Int) -> Value? {
+  if Int.min_value() <= number <= Int.max_value() { :int(number) } else { none }
+}
+
+pub spec fn Expression.meaning(self, row: [Value], answers: [Value]) -> Value? {
+  match self {
+    :text(term) => term.meaning(row, answers)
+    :number(addends) => cell_for(exact_total(addends, row, answers))
+  }
+}
+
+spec fn Comparison.accepts(self, is_less: Bool, is_equal: Bool) -> Bool {
+  if is_equal { return self is :at_most | :equal | :at_least }
+  if is_less {
+    self is :less | :at_most | :not_equal
+  } else {
+    self is :greater | :at_least | :not_equal
+  }
+}
+
+pub spec fn Condition.is_met(self, row: [Value], answers: [Value]) -> Bool {
+  match self {
+    :texts(left, comparison, right) => left.meaning(row, answers) is some(:text(a))
+      and right.meaning(row, answers) is some(:text(b))
+      and comparison.accepts(a < b, a == b)
+    :numbers(left, comparison, right) => {
+      (a, b) = (exact_total(left, row, answers), exact_total(right, row, answers))
+      are_numbers(left, row, answers)
+        and are_numbers(right, row, answers)
+        and comparison.accepts(a < b, a == b)
+    }
+    :all_of(parts) => every part in parts { part.is_met(row, answers) }
+    :any_of(parts) => any part in parts { part.is_met(row, answers) }
+    :negated(inner) => not inner.is_met(row, answers)
+  }
+}
+
 fn Term.value(self, row: [Value], answers: [Value]) -> read Value {
   match self {
     :literal(value) => value
@@ -58,6 +121,8 @@ pub fn as_number(value: Value) -> Int {
 // The sum is exact, so testing a condition can't fail. That's what makes a row irrelevant to a
 // script whose conditions it doesn't meet.
 pub fn total(addends: [Addend], row: [Value], answers: [Value]) -> i128 {
+  claim are_numbers(addends, row, answers) and result == exact_total(addends, row, answers)
+
   var sum: i128 = 0
   for addend in addends {
     :int(number) =
@@ -70,6 +135,8 @@ pub fn total(addends: [Addend], row: [Value], answers: [Value]) -> i128 {
 
 // Returns none if the result is a number that's too large for a cell.
 pub fn Expression.value(self, row: [Value], answers: [Value]) -> Value? {
+  claim result == @meaning(row, answers)
+
   match self {
     :text(term) => term.value(row, answers)
     :number(addends) => :int(try Int.of(total(addends, row, answers)))
@@ -88,6 +155,8 @@ fn compare<T: Ordered>(left: T, comparison: Comparison, right: T) -> Bool {
 }
 
 pub fn Condition.holds(self, row: [Value], answers: [Value]) -> Bool {
+  claim result == @is_met(row, answers)
+
   match self {
     :texts(left, comparison, right) =>
       compare(left.as_text(row, answers), comparison, right.as_text(row, answers))
@@ -101,6 +170,15 @@ pub fn Condition.holds(self, row: [Value], answers: [Value]) -> Bool {
 
 // If the condition says `KEY = literal`, one lookup can replace a scan of the table.
 pub fn Condition.only_key(self) -> Value? {
+  // No row with another key meets the condition.
+  claim if result is some(key) {
+    every row: Row {
+      every answers: List<Value> {
+        if @is_met(row, answers) { row.first() == key }
+      }
+    }
+  }
+
   match self {
     :texts(left, :equal, right) => key_in(left, right)
     :numbers([left], :equal, [right]) if not left.is_subtracted and not right.is_subtracted =>
