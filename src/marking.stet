@@ -3,33 +3,77 @@
 // A script reaches a committed row only by selecting it, or by inserting one with the same key. If
 // it would do neither with a row as it was or as it becomes, that row's change can't affect it.
 import ./database { Database }
-import ./effects { Effects }
+import ./effects { Effects, RowId }
 import ./script { Action, Addend, Condition, Expression, Script, Selection }
 import ./values { Row, Value }
 
 // The old and new states of the rows that a commit changes, by table and then by key.
 pub type Footprint { states: Map<Text, Map<Value, List<Row>>> }
 
-pub fn Footprint.new(changes: Effects, before: Database) -> Footprint {
-  var states = Map<Text, Map<Value, List<Row>>>()
-  for id, change in changes {
-    was = before.row(id)
-    now = change.applied_to(was)
-    if was == now { continue }
+pub spec fn Footprint.has(self, id: RowId, row: Row) -> Bool {
+  @states.get(id.table_name) is some(changed)
+    and changed.get(id.key) is some(rows)
+    and rows.has(row)
+}
 
-    edit both = states.get_or_insert(id.table_name, Map()).get_or_insert(id.key, [])
-    if was is some(row) { both.push(row) }
-    if now is some(row) { both.push(row) }
+// Whether it has both states of a row, unless they're the same.
+pub spec fn Footprint.covers(self, id: RowId, was: Row?, now: Row?) -> Bool {
+  was == now
+    or ((if was is some(row) { @has(id, row) }) and (if now is some(row) { @has(id, row) }))
+}
+
+// Whether the action reaches none of these rows, whatever its queries answer.
+pub spec fn Footprint.is_clear_of(self, action: Action) -> Bool {
+  every id: RowId {
+    every row: Row {
+      every answers: List<Value> {
+        if @has(id, row) and row.first() == id.key { not action.reaches(id, row, answers) }
+      }
+    }
+  }
+}
+
+pub fn Footprint.new(changes: Effects, before: Database) -> Footprint {
+  claim every id, change in changes {
+    result.covers(id, before.row(id), change.applied_to(before.row(id)))
   }
 
-  Footprint { states }
+  var footprint = Footprint { states: Map() }
+  for id, change in changes {
+    invariant every done, made in changes {
+      _rest.has(done) or footprint.covers(done, before.row(done), made.applied_to(before.row(done)))
+    }
+
+    was = before.row(id)
+    now = change.applied_to(was)
+    if was != now { footprint.add(id, was, now) }
+  }
+
+  footprint
+}
+
+fn Footprint.add(edit self, id: RowId, take was: Row?, take now: Row?) {
+  claim @covers(id, was, now)
+  claim every other: RowId {
+    every row: Row {
+      if (old self).has(other, row) { @has(other, row) }
+    }
+  }
+
+  edit both = @states.get_or_insert(id.table_name, Map()).get_or_insert(id.key, [])
+  if was is some(row) { both.push(row) }
+  if now is some(row) { both.push(row) }
 }
 
 pub fn Footprint.may_affect(self, steps: Script) -> Bool {
+  claim result or every step in steps { @is_clear_of(step.action) }
+
   steps.any(step => @may_be_reached_by(step.action))
 }
 
 fn Footprint.may_be_reached_by(self, action: Action) -> Bool {
+  claim result or @is_clear_of(action)
+
   match action {
     :insert(table_name, cells) => @may_have_key(table_name, cells[0])
     :update(selection, _) | :delete(selection) | :ask(selection, _) => @may_be_in(selection)
@@ -59,6 +103,8 @@ fn Footprint.may_be_in(self, selection: Selection) -> Bool {
 
 // Whether the condition could come out as `verdict`, when its queries could have any answers.
 fn may_be(verdict: Bool, condition: Condition, row: [Value]) -> Bool {
+  claim result or every answers: List<Value> { condition.is_met(row, answers) != verdict }
+
   match condition {
     :texts(left, _, right) =>
       left is :answer(_) or right is :answer(_) or condition.holds(row, []) == verdict

@@ -1,4 +1,5 @@
 // A script, once its names and types have been checked, and what its expressions mean.
+import ./effects { RowId }
 import ./values { Row, Value }
 
 // `answer(n)` is the result of the script's nth query, counted from 0.
@@ -97,6 +98,23 @@ pub spec fn Condition.is_met(self, row: [Value], answers: [Value]) -> Bool {
     :all_of(parts) => every part in parts { part.is_met(row, answers) }
     :any_of(parts) => any part in parts { part.is_met(row, answers) }
     :negated(inner) => not inner.is_met(row, answers)
+  }
+}
+
+// Here and below, `state` is the row that has this id, or none if there isn't one.
+pub spec fn Selection.selects(self, id: RowId, state: Row?, answers: [Value]) -> Bool {
+  id.table_name == @table_name and state is some(row) and @condition.is_met(row, answers)
+}
+
+// Whether the action would select this row, or insert one with its key.
+pub spec fn Action.reaches(self, id: RowId, state: Row?, answers: [Value]) -> Bool {
+  match self {
+    :insert(table_name, cells) => id.table_name == table_name
+      and cells.first() is some(key)
+      and key.meaning([], answers) == id.key
+    :update(selection, _) | :delete(selection) | :ask(selection, _) =>
+      selection.selects(id, state, answers)
+    :demand(_) => false
   }
 }
 
