@@ -15,6 +15,14 @@ pub type Database {
   pub readonly schema: Schema,
   pub readonly rows: Map<Text, Map<Value, Row>>,  // by table, and then by key
 }
+  // A row is kept under its own key, so a lookup and a scan find the same rows.
+  claim every _, by_key in @rows {
+    every key, row in by_key { row.first() == key }
+  }
+  claim every name, _ in @rows { @schema.has(name) }
+  claim every method {
+    every name, columns in old @schema { @schema.get(name) == columns }
+  }
 
 pub Database is Bytes
 pub Database is Equal
@@ -23,6 +31,7 @@ pub fn Database.new() -> Database { Database { schema: Map(), rows: Map() } }
 
 pub fn Database.add_table(edit self, name: Str, take columns: List<Column>) {
   require not @schema.has(name)
+  claim every id: RowId { @row(id) == (old self).row(id) }
 
   @schema[name] = columns
   @rows[name] = Map()
@@ -59,6 +68,8 @@ pub fn Database.restore(edit self, ids: [RowId], original: Database) {
 }
 
 fn Database.set_row(edit self, id: RowId, take row: Row?) {
+  require if row is some(cells) { cells.first() == id.key }
+
   edit rows = @rows[id.table_name]
   if row is some(cells) { rows[id.key] = cells } else { rows.swap_remove(id.key) }
 }

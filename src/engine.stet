@@ -248,7 +248,10 @@ pub fn Engine.record(edit self, event: Event) -> List<Event> {
     not @pending.has(id) and @endings.get(id) == :withdrawn and @keeps_all_but(id, old self)
   }
 
-  claim if event is :table_created(_, _) { identical(@pending, old @pending) }
+  claim if event is :table_created(_, _) {
+    identical(@pending, old @pending)
+      and every id: RowId { @database.row(id) == (old @database).row(id) }
+  }
 
   // A commit leaves a proposal and its sign-offs alone if its script still gives the same preview.
   claim if event is :committed(_) {
