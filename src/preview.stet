@@ -1,4 +1,6 @@
 // Runs a script on a snapshot, to find out what it would do. The snapshot is only read.
+part proofs/matches
+
 import ./database { Database }
 import ./effects { Effects, RowId }
 import ./script { Action, Condition, Expression, Query, Script, Selection }
@@ -25,6 +27,11 @@ type Transaction {
   written: Map<Text, Map<Value, Row?>> = Map(),  // none for a deleted row
   answers: List<Value> = [],
 }
+  claim every _, own in @written {
+    every key, state in own {
+      if state is some(row) { row.first() == key }
+    }
+  }
 
 fn Transaction.perform(edit self, action: Action) {
   match action {
@@ -55,19 +62,39 @@ fn Transaction.update(edit self, selection: Selection, assignments: Map<Size, Ex
 }
 
 fn Transaction.answer(self, selection: Selection, query: Query) -> Value {
+  claim if succeeds { @gets(result, selection, query) }
+  claim if fails obstacle {
+    @gets(none, selection, query) and obstacle == obstacle_to(query)
+  }
+
+  var seen: Visited = proof_only([])
   match query {
     :count => {
       var count = 0
-      @each_match(selection, _ => count += 1)
+      @each_match(selection, edit seen, _ => {
+        invariant count == seen.size
+
+        count += 1
+      })
+
+      proof gets_from(self, selection, query, Found { rows: seen })
       :int(count)
     }
     :sum(column) => {
       var sum: i128 = 0
-      @each_match(selection, row => sum += script.as_number(row[column]))
+      @each_match(selection, edit seen, row => {
+        invariant sum == column_total(seen, column)
+
+        sum += script.as_number(row[column])
+      })
+
+      proof gets_from(self, selection, query, Found { rows: seen })
       :int(Int.of(sum) else fail Obstacle.number_too_large)
     }
     :single(column) => {
-      [row] = @matches(selection) else fail Obstacle.not_one_row
+      rows = @matches(selection)
+      proof gets_from(self, selection, query, Found { rows })
+      [row] = rows else fail Obstacle.not_one_row
       row[column]
     }
   }
@@ -78,6 +105,8 @@ fn Transaction.evaluate(self, expression: Expression, row: [Value]) -> Value {
 }
 
 fn Transaction.write(edit self, table_name: Str, key: Value, take row: Row?) {
+  require if row is some(cells) { cells.first() == key }
+
   @written.get_or_insert(table_name, Map())[key] = row
 }
 
@@ -87,27 +116,70 @@ fn Transaction.row(self, table_name: Str, key: Value) -> Row? {
 }
 
 fn Transaction.matches(self, selection: Selection) -> List<Row> {
+  claim @finds(selection, result)
+
   var rows = List<Row>()
-  @each_match(selection, row => rows.push(row))
+  var seen: Visited = proof_only([])
+  @each_match(selection, edit seen, row => {
+    invariant rows == seen
+
+    rows.push(row)
+  })
+
   rows
 }
 
+// The rows that have been passed to a closure so far. Only the proofs keep this list.
+type Visited = ProofOnly<List<Row>>
+
 // Rows come in no particular order, so nothing in a preview may depend on it.
-fn Transaction.each_match(self, selection: Selection, visit: fn(Row)) {
+fn Transaction.each_match(self, selection: Selection, edit seen: Visited, visit: fn(Row)) {
+  proved require seen.is_empty()
+  claim @finds(selection, seen)
+
   Selection { table_name, condition } = selection
   if condition.only_key() is some(key) {
-    if @row(table_name, key) is some(row) and condition.holds(row, @answers) { visit(row) }
+    if @row(table_name, key) is some(row) and condition.holds(row, @answers) {
+      visit(row)
+      seen = proof_only(seen + [row])
+    }
+
     return
   }
 
   written = @written.get(table_name)
-  for key, row in @snapshot.rows[table_name] {
-    if condition.holds(row, @answers) and not (written is some(own) and own.has(key)) { visit(row) }
+  committed = @snapshot.rows[table_name]
+  for key, row in committed {
+    invariant every other in seen { @is_match(selection, other) }
+    invariant every other: Row {
+      seen.count_of(other)
+        == if @is_match(selection, other)
+            and not _rest.has(other[0])
+            and not @has_written(RowId { table_name, key: other[0] }) {
+              1
+            } else {
+              0
+            }
+    }
+
+    if condition.holds(row, @answers) and not (written is some(own) and own.has(key)) {
+      visit(row)
+      seen = proof_only(seen + [row])
+    }
   }
 
   own_rows = written else return
   for _, state in own_rows {
-    if state is some(row) and condition.holds(row, @answers) { visit(row) }
+    invariant every other in seen { @is_match(selection, other) }
+    invariant every other: Row {
+      seen.count_of(other)
+        == if @is_match(selection, other) and not _rest.has(other[0]) { 1 } else { 0 }
+    }
+
+    if state is some(row) and condition.holds(row, @answers) {
+      visit(row)
+      seen = proof_only(seen + [row])
+    }
   }
 }
 
