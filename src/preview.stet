@@ -1,5 +1,5 @@
 // Runs a script on a snapshot, to find out what it would do. The snapshot is only read.
-part proofs/matches
+part proofs/matches, proofs/steps
 
 import ./database { Database }
 import ./effects { Effects, RowId }
@@ -34,18 +34,24 @@ type Transaction {
   }
 
 fn Transaction.perform(edit self, action: Action) {
+  claim if succeeds { @follows(old self, action) }
+  claim if fails obstacle { (old self).is_stopped_by(obstacle, action) }
+
   match action {
-    :insert(table_name, cells) => @insert(table_name, cells.map(cell => @evaluate(cell, [])))
+    :insert(table_name, cells) => @insert(table_name, cells)
     :update(selection, assignments) => @update(selection, assignments)
-    :delete(selection) => for row in @matches(selection) {
-      @write(selection.table_name, row[0], none)
-    }
+    :delete(selection) => @delete(selection)
     :demand(condition) => if not condition.holds([], @answers) { fail Obstacle.unmet_requirement }
     :ask(selection, query) => @answers.push(@answer(selection, query))
   }
 }
 
-fn Transaction.insert(edit self, table_name: Str, row: Row) {
+fn Transaction.insert(edit self, table_name: Str, cells: List<Expression>) {
+  spec action = Action.insert(table_name, cells)
+  claim if succeeds { @follows(old self, action) }
+  claim if fails obstacle { (old self).is_stopped_by(obstacle, action) }
+
+  row = cells.map(cell => @evaluate(cell, []))
   if @row(table_name, row[0]) is not none {
     fail Obstacle.duplicate_key(RowId { table_name, key: row[0] })
   }
@@ -54,10 +60,51 @@ fn Transaction.insert(edit self, table_name: Str, row: Row) {
 }
 
 fn Transaction.update(edit self, selection: Selection, assignments: Map<Size, Expression>) {
-  for row in @matches(selection) {
-    var updated = copy row
-    for column, expression in assignments { updated[column] = @evaluate(expression, row) }
-    @write(selection.table_name, row[0], updated)
+  spec action = Action.update(selection, assignments)
+  claim if succeeds { @follows(old self, action) }
+  claim if fails obstacle { (old self).is_stopped_by(obstacle, action) }
+
+  rows = @matches(selection)
+  for at, row in rows {
+    invariant @has_done(selection.table_name, rows[..at], old self, action)
+
+    @write(selection.table_name, row[0], @updated(row, assignments))
+  }
+}
+
+fn Transaction.updated(self, row: Row, assignments: Map<Size, Expression>) -> Row {
+  claim if succeeds { is_updated(row, result, assignments, @answers) }
+  claim if fails obstacle {
+    obstacle == :number_too_large and overflows(row, assignments, @answers)
+  }
+
+  var updated = copy row
+  for column, expression in assignments {
+    invariant updated.size == row.size
+    invariant every done, _ in assignments { _rest.has(done) or done < row.size }
+    invariant every at in 0..row.size {
+      if assignments.has(at) and not _rest.has(at) {
+        assignments[at].meaning(row, @answers) == updated[at]
+      } else {
+        updated[at] == row[at]
+      }
+    }
+
+    updated[column] = @evaluate(expression, row)
+  }
+
+  updated
+}
+
+fn Transaction.delete(edit self, selection: Selection) {
+  spec action = Action.delete(selection)
+  claim @follows(old self, action)
+
+  rows = @matches(selection)
+  for at, row in rows {
+    invariant @has_done(selection.table_name, rows[..at], old self, action)
+
+    @write(selection.table_name, row[0], none)
   }
 }
 
@@ -106,6 +153,10 @@ fn Transaction.evaluate(self, expression: Expression, row: [Value]) -> Value {
 
 fn Transaction.write(edit self, table_name: Str, key: Value, take row: Row?) {
   require if row is some(cells) { cells.first() == key }
+  spec id = RowId { table_name, key }
+  claim @has_written(id) and @state_of(id) == row
+  claim every other: RowId { other == id or @keeps(other, old self) }
+  claim identical(@snapshot, old @snapshot) and @answers == old @answers
 
   @written.get_or_insert(table_name, Map())[key] = row
 }
