@@ -1,9 +1,9 @@
 // Runs a script on a snapshot, to find out what it would do. The snapshot is only read.
-part proofs/matches, proofs/steps
+part proofs/matches, proofs/steps, proofs/scripts
 
 import ./database { Database }
-import ./effects { Effects, RowId }
-import ./script { Action, Condition, Expression, Query, Script, Selection }
+import ./effects { Change, Effects, RowId }
+import ./script { Action, Condition, Expression, Query, Script, Selection, Step }
 import ./values { Row, Value }
 
 pub type Obstacle = unmet_requirement | duplicate_key(RowId) | not_one_row | number_too_large
@@ -11,8 +11,12 @@ pub data Failure { line: Int, obstacle: Obstacle }
 pub type Preview = changes(Effects) | blocked(Failure)
 
 pub fn run(steps: Script, snapshot: Database) -> Preview {
+  claim result.is_true_of(steps, snapshot)
+
   var transaction = Transaction { snapshot }
-  for step in steps {
+  for at, step in steps {
+    invariant transaction.results_from(steps[..at], snapshot)
+
     transaction.perform(step.action) catch obstacle {
       return :blocked(Failure { line: step.line, obstacle })
     }
@@ -235,9 +239,28 @@ fn Transaction.each_match(self, selection: Selection, edit seen: Visited, visit:
 }
 
 fn Transaction.net_effects(self) -> Effects {
+  claim @amounts_to(result)
+
   var changes: Effects = Map()
   for table_name, rows in @written {
+    invariant every id: RowId {
+      if _rest.has(id.table_name) {
+        not changes.has(id)
+      } else {
+        @has_net_effect(id, changes.get(id))
+      }
+    }
+
+    spec of_other_tables = changes
     for key, after in rows {
+      invariant every other: RowId {
+        if other.table_name == table_name and not _rest.has(other.key) {
+          @has_net_effect(other, changes.get(other))
+        } else {
+          identical(changes.get(other), of_other_tables.get(other))
+        }
+      }
+
       id = RowId { table_name, key }
       if effects.change_between(@snapshot.row(id), after) is some(change) { changes[id] = change }
     }

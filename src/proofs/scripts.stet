@@ -1,0 +1,38 @@
+// What the preview of a whole script should be.
+part of preview
+
+pub spec fn Preview.is_true_of(self, steps: [Step], snapshot: Database) -> Bool {
+  match self {
+    :changes(changes) => any ending: Transaction {
+      ending.results_from(steps, snapshot) and ending.amounts_to(changes)
+    }
+    :blocked(failure) => any at in 0..steps.size {
+      failure.line == steps[at].line and any stopped: Transaction {
+        stopped.results_from(steps[..at], snapshot)
+          and stopped.is_stopped_by(failure.obstacle, steps[at].action)
+      }
+    }
+  }
+}
+
+spec fn Transaction.results_from(self, steps: [Step], snapshot: Database) -> Bool {
+  claim if result { identical(@snapshot, snapshot) }
+
+  final = steps.last()
+    else return identical(@snapshot, snapshot) and @written.is_empty() and @answers.is_empty()
+  any earlier: Transaction {
+    earlier.results_from(steps[..steps.size - 1], snapshot) and @follows(earlier, final.action)
+  }
+}
+
+spec fn Transaction.amounts_to(self, changes: Effects) -> Bool {
+  every id: RowId { @has_net_effect(id, changes.get(id)) }
+}
+
+// Each row that was written is listed, even if it's unchanged, unless it came and went again.
+spec fn Transaction.has_net_effect(self, id: RowId, listed: Change?) -> Bool {
+  (was, now) = (@snapshot.row(id), @state_of(id))
+  is_listed = @has_written(id) and (was is not none or now is not none)
+  change = listed else return not is_listed
+  is_listed and change.starts_from(was) and change.turns(was, now)
+}
