@@ -42,6 +42,12 @@ pub spec fn Change.turns(self, before: Row?, after: Row?) -> Bool {
   }
 }
 
+pub proof fn only_one_change(first: Change, second: Change, before: Row?, after: Row?) {
+  require first.starts_from(before), first.turns(before, after)
+  require second.starts_from(before), second.turns(before, after)
+  claim first == second
+}
+
 // Returns the change from one state of a row to another, where none is a row that isn't there.
 pub fn change_between(before: Row?, after: Row?) -> Change? {
   require if before is some(row) and after is some(other) { row.size == other.size }

@@ -3,15 +3,18 @@ part of preview
 
 // Whether the action could be carried out on `earlier`, and this is the result.
 spec fn Transaction.follows(self, earlier: Transaction, action: Action) -> Bool {
-  has_answers = match action {
+  is_carried_out = match action {
     :ask(selection, query) => @answers.last() is some(answer)
       and @answers == earlier.answers + [answer]
       and earlier.gets(answer, selection, query)
     :demand(condition) => @answers == earlier.answers and condition.is_met([], @answers)
-    :insert(_, _) | :update(_, _) | :delete(_) => @answers == earlier.answers
+    :insert(_, cells) => @answers == earlier.answers
+      and cells.first() is some(key)
+      and key.meaning([], @answers) is not none
+    :update(_, _) | :delete(_) => @answers == earlier.answers
   }
 
-  has_answers and identical(@snapshot, earlier.snapshot) and every id: RowId {
+  is_carried_out and identical(@snapshot, earlier.snapshot) and every id: RowId {
     if earlier.would_write(id, action) {
       @has_written(id) and turns(action, earlier.state_of(id), @state_of(id), earlier.answers)
     } else {
