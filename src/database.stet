@@ -31,6 +31,7 @@ pub fn Database.new() -> Database { Database { schema: Map(), rows: Map() } }
 
 pub fn Database.add_table(edit self, name: Str, take columns: List<Column>) {
   require not @schema.has(name)
+  claim @schema.get(name) == columns and @rows.has(name)
   claim every id: RowId { @row(id) == (old self).row(id) }
 
   @schema[name] = columns
@@ -38,6 +39,8 @@ pub fn Database.add_table(edit self, name: Str, take columns: List<Column>) {
 }
 
 pub fn Database.row(self, id: RowId) -> Row? {
+  claim result == if @rows.has(id.table_name) { @rows[id.table_name].get(id.key) } else { none }
+
   rows = try @rows.get(id.table_name)
   rows.get(id.key)
 }
@@ -59,7 +62,17 @@ pub fn Database.apply(edit self, changes: Effects) {
   claim every id, change in changes { @row(id) == change.applied_to((old self).row(id)) }
   claim @differs_by(changes, old self)
 
-  for id, change in changes { @set_row(id, change.applied_to(@row(id))) }
+  for id, change in changes {
+    invariant every other: RowId {
+      if changes.get(other) is some(made) and not _rest.has(other) {
+        made.turns((old self).row(other), @row(other))
+      } else {
+        @row(other) == (old self).row(other)
+      }
+    }
+
+    @set_row(id, change.applied_to(@row(id)))
+  }
 }
 
 // Puts these rows back as they are in `original`.
@@ -69,6 +82,9 @@ pub fn Database.restore(edit self, ids: [RowId], original: Database) {
 
 fn Database.set_row(edit self, id: RowId, take row: Row?) {
   require if row is some(cells) { cells.first() == id.key }
+  claim every other: RowId {
+    @row(other) == if other == id { row } else { (old self).row(other) }
+  }
 
   edit rows = @rows[id.table_name]
   if row is some(cells) { rows[id.key] = cells } else { rows.swap_remove(id.key) }

@@ -9,6 +9,7 @@ import ./parser
 import ./people { Stamp }
 import ./preview { Failure, Preview }
 import ./proposal { Proposal, Request }
+import ./script { Script }
 
 pub type Quorum = Int where it >= 1
 pub type Ending = committed(number: Int) | withdrawn
@@ -199,8 +200,28 @@ fn unless_blocked(take outcome: Preview) -> Effects {
 
 // The pending proposals that have to be rerun if these changes are committed.
 fn Engine.marked_by(self, changes: Effects) -> List<Int> {
+  claim every after: Database {
+    every id, parked in @pending {
+      if after.differs_by(changes, @database) and not result.has(id) {
+        preview.is_the_same(parked.steps(@database.schema), @database, after)
+      }
+    }
+  }
+
   footprint = Footprint.new(changes, @database)
-  @pending.keys().filter(id => footprint.may_affect(@pending[id].steps(@database.schema)))
+  marked = @pending.keys().filter(id => footprint.may_affect(@pending[id].steps(@database.schema)))
+  prove every after: Database {
+    every steps: Script {
+      if after.differs_by(changes, @database)
+          and steps.all(step => footprint.is_clear_of(step.action)) {
+        preview.is_the_same(steps, @database, after)
+      }
+    }
+  } by {
+    marking.unmarked_is_unaffected(footprint, steps, changes, @database, after)
+  }
+
+  marked
 }
 
 spec fn Engine.keeps_all_but(self, id: Int, earlier: Engine) -> Bool {
@@ -262,6 +283,19 @@ pub fn Engine.record(edit self, event: Event) -> List<Event> {
     }
   }
 
+  // No rerun is missed. Whether or not it was marked, each proposal that was up to date ends up as
+  // a rerun would leave it: if its effects changed, it has the new ones, and no sign-off counts.
+  claim if event is :committed(_) {
+    every id, now in @pending {
+      if (old @pending).get(id) is some(was)
+          and was.rerun(old @database) returns before
+          and was.rerun(@database) returns after
+          and before == was.preview {
+        now.is_revision_of(was, after)
+      }
+    }
+  }
+
   marked: List<Int> = if event is :committed(commit) { @marked_by(commit.changes) } else { [] }
   @apply(event)
   spec applied = self
@@ -269,11 +303,30 @@ pub fn Engine.record(edit self, event: Event) -> List<Event> {
     every id, now in @pending { identical((old @pending).get(id), now) }
   }
 
+  prove if event is :committed(_) {
+    identical(@database.schema, old @database.schema) and every id, was in old @pending {
+      marked.has(id) or preview.is_the_same(was.steps(@database.schema), old @database, @database)
+    }
+  }
+
+  prove every id, was in old @pending {
+    if event is :committed(_)
+        and not marked.has(id)
+        and was.rerun(old @database) returns before
+        and was.rerun(@database) returns after {
+      after == before and (if before == was.preview { after == was.preview })
+    }
+  }
+
   var happened: List<Event> = [event]
   happened.append(@rerun_all(marked))
   prove every id, now in @pending {
     applied.pending.get(id) is some(was)
-      and (identical(now, was) or now.is_rerun_of(was, @database))
+      and if marked.has(id) {
+        now.is_revision_of(was, was.rerun(@database))
+      } else {
+        identical(now, was)
+      }
   }
 
   happened
@@ -286,7 +339,11 @@ fn Engine.rerun_all(edit self, ids: [Int]) -> List<Event> {
   claim every id: Int { @pending.has(id) == (old @pending).has(id) }
   claim every id, now in @pending {
     (old @pending).get(id) is some(was)
-      and if ids.has(id) { now.is_rerun_of(was, @database) } else { identical(now, was) }
+      and if ids.has(id) {
+        now.is_revision_of(was, was.rerun(@database))
+      } else {
+        identical(now, was)
+      }
   }
 
   var findings = List<Event>()
@@ -298,7 +355,11 @@ fn Engine.rerun_all(edit self, ids: [Int]) -> List<Event> {
     invariant every other: Int { @pending.has(other) == (old @pending).has(other) }
     invariant every other, now in @pending {
       (old @pending).get(other) is some(was)
-        and if ids[..at].has(other) { now.is_rerun_of(was, @database) } else { identical(now, was) }
+        and if ids[..at].has(other) {
+          now.is_revision_of(was, was.rerun(@database))
+        } else {
+          identical(now, was)
+        }
     }
 
     // The one that was just committed is no longer pending.
@@ -313,7 +374,7 @@ fn Engine.rerun(edit self, id: Int) -> Event {
   claim @keeps_all_but(id, old self)
   claim (old @pending).get(id) is some(was)
     and @pending.get(id) is some(now)
-    and now.is_rerun_of(was, @database)
+    and now.is_revision_of(was, was.rerun(@database))
 
   parked = @pending[id]
   outcome = parked.rerun(@database)
@@ -350,6 +411,11 @@ pub fn Engine.apply(edit self, event: Event) {
       and if commit.origin is :approved(approval) {
         @endings.get(approval.id) == :committed(commit.number)
       }
+  }
+
+  claim if event is :committed(commit) {
+    @database.differs_by(commit.changes, old @database)
+      and identical(@database.schema, old @database.schema)
   }
 
   match event {

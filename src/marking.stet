@@ -3,23 +3,34 @@
 // A script reaches a committed row only by selecting it, or by inserting one with the same key. If
 // it would do neither with a row as it was or as it becomes, that row's change can't affect it.
 import ./database { Database }
-import ./effects { Effects, RowId }
+import ./effects { Change, Effects, RowId }
+import ./preview
 import ./script { Action, Addend, Condition, Expression, Script, Selection }
 import ./values { Row, Value }
 
 // The old and new states of the rows that a commit changes, by table and then by key.
 pub type Footprint { states: Map<Text, Map<Value, List<Row>>> }
 
-pub spec fn Footprint.has(self, id: RowId, row: Row) -> Bool {
+spec fn Footprint.has(self, id: RowId, row: Row) -> Bool {
   @states.get(id.table_name) is some(changed)
     and changed.get(id.key) is some(rows)
     and rows.has(row)
 }
 
 // Whether it has both states of a row, unless they're the same.
-pub spec fn Footprint.covers(self, id: RowId, was: Row?, now: Row?) -> Bool {
+spec fn Footprint.covers(self, id: RowId, was: Row?, now: Row?) -> Bool {
   was == now
     or ((if was is some(row) { @has(id, row) }) and (if now is some(row) { @has(id, row) }))
+}
+
+spec fn Footprint.covers_change(self, id: RowId, change: Change, was: Row?) -> Bool {
+  every now: Row? {
+    if change.turns(was, now) { @covers(id, was, now) }
+  }
+}
+
+pub spec fn Footprint.is_of(self, changes: Effects, before: Database) -> Bool {
+  every id, change in changes { @covers_change(id, change, before.row(id)) }
 }
 
 // Whether the action reaches none of these rows, whatever its queries answer.
@@ -34,14 +45,12 @@ pub spec fn Footprint.is_clear_of(self, action: Action) -> Bool {
 }
 
 pub fn Footprint.new(changes: Effects, before: Database) -> Footprint {
-  claim every id, change in changes {
-    result.covers(id, before.row(id), change.applied_to(before.row(id)))
-  }
+  claim result.is_of(changes, before)
 
   var footprint = Footprint { states: Map() }
   for id, change in changes {
     invariant every done, made in changes {
-      _rest.has(done) or footprint.covers(done, before.row(done), made.applied_to(before.row(done)))
+      _rest.has(done) or footprint.covers_change(done, made, before.row(done))
     }
 
     was = before.row(id)
@@ -69,6 +78,32 @@ pub fn Footprint.may_affect(self, steps: Script) -> Bool {
   claim result or every step in steps { @is_clear_of(step.action) }
 
   steps.any(step => @may_be_reached_by(step.action))
+}
+
+// A script that isn't marked gives the same preview after the commit as it did before.
+pub proof fn unmarked_is_unaffected(
+  footprint: Footprint,
+  steps: Script,
+  changes: Effects,
+  before: Database,
+  after: Database,
+) {
+  require footprint.is_of(changes, before), after.differs_by(changes, before)
+  require every step in steps { footprint.is_clear_of(step.action) }
+  claim preview.is_the_same(steps, before, after)
+
+  prove every id: RowId { footprint.covers(id, before.row(id), after.row(id)) }
+  prove every step in steps { preview.is_blind_to(step.action, before, after) } by {
+    clear_is_blind(footprint, step.action, before, after)
+  }
+
+  preview.blind_is_unaffected(steps, before, after)
+}
+
+proof fn clear_is_blind(footprint: Footprint, action: Action, before: Database, after: Database) {
+  require footprint.is_clear_of(action)
+  require every id: RowId { footprint.covers(id, before.row(id), after.row(id)) }
+  claim preview.is_blind_to(action, before, after)
 }
 
 fn Footprint.may_be_reached_by(self, action: Action) -> Bool {

@@ -93,17 +93,20 @@ pub fn Proposal.sign(edit self, stamp: Stamp) {
 }
 
 pub fn Proposal.steps(self, schema: Schema) -> Script {
+  claim parser.parse(@request.source, schema) returns parsed and identical(result, parsed)
+
   parser.parse(@request.source, schema) catch _ { panic("it parsed when it was proposed") }
 }
 
 pub fn Proposal.rerun(self, snapshot: Database) -> Preview {
+  claim result.is_true_of(@steps(snapshot.schema), snapshot)
+
   preview.run(@steps(snapshot.schema), snapshot)
 }
 
-// Whether this is what a rerun should make of `earlier`. It's untouched if the preview is the same.
-// Otherwise it has the new preview, as a later revision for which no sign-off counts.
-pub spec fn Proposal.is_rerun_of(self, earlier: Proposal, snapshot: Database) -> Bool {
-  outcome = earlier.rerun(snapshot)
+// Whether this is what a rerun with that outcome should make of `earlier`. It's untouched if the
+// preview is the same. Otherwise it's a later revision, for which no sign-off counts.
+pub spec fn Proposal.is_revision_of(self, earlier: Proposal, outcome: Preview) -> Bool {
   if outcome == earlier.preview { return identical(self, earlier) }
   identical(@preview, outcome)
     and @request == earlier.request

@@ -13,7 +13,29 @@ pub spec fn is_blind_to(action: Action, before: Database, after: Database) -> Bo
   }
 }
 
-pub proof fn previews_agree(
+// Whether the script has the same preview on both snapshots.
+pub spec fn is_the_same(steps: [Step], before: Database, after: Database) -> Bool {
+  every was: Preview {
+    every now: Preview {
+      if was.is_true_of(steps, before) and now.is_true_of(steps, after) { now == was }
+    }
+  }
+}
+
+pub proof fn blind_is_unaffected(steps: [Step], before: Database, after: Database) {
+  require every step in steps { is_blind_to(step.action, before, after) }
+  claim is_the_same(steps, before, after)
+
+  prove every was: Preview {
+    every now: Preview {
+      if was.is_true_of(steps, before) and now.is_true_of(steps, after) { now == was }
+    }
+  } by {
+    previews_agree(was, now, steps, before, after)
+  }
+}
+
+proof fn previews_agree(
   was: Preview,
   now: Preview,
   steps: [Step],
