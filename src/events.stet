@@ -21,3 +21,6 @@ pub type Event =
   | revised(id: Int, Preview)  // A rerun gave this one instead.
 
 pub Event is Bytes { is_saved = true }
+
+// An event reads back from the journal as it was written.
+claim every event: Event { bytes.try_decode<Event>(bytes.encode(event)) == event }

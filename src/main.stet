@@ -24,6 +24,10 @@ table Exit     | code: u8 {
 
 type UnreadableScript { reason: Text }
 
+// No command can go around the rules: only these write a store, and only a replay skips the reruns.
+claim never uses files except [files.read, io.lock, io.sync, store.create, store.change]
+claim never uses Engine.apply except [Engine.record, store.load]
+
 fn main() -> u8 {
   given = cli.read<Arguments>("docket") catch e { return cli.report(e) }
   lines = run(given.store.path(), given.command) catch failure {

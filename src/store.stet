@@ -47,6 +47,34 @@ pub fn change<E>(folder: Path, decide: fn(Engine) -> Event fails E) -> Changed {
   claim before save_head(_, head) { last append returned synced and head.end == synced }
   claim if succeeds { save_head returned _ }
 
+  // The one event is recorded on the state that was loaded, and all that came of it is appended,
+  // just after what was loaded. That's also what the caller is told.
+  claim before Engine.record(state, _) {
+    last load returned loaded and identical(state, loaded.state)
+  }
+
+  claim before append(_, _, appended) {
+    last Engine.record returned happened and identical(appended, happened)
+  }
+
+  claim before append(_, start, _) { last load returned loaded and start == loaded.head.end }
+  claim Engine.record.calls.size <= 1 and append.calls.size <= 1
+  claim if succeeds {
+    any Engine.record(state, _) returned happened {
+      identical(result.state, state) and identical(result.saved, happened)
+    }
+  }
+
+  // The head keeps its quorum, and a checkpoint has the engine as of its own point in the journal.
+  claim before save_head(_, head) {
+    last load returned loaded and head.quorum == loaded.head.quorum
+  }
+
+  claim before save_checkpoint_if_due(_, checkpoint, _) {
+    (any save_head(_, head) returned _ { checkpoint.position == head.end })
+      and any Engine.record(state, _) returned _ { identical(checkpoint.state, state) }
+  }
+
   _lock = lock(folder, is_shared: false)
   var loaded = load(folder)
   event = decide(loaded.state)
@@ -128,8 +156,17 @@ fn read_journal(folder: Path, start: Position, end: Position, visit: fn(Event)) 
   }
 }
 
+spec fn encoded(new_events: [Event]) -> [u8] { new_events.flat_map(event => bytes.written(event)) }
+
 fn append(folder: Path, end: Position, new_events: [Event]) -> Position {
   claim if succeeds { io.Appender.sync returned _ }
+
+  // What's synced is each of the events, in order, starting at `end`, and the result covers them.
+  claim every io.Appender.sync(journal) returned _ {
+    journal.added == encoded(new_events) and journal.size == end.offset + journal.added.size
+  }
+
+  claim if succeeds { result.offset == end.offset + encoded(new_events).size }
 
   var records = List<u8>()
   for event in new_events { bytes.encode_to(event, edit records) }
