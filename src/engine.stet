@@ -1,5 +1,7 @@
 // The state of a store, and the rules for changing it. A rule returns an event or refuses, and
 // changes nothing itself.
+part proofs/recording
+
 import bytes { Bytes }
 import ./database { Column, Database }
 import ./effects { Effects, RowId }
@@ -230,6 +232,19 @@ spec fn Engine.keeps_all_but(self, id: Int, earlier: Engine) -> Bool {
   }
 }
 
+// It's none if an event would panic.
+spec fn Engine.after_replaying(self, saved: [Event]) -> Engine? {
+  final = saved.last() else return self
+  (try @after_replaying(saved[..saved.size - 1])).after_applying(final)
+}
+
+// Only claims use this. To them, it's none if the event would panic.
+fn Engine.after_applying(self, event: Event) -> Engine? {
+  var next = copy self
+  next.apply(event)
+  next
+}
+
 // Applies a new event, and brings the previews up to date. Returns all that happened, which has to
 // be saved as one change: a preview that lagged could miss effects that change and change back.
 pub fn Engine.record(edit self, event: Event) -> List<Event> {
@@ -296,9 +311,14 @@ pub fn Engine.record(edit self, event: Event) -> List<Event> {
     }
   }
 
+  // What it returns is enough: replaying that from the journal gives this very engine.
+  claim identical(result.first(), event)
+  claim identical((old self).after_replaying(result), self)
+
   marked: List<Int> = if event is :committed(commit) { @marked_by(commit.changes) } else { [] }
   @apply(event)
   spec applied = self
+  prove identical((old self).after_applying(event), applied)
   prove if event is :committed(_) {
     every id, now in @pending { identical((old @pending).get(id), now) }
   }
@@ -313,13 +333,18 @@ pub fn Engine.record(edit self, event: Event) -> List<Event> {
     if event is :committed(_)
         and not marked.has(id)
         and was.rerun(old @database) returns before
-        and was.rerun(@database) returns after {
-      after == before and (if before == was.preview { after == was.preview })
+        and was.rerun(@database) returns after
+        and before == was.preview {
+      after == was.preview
     }
+  } by {
+    stays_up_to_date(was, old @database, @database)
   }
 
   var happened: List<Event> = [event]
-  happened.append(@rerun_all(marked))
+  findings = @rerun_all(marked)
+  proof replays_first(old self, event, findings)
+  happened.append(findings)
   prove every id, now in @pending {
     applied.pending.get(id) is some(was)
       and if marked.has(id) {
@@ -346,8 +371,12 @@ fn Engine.rerun_all(edit self, ids: [Int]) -> List<Event> {
       }
   }
 
+  claim identical((old self).after_replaying(result), self)
+
   var findings = List<Event>()
   for at, id in ids {
+    invariant identical((old self).after_replaying(findings), self)
+
     invariant identical(
       (@database, @commit_count, @endings),
       old (@database, @commit_count, @endings),
@@ -375,6 +404,8 @@ fn Engine.rerun(edit self, id: Int) -> Event {
   claim (old @pending).get(id) is some(was)
     and @pending.get(id) is some(now)
     and now.is_revision_of(was, was.rerun(@database))
+
+  claim identical((old self).after_applying(result), self)
 
   parked = @pending[id]
   outcome = parked.rerun(@database)
