@@ -1,4 +1,6 @@
 // A pending proposal: its latest preview, and who has signed which revision of it.
+part proofs/history
+
 import bytes { Bytes }
 import ./database { Database, Schema }
 import ./differences { Difference }
@@ -37,6 +39,7 @@ pub Proposal is Equal
 pub fn Proposal.new(take request: Request, take preview: Preview) -> Proposal {
   claim result.request == request and identical(result.preview, preview)
   claim result.revision == 1 and result.sign_offs.is_empty()
+  claim result.showed(preview, 1)
 
   Proposal { request, preview }
 }
@@ -114,6 +117,16 @@ pub spec fn Proposal.is_revision_of(self, earlier: Proposal, outcome: Preview) -
     and @approvals().is_empty()
 }
 
+// Whether the history says that the proposal had this preview at that revision.
+pub spec fn Proposal.showed(self, shown: Preview, revision: Int) -> Bool {
+  1 <= revision <= @revision and leads(@history[revision - 1..], shown, @preview)
+}
+
+spec fn leads(path: [Difference], from: Preview, to: Preview) -> Bool {
+  first = path.first() else return identical(from, to)
+  any next: Preview { first.is_between(from, next) and leads(path[1..], next, to) }
+}
+
 // Takes in the result of a rerun.
 pub fn Proposal.revise(edit self, rerun: Preview) {
   claim if rerun == old @preview {
@@ -122,16 +135,66 @@ pub fn Proposal.revise(edit self, rerun: Preview) {
     identical(@preview, rerun) and @approvals().is_empty()
   }
 
+  // What each revision showed is never forgotten.
+  claim @showed(@preview, @revision)
+  claim every revision in 1..=old @revision {
+    every shown: Preview {
+      if (old self).showed(shown, revision) { @showed(shown, revision) }
+    }
+  }
+
   if rerun == @preview { return }
-  @history.push(differences.between(@preview, rerun))
+  difference = differences.between(@preview, rerun)
+  prove every start in 0..=@history.size {
+    every shown: Preview {
+      if leads(@history[start..], shown, @preview) {
+        leads((@history + [difference])[start..], shown, rerun)
+      }
+    }
+  } by {
+    leads_further(@history[start..], shown, @preview, difference, rerun)
+  }
+
+  @history.push(difference)
   @preview = rerun
   @revision += 1
 }
 
 // Returns none if there's no such revision.
 pub fn Proposal.difference_since(self, revision: Int) -> Difference? {
+  // It's the difference between what that revision showed and what's shown now.
+  claim (result is not none) == (1 <= revision <= @revision)
+  claim every shown: Preview {
+    if @showed(shown, revision) and result is some(found) { found.is_between(shown, @preview) }
+  }
+
   if not (1 <= revision <= @revision) { return none }
+  path = @history[revision - 1..]
   var earlier = copy @preview
-  for difference in reverse @history[revision - 1..] { earlier = difference.undo(earlier) }
-  differences.between(earlier, @preview)
+  for at, difference in reverse path {
+    invariant every shown: Preview {
+      if leads(path[at..], shown, @preview) { earlier == shown }
+    }
+
+    prove every shown: Preview {
+      every next: Preview {
+        if difference.is_between(shown, next) and earlier == next {
+          difference.is_between(shown, earlier)
+        }
+      }
+    } by {
+      differences.order_is_ignored(difference, earlier, next, shown)
+    }
+
+    earlier = difference.undo(earlier)
+  }
+
+  whole = differences.between(earlier, @preview)
+  prove every shown: Preview {
+    if earlier == shown { whole.is_between(shown, @preview) }
+  } by {
+    differences.order_is_ignored(whole, earlier, shown, @preview)
+  }
+
+  whole
 }
