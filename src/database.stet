@@ -75,8 +75,16 @@ pub fn Database.apply(edit self, changes: Effects) {
   }
 }
 
+pub spec fn Database.has_rows_of(self, other: Database) -> Bool {
+  every id: RowId { @row(id) == other.row(id) }
+}
+
 // Puts these rows back as they are in `original`.
 pub fn Database.restore(edit self, ids: [RowId], original: Database) {
+  claim every id: RowId {
+    @row(id) == if ids.has(id) { original.row(id) } else { (old self).row(id) }
+  }
+
   for id in ids { @set_row(id, original.row(id)) }
 }
 

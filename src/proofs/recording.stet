@@ -17,4 +17,6 @@ proof fn stays_up_to_date(parked: Proposal, before: Database, after: Database) {
       and preview.is_the_same(parked.steps(after.schema), before, after) {
     now == was and now == parked.preview
   }
+
+  preview.equal_previews_are_alike(parked.preview)
 }

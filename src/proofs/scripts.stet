@@ -36,3 +36,12 @@ spec fn Transaction.has_net_effect(self, id: RowId, listed: Change?) -> Bool {
   change = listed else return not is_listed
   is_listed and change.starts_from(was) and change.turns(was, now)
 }
+
+// Equal previews may list their rows, and their cells, in different orders.
+pub proof fn equal_previews_are_alike(other: Preview) {
+  claim every one: Preview {
+    every same: Preview {
+      if same == one { (same == other) == (one == other) }
+    }
+  }
+}
