@@ -146,6 +146,11 @@ pub fn Engine.commit(self, id: Int, stamp: Stamp) -> Event {
       and named.sign_offs == signed.approvals()
   }
 
+  // It never overwrites or deletes a value that the approvers weren't shown.
+  claim if succeeds and result is :committed(commit) {
+    every row, change in commit.changes { change.starts_from(@database.row(row)) }
+  }
+
   // With those sign-offs, all that decides it is whether a rerun gives the same preview.
   claim if @pending.get(id) is some(signed) and signed.approvals().size >= @quorum {
     succeeds == (signed.preview is :changes(_) and signed.rerun(@database) == signed.preview)
