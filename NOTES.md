@@ -9,7 +9,7 @@
 - **Does a row that matches, but already has the new values, count as an effect?** Taken as yes,
   from "including which rows match".
 - **How many sign-offs does a proposal need, and whose?** A number that's chosen when the store is
-  made, from anyone but the author. Names are taken on trust.
+  made, from anyone but the author. Names are taken on trust, and "Jo Anne" isn't "Joanne".
 - **Does "other work" need approval?** Taken as no: anyone can commit a script directly.
 
 ## Rules that must always hold
@@ -24,7 +24,8 @@
 7. What a command has reported as done survives a crash, and no command is ever half done.
 
 ## Other rules that a user would notice
-- Names that differ only in case or spacing are the same person.
+- Names that differ only in case, in the kind or number of spaces around their words, or in invisible
+  characters are the same person.
 - Anyone may commit an approved proposal. Nothing commits by itself, and nothing expires.
 - A sign-off can't be taken back, and a proposal can't be edited. Its author can withdraw it.
 - A script that fails can't be proposed, but one that matches no rows can.

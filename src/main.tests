@@ -194,6 +194,35 @@ test "a script from an editor is shown as written, but can't control the termina
   })
 }
 
+test "no spelling of a name lets its owner sign their own proposal, or sign twice" with scenarios {
+  with_council(() => {
+    _ = docket("propose --by 'Ann Lee' --title Clear 'delete from items'")
+    _ = docket("approve 1 --revision 1 --by 'Bob Ray'")
+    gap = each("  ", "\u{a0}", "\u{3000}", " \u{200b}")
+    expect refusal("approve 1 --revision 1 --by 'ann{gap}LEE'")
+      == "1 you can't approve your own proposal"
+    expect refusal("approve 1 --revision 1 --by 'BOB{gap}Ray'")
+      == "1 you've already signed this revision"
+    expect docket("diff 1 --for 'BOB{gap}Ray'").ends_with("no differences from revision 1")
+    expect refusal("withdraw 1 --by 'Bob{gap}Ray'") == "1 only its author can withdraw a proposal"
+    expect docket("withdraw 1 --by 'ann{gap}LEE'") == "withdrew proposal 1"
+  })
+}
+
+test "someone whose key an older version saved is still recognized" {
+  (author, signer) = (old_stamp("ann\u{a0}lee"), old_stamp("bob\u{a0}ray"))
+  var parked = Proposal.new(Request { title: "", source: "", author }, :changes(Map()))
+  parked.sign(signer)
+  gap = each(" ", "\u{a0}")
+  expect parked.is_by(stamp_on(parked, "Ann{gap}Lee").by)
+  expect parked.last_signed_by(stamp_on(parked, "Bob{gap}Ray").by) == 1
+  expect stamp_on(parked, "Cy{gap}Fox").by == people.named("Cy Fox")
+}
+
+fn old_stamp(name: Str) -> Stamp {
+  Stamp { by: people.Person { name, key: name }, at: Moment.epoch() }
+}
+
 table Writer   | arguments: Str {
   create_table | "db create-table minutes id:int"
   exec         | "db exec --by Dee 'delete from items where id = 1'"

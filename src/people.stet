@@ -6,9 +6,22 @@ pub data Person { name: Text, key: Text }
 pub data Stamp { by: Person, at: Moment }
 
 pub fn named(name: Str) -> Person {
-  tidy = unicode.trim(name).words().list().join(" ")
-  Person { name: tidy, key: unicode.name_key(tidy) }
+  visible = unicode.split_where(name, c => unicode.is_default_ignorable(c)).join("")
+  Person { name: evenly_spaced(name), key: unicode.name_key(evenly_spaced(visible)) }
+}
+
+fn evenly_spaced(name: Str) -> Text { unicode.words(name).join(" ") }
+
+// Like `named`, but someone who's already known keeps the key that was saved for them. Keys that
+// older versions saved can have a no-break space or an invisible character in them.
+pub fn named_among(name: Str, known: [Person]) -> Person {
+  person = named(name)
+  same = known.first_where(other => named(other.name).key == person.key) else return person
+  Person { ..person, key: same.key }
 }
 
 expect named(" ÉVA  Lee ").key == named("e\u{301}va lee").key
 expect named("Ann").key != named("Anne").key
+
+expect named(each("Ann\u{a0}Lee", "Ann \u{3000}Lee\u{a0}", "A\u{ad}nn \u{200b} Lee")).key
+  == "ann lee"

@@ -63,6 +63,11 @@ pub fn Proposal.approvals(self) -> List<SignOff> {
 
 pub fn Proposal.is_by(self, person: Person) -> Bool { person.key == @request.author.by.key }
 
+// Its author, and then everyone who has signed any revision.
+pub fn Proposal.participants(self) -> List<Person> {
+  [@request.author.by] + @sign_offs.map((_, given) => given.stamp.by)
+}
+
 pub fn Proposal.last_signed_by(self, person: Person) -> Int? {
   @sign_offs.get(person.key)?.revision
 }
