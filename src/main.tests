@@ -143,6 +143,7 @@ test "an approver is shown just what differs from the revision that they signed"
     expect docket("diff 1") == docket("diff 1 --since 2")
     expect docket("diff 1 --since 3").ends_with("\nno differences from revision 3")
     expect refusal("diff 1 --since {each(0, 4)}") == "1 the proposal has no such revision"
+    expect refusal("diff 1 --for Bob --since 2").starts_with("2 ")
     expect refusal("diff 1 --for Cy").starts_with("1 they haven't signed")
   })
 }
@@ -191,6 +192,110 @@ test "a script from an editor is shown as written, but can't control the termina
       "  | \tset status = '\\u\{1b}[2J' where id = 1",
       `  update items 1: status 'open' -> '\u{1b}[2J'`,
     ]
+  })
+}
+
+test "a store asks for the sign-offs that it was made with, and logs those that counted"
+    with scenarios {
+  scenarios.run(main, autostart: false, () => {
+    _ = docket("init --sign-offs 2")
+    _ = docket("create-table items id:int")
+    propose("Clear", "delete from items")
+    _ = docket("approve 1 --revision 1 --by Eve")
+    exec("insert into items values (1)")
+    expect docket("approve 1 --revision 2 --by Bob")
+      == "proposal 1, revision 2, 1 of 2 sign-offs: Clear"
+    if each(false, true) { scenarios.remove_file("db/checkpoint") }
+    expect refusal("commit 1 --by Ann") == "1 the proposal has 1 of 2 sign-offs"
+    for name in ["Cy", "Dee"] {
+      expect docket("approve 1 --revision 2 --by {name}")
+        == "proposal 1, revision 2, ready to commit: Clear"
+    }
+
+    _ = tasks.sleep(48h)
+    expect docket("commit 1 --by Ann") == "commit 2: 1 row"
+    expect docket("log").contains("commit 2 by Ann at 2027-03-03T")
+    expect docket("log").contains("signed by Bob at 2027-03-01T")
+    expect without_times(docket("log")).ends_with("""
+      commit 2 by Ann
+        proposal 1, revision 2: Clear
+        proposed by Ann
+        signed by Bob
+        signed by Cy
+        signed by Dee
+        | delete from items
+        delete items 1
+      """)
+  })
+}
+
+test "sign-offs stay void when the effects change and then change back" with scenarios {
+  with_approved_move(() => {
+    exec("update committees set budget = 0; update items set status = 'closed' where id = 1")
+    exec("update items set status = 'open' where id = 1")
+    if each(false, true) { scenarios.remove_file("db/checkpoint") }
+    expect docket("diff 1 --for Bob").ends_with("\nno differences from revision 1")
+    expect refusal("commit 1 --by Ann") == "1 the proposal has 0 of 1 sign-offs"
+  })
+}
+
+test "a new table leaves an approval alone, even if it's named like a column" with scenarios {
+  with_approved_move(() => {
+    _ = docket("create-table {each("status", "committee", "item")} items:text status:int")
+    expect docket("commit 1 --by Ann") == "commit 2: 2 rows"
+  })
+}
+
+test "every row is shown, in order of table and then of key" with scenarios {
+  with_council(() => {
+    _ = docket("create-table votes id:int")
+    source = "insert into votes values (10), (-20), (9); update committees set budget = 100"
+    expect propose("Vote", source) == """
+      proposal 1, revision 1, 0 of 1 sign-offs: Vote
+        match committees 'parks': no change
+        update committees 'roads': budget 200 -> 100
+        insert votes -20
+        insert votes 9
+        insert votes 10
+      """
+    expect docket("diff 1").ends_with("\nno differences from revision 1")
+    exec(source)
+    expect docket("rows votes") == "votes -20\nvotes 9\nvotes 10"
+  })
+}
+
+test "a difference shows a failure that has ended, but not one that's the same" with scenarios {
+  with_council(() => {
+    add_arts = "insert into committees values ('arts', 5)"
+    propose("Add", add_arts)
+    exec(add_arts)
+    exec("delete from committees")
+    expect docket("diff 1").lines()[2..] == [
+      "  - the script fails at line 1: committees 'arts' already exists",
+      "  + insert committees 'arts': budget 5",
+    ]
+    exec(add_arts)
+    expect docket("diff 1 --since 2").ends_with("\nno differences from revision 2")
+  })
+}
+
+test "a conflict is mentioned when it arises from a commit that changes no effects" with scenarios {
+  with_council(() => {
+    propose("Raise", "update items set cost = 30 where id = 1")
+    propose("Check", "require (select sum(cost) from items) <= 150")
+    expect exec("update items set cost = 80 where id = 4") == """
+      commit 2: 1 row
+      reran proposal 2: its effects are the same
+      warning: committing proposal 1 would change the effects of proposal 2
+      """
+  })
+}
+
+test "a name or a title can't forge a line of a preview" with scenarios {
+  with_council(() => {
+    forged = each("a\n  no rows change", "a\u{1b}[8m")
+    expect refusal("propose --by Ann --title '{forged}' 'delete from items'").starts_with("2 ")
+    expect refusal("propose --by '{forged}' --title Clear 'delete from items'").starts_with("2 ")
   })
 }
 

@@ -17,6 +17,28 @@ test "not binds tighter than and, which binds tighter than or" {
     == parsed("require ((not (1 = 1)) and 2 = 2) or 3 = 3")
 }
 
+test "two nots cancel, and a query may be in capitals" {
+  expect parsed("require not not (SELECT COUNT(*) FROM items) = 1")
+    == parsed("require (select count(*) from items) = 1")
+}
+
+test "a doubled quote is one quote" {
+  expect parsed("require 'it''s' = ''''")
+    is [Step { action: :demand(:texts(:literal(:text("it's")), :equal, :literal(:text("'")))), .. }]
+}
+
+test "only parentheses that are still open count toward the limit" {
+  deepest = "require {"(".repeat(200)}1 = 1{")".repeat(200)};"
+  expect parsed(deepest.repeat(2)).size == 2
+}
+
+test "a column may be named count or sum" {
+  name = each("count", "sum")
+  schema: Schema = Map.of_pairs([("tallies", [Column { name, kind: :int }])])
+  expect parse("require (select {name} from tallies) = 1", schema)
+    is [Step { action: :ask(_, :single(0)), .. }, _]
+}
+
 test "a query is asked before the step that uses it" {
   expect parsed("delete from items where cost > (select sum(budget) from committees)")
     is [Step { action: :ask(_, :sum(1)), .. }, Step { action: :delete(_), .. }]
