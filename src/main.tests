@@ -351,6 +351,22 @@ test "two commands at once act as if one ran after the other" (first: Writer, se
   with_two_proposals(() => check_concurrent(first.arguments, second.arguments, reads: readers))
 }
 
+test "of two people who make a store at once, only one succeeds" with scenarios {
+  scenarios.run(main, autostart: false, () => check_concurrent("db init", "db init --sign-offs 2"))
+}
+
+test "a command whose output pipe is closed ends quietly, and is still carried out" with scenarios {
+  with_council(() => {
+    command = scenarios.start_command("db exec --by Dee", has_piped_output: true)
+    command.close_output()
+    command.type_text("delete from items")
+    command.close_input()
+    expect command.wait_for_exit(10s) == 141
+    expect command.stderr() == ""
+    expect docket("rows items") == ""
+  })
+}
+
 test "a reader sees all of a change or none of it" (writer: Writer) with scenarios {
   with_two_proposals(() => check_concurrent("db list", writer.arguments, reads: readers))
 }

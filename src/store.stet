@@ -47,6 +47,9 @@ pub fn change<E>(folder: Path, decide: fn(Engine) -> Event fails E) -> Changed {
   claim before save_head(_, head) { last append returned synced and head.end == synced }
   claim if succeeds { save_head returned _ }
 
+  // Nobody else can be writing when it loads.
+  claim before load(_) { lock(is_shared: false) returned _ }
+
   // The one event is recorded on the state that was loaded, and all that came of it is appended,
   // just after what was loaded. That's also what the caller is told.
   claim before Engine.record(state, _) {
@@ -114,6 +117,8 @@ fn load(folder: Path) -> Loaded {
 }
 
 fn read_head(folder: Path) -> Head {
+  claim if succeeds { io.sync(folder) returned _ }
+
   contents = io.read("{folder}/head") catch io.Error { reason: :missing, .. } {
     if io.exists("{folder}/journal") { fail StoreError.damaged("head") }
     fail StoreError.not_a_store

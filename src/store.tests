@@ -70,3 +70,25 @@ test "nothing is added to a journal that has lost its end" {
   io.save("db/journal", "")
   expect add_item(1) fails StoreError.damaged("journal")
 }
+
+test "a checkpoint from another history is reported, even if it's of the same length" {
+  fill(0)
+  (head, journal) = (io.read("db/head"), io.read("db/journal"))
+  io.remove("db/checkpoint")
+  _ = add_item(1)
+  foreign = io.read("db/checkpoint")
+
+  io.save("db/head", head)
+  io.save("db/journal", journal)
+  expect snapshot("db") fails StoreError.damaged("head")
+  io.remove("db/checkpoint")
+  _ = add_item(2)
+  io.save("db/checkpoint", foreign)
+  expect snapshot("db") fails StoreError.damaged("journal")
+}
+
+test "if the head can't be saved, the change is reported as unconfirmed" {
+  fill(1)
+  Disk.publish.answer_next(:failed(:full))
+  expect add_item(1) fails StoreError.unconfirmed(_)
+}

@@ -32,3 +32,11 @@ wait
 same "$(sort codes | tr -d '\n')" 0111
 same "$(docket rows items | grep -c 'cost 70')" 1
 same "$(docket list | grep -c blocked)" 1
+
+# A command whose output can't be written says so, and is still carried out.
+if [ -w /dev/full ]; then
+  code=0
+  docket exec --by Dee 'delete from items' > /dev/full || code=$?
+  same "$code" 4
+  same "$(docket rows items)" ''
+fi
