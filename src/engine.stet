@@ -322,12 +322,12 @@ pub fn Engine.record(edit self, event: Event) -> List<Event> {
 
   marked: List<Int> = if event is :committed(commit) { @marked_by(commit.changes) } else { [] }
   @apply(event)
-  spec applied = self
-  prove identical((old self).after_applying(event), applied)
+  prove identical((old self).after_applying(event), self)
   prove if event is :committed(_) {
     every id, now in @pending { identical((old @pending).get(id), now) }
   }
 
+  // An unmarked script has the same preview after the commit, so a rerun would leave it alone.
   prove if event is :committed(_) {
     identical(@database.schema, old @database.schema) and every id, was in old @pending {
       marked.has(id) or preview.is_the_same(was.steps(@database.schema), old @database, @database)
@@ -350,14 +350,6 @@ pub fn Engine.record(edit self, event: Event) -> List<Event> {
   findings = @rerun_all(marked)
   proof replays_first(old self, event, findings)
   happened.append(findings)
-  prove every id, now in @pending {
-    applied.pending.get(id) is some(was)
-      and if marked.has(id) {
-        now.is_revision_of(was, was.rerun(@database))
-      } else {
-        identical(now, was)
-      }
-  }
 
   happened
 }

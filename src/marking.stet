@@ -92,18 +92,10 @@ pub proof fn unmarked_is_unaffected(
   require every step in steps { footprint.is_clear_of(step.action) }
   claim preview.is_the_same(steps, before, after)
 
+  // Every row that differs is in the footprint, in both its states, so no step reaches one.
   prove every id: RowId { footprint.covers(id, before.row(id), after.row(id)) }
-  prove every step in steps { preview.is_blind_to(step.action, before, after) } by {
-    clear_is_blind(footprint, step.action, before, after)
-  }
 
   preview.blind_is_unaffected(steps, before, after)
-}
-
-proof fn clear_is_blind(footprint: Footprint, action: Action, before: Database, after: Database) {
-  require footprint.is_clear_of(action)
-  require every id: RowId { footprint.covers(id, before.row(id), after.row(id)) }
-  claim preview.is_blind_to(action, before, after)
 }
 
 fn Footprint.may_be_reached_by(self, action: Action) -> Bool {

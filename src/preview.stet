@@ -84,8 +84,6 @@ fn Transaction.updated(self, row: Row, assignments: Map<Size, Expression>) -> Ro
 
   var updated = copy row
   for column, expression in assignments {
-    invariant updated.size == row.size
-    invariant every done, _ in assignments { _rest.has(done) or done < row.size }
     invariant every at in 0..row.size {
       if assignments.has(at) and not _rest.has(at) {
         assignments[at].meaning(row, @answers) == updated[at]

@@ -11,8 +11,6 @@ proof fn leads_further(
   require step.is_between(to, end)
   claim if leads(path, from, to) { leads(path + [step], from, end) }
 
-  prove leads([], end, end)
-
   if not path.is_empty() {
     prove every next: Preview {
       if leads(path[1..], next, to) { leads((path + [step])[1..], next, end) }

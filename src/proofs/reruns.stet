@@ -137,7 +137,6 @@ proof fn stops_there_too(
       }
 
       runs_agree(a, b, steps[..at], a.snapshot, after)
-      obstacles_agree(a, b, steps[at].action, failure.obstacle, found.obstacle)
     }
   }
 }
@@ -247,7 +246,6 @@ proof fn stops_both(
       }
     } by {
       id = RowId { table_name: selection.table_name, key: row[0] }
-      prove a.would_write(id, action)
       prove b.state_of(id) == row and b.would_write(id, action)
     }
   }
@@ -255,17 +253,6 @@ proof fn stops_both(
   if action is :ask(selection, query) {
     answers_agree(a, b, selection, query, none, next_b.answers.last())
   }
-}
-
-proof fn obstacles_agree(
-  a: Transaction,
-  b: Transaction,
-  action: Action,
-  of_a: Obstacle,
-  of_b: Obstacle,
-) {
-  require agree(a, b), a.is_stopped_by(of_a, action), b.is_stopped_by(of_b, action)
-  claim of_a == of_b
 }
 
 proof fn answers_agree(

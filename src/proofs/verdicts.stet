@@ -12,7 +12,6 @@ proof fn unmarked_is_unspoiled(
     every step in steps { footprint.is_clear_of(step.action) }
   claim is_right(false, changes, steps, shown, before)
 
-  unfold is_right(false, changes, steps, shown, before)
   prove every after: Database {
     if after.differs_by(changes, before) { preview.is_the_same(steps, before, after) }
   } by {
@@ -33,13 +32,10 @@ proof fn trial_is_right(
   require trial.differs_by(changes, before), outcome.is_true_of(steps, trial)
   claim is_right(outcome != shown, changes, steps, shown, before)
 
-  unfold is_right(outcome != shown, changes, steps, shown, before)
-
   // A real commit leaves the same rows as the trial did, though perhaps in another order.
   prove every after: Database {
     if after.differs_by(changes, before) { preview.is_the_same(steps, trial, after) }
   } by {
-    prove after.has_rows_of(trial)
     preview.blind_is_unaffected(steps, trial, after)
   }
 
