@@ -47,7 +47,7 @@ pub fn change<E>(folder: Path, decide: fn(Engine) -> Event fails E) -> Changed {
   claim before save_head(_, head) { last append returned synced and head.end == synced }
   claim if succeeds { save_head returned _ }
 
-  // Nobody else can be writing when it loads.
+  // It takes the writers' lock before it loads. That it keeps the lock is only tested.
   claim before load(_) { lock(is_shared: false) returned _ }
 
   // The one event is recorded on the state that was loaded, and all that came of it is appended,
