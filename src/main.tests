@@ -314,6 +314,33 @@ test "no spelling of a name lets its owner sign their own proposal, or sign twic
   })
 }
 
+// An early version made this store, which needs two sign-offs. It took a name with a no-break space
+// in it for another person's. Ann Lee wrote all five proposals, and these people signed them:
+//   1. Ann Lee and Cy
+//   2. Bob Ray, twice
+//   3. Bob Ray at revision 1, and again at revision 2
+//   4. Bob Ray and Cy
+//   5. Ann Lee and Cy, after which it was committed
+const old_store = embed "../test/old_store/"
+
+test "in an old store, an author's own sign-off doesn't count, and nor does a second one"
+    with scenarios {
+  scenarios.run(main, autostart: false, () => {
+    for (name, contents) in old_store { scenarios.write_file("db/{name}", contents) }
+    if each(false, true) { scenarios.remove_file("db/checkpoint") }
+    expect refusal("approve 3 --revision 2 --by 'Bob Ray'")
+      == "1 you've already signed this revision"
+    expect docket("diff 3 --for 'Bob Ray'").ends_with("no differences from revision 2")
+    for id in 1..=3 {
+      expect refusal("commit {id} --by Cy") == "1 the proposal has 1 of 2 sign-offs"
+    }
+
+    expect docket("commit 4 --by Cy") == "commit 2: 1 row"
+    expect docket("rows items") == "items 4\nitems 5"
+    expect docket("withdraw 1 --by 'Ann\u{a0}Lee'") == "withdrew proposal 1"
+  })
+}
+
 test "someone whose key an older version saved is still recognized" {
   (author, signer) = (old_stamp("ann\u{a0}lee"), old_stamp("bob\u{a0}ray"))
   var parked = Proposal.new(Request { title: "", source: "", author }, :changes(Map()))

@@ -1,0 +1,2 @@
+‚$©„‚‡«Ç9226OSq®næ³
+ýr¡€S
