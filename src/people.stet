@@ -5,9 +5,13 @@ import unicode
 pub data Person { name: Text, key: Text }
 pub data Stamp { by: Person, at: Moment }
 
-pub fn named(name: Str) -> Person {
+pub fn named(name: Str) -> Person { Person { name: evenly_spaced(name), key: key_of(name) } }
+
+pub fn Person.identity(self) -> Text { key_of(@name) }
+
+fn key_of(name: Str) -> Text {
   visible = unicode.split_where(name, c => unicode.is_default_ignorable(c)).join("")
-  Person { name: evenly_spaced(name), key: unicode.name_key(evenly_spaced(visible)) }
+  unicode.name_key(evenly_spaced(visible))
 }
 
 fn evenly_spaced(name: Str) -> Text { unicode.words(name).join(" ") }

@@ -58,6 +58,15 @@ pub fn Proposal.approvals(self) -> List<SignOff> {
     every earlier in 0..later { result[earlier].stamp.by.key != result[later].stamp.by.key }
   }
 
+  // Going by their names, whatever was saved with them, they're different people and not the
+  // author.
+  claim every given in result { given.stamp.by.identity() != @request.author.by.identity() }
+  claim every later in 0..result.size {
+    every earlier in 0..later {
+      result[earlier].stamp.by.identity() != result[later].stamp.by.identity()
+    }
+  }
+
   @sign_offs.values().filter(sign_off => sign_off.revision == @revision)
 }
 
