@@ -103,7 +103,7 @@ pub fn Engine.approve(self, id: Int, revision: Int, stamp: Stamp) -> Event {
     result == :signed(id, stamp)
       and @pending.get(id) is some(signed)
       and signed.revision == revision
-      and signed.request.author.by.key != stamp.by.key
+      and signed.request.author.by.identity() != stamp.by.identity()
   }
 
   // Any colleague can sign the current revision, once, unless it's blocked.
@@ -111,7 +111,7 @@ pub fn Engine.approve(self, id: Int, revision: Int, stamp: Stamp) -> Event {
     == (@pending.get(id) is some(signed)
       and signed.revision == revision
       and signed.preview is :changes(_)
-      and signed.request.author.by.key != stamp.by.key
+      and signed.request.author.by.identity() != stamp.by.identity()
       and not signed.is_signed_by(stamp.by))
 
   parked = @find(id)
@@ -171,7 +171,8 @@ pub fn Engine.commit(self, id: Int, stamp: Stamp) -> Event {
 
 pub fn Engine.withdraw(self, id: Int, stamp: Stamp) -> Event {
   claim succeeds
-    == (@pending.get(id) is some(parked) and parked.request.author.by.key == stamp.by.key)
+    == (@pending.get(id) is some(parked)
+      and parked.request.author.by.identity() == stamp.by.identity())
   claim if succeeds { result == :withdrawn(id, stamp) }
 
   if not @find(id).is_by(stamp.by) { fail Refusal.not_the_author }
@@ -281,7 +282,7 @@ pub fn Engine.record(edit self, event: Event) -> List<Event> {
   claim if event is :signed(id, stamp) {
     (old @pending).get(id) is some(was)
       and @pending.get(id) is some(now)
-      and now.adds_sign_off(was, stamp)
+      and (if was.is_by(stamp.by) { identical(now, was) } else { now.adds_sign_off(was, stamp) })
       and @keeps_all_but(id, old self)
   }
 
@@ -454,7 +455,8 @@ pub fn Engine.apply(edit self, event: Event) {
       if commit.origin is :approved(approval) { @close(approval.id, :committed(commit.number)) }
     }
     :proposed(id, request, changes) => @open(id, Proposal.new(request, :changes(changes)))
-    :signed(id, stamp) => @pending[id].sign(stamp)
+    // A version that told names apart differently may have saved the author's own sign-off.
+    :signed(id, stamp) => if not @pending[id].is_by(stamp.by) { @pending[id].sign(stamp) }
     :withdrawn(id, _) => @close(id, :withdrawn)
     :confirmed(_) => {}
     :revised(id, outcome) => @pending[id].revise(outcome)

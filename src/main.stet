@@ -11,7 +11,7 @@ import ./database { Schema }
 import ./engine { Engine, Refusal }
 import ./events { Event }
 import ./people { Stamp }
-import ./proposal { Proposal, Request }
+import ./proposal { Request }
 import ./report { Lines }
 import ./store { StoreError }
 
@@ -73,13 +73,10 @@ fn run(folder: Path, command: Command) -> Lines {
       state = store.snapshot(folder)
       report.warnings(state.pending.keys(), state)
     }
-    :approve(id, signature) => change(
-      folder,
-      state => state.approve(id, signature.revision, stamp_on(state.find(id), signature.by)),
-    )
+    :approve(id, signature) =>
+      change(folder, state => state.approve(id, signature.revision, stamp(signature.by)))
     :commit(id, actor) => change(folder, state => state.commit(id, stamp(actor.by)))
-    :withdraw(id, actor) =>
-      change(folder, state => state.withdraw(id, stamp_on(state.find(id), actor.by)))
+    :withdraw(id, actor) => change(folder, state => state.withdraw(id, stamp(actor.by)))
     :log => commit_log(folder)
   }
 }
@@ -92,8 +89,7 @@ fn change<E>(folder: Path, decide: fn(Engine) -> Event fails E) -> Lines {
 fn difference(id: Int, baseline: Baseline, state: Engine) -> Lines {
   parked = state.find(id)
   since = if baseline.approver is some(name) {
-    parked.last_signed_by(people.named_among(name, parked.participants()))
-      else fail Refusal.never_signed
+    parked.last_signed_by(people.named(name)) else fail Refusal.never_signed
   } else {
     baseline.since else max(parked.revision - 1, 1)
   }
@@ -118,10 +114,6 @@ fn read_script() -> Text {
 }
 
 fn stamp(name: Str) -> Stamp { Stamp { by: people.named(name), at: Clock.now() } }
-
-fn stamp_on(parked: Proposal, name: Str) -> Stamp {
-  Stamp { by: people.named_among(name, parked.participants()), at: Clock.now() }
-}
 
 fn store_message(problem: StoreError) -> Text {
   match problem {

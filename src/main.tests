@@ -335,24 +335,15 @@ test "in an old store, an author's own sign-off doesn't count, and nor does a se
       expect refusal("commit {id} --by Cy") == "1 the proposal has 1 of 2 sign-offs"
     }
 
+    gap = each(" ", "\u{a0}")
+    expect refusal("approve 4 --revision 1 --by 'Ann{gap}Lee'")
+      == "1 you can't approve your own proposal"
+    expect refusal("approve 4 --revision 1 --by 'Bob{gap}Ray'")
+      == "1 you've already signed this revision"
     expect docket("commit 4 --by Cy") == "commit 2: 1 row"
     expect docket("rows items") == "items 4\nitems 5"
-    expect docket("withdraw 1 --by 'Ann\u{a0}Lee'") == "withdrew proposal 1"
+    expect docket("withdraw 1 --by 'Ann{gap}Lee'") == "withdrew proposal 1"
   })
-}
-
-test "someone whose key an older version saved is still recognized" {
-  (author, signer) = (old_stamp("ann\u{a0}lee"), old_stamp("bob\u{a0}ray"))
-  var parked = Proposal.new(Request { title: "", source: "", author }, :changes(Map()))
-  parked.sign(signer)
-  gap = each(" ", "\u{a0}")
-  expect parked.is_by(stamp_on(parked, "Ann{gap}Lee").by)
-  expect parked.last_signed_by(stamp_on(parked, "Bob{gap}Ray").by) == 1
-  expect stamp_on(parked, "Cy{gap}Fox").by == people.named("Cy Fox")
-}
-
-fn old_stamp(name: Str) -> Stamp {
-  Stamp { by: people.Person { name, key: name }, at: Moment.epoch() }
 }
 
 table Writer   | arguments: Str {

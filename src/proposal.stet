@@ -16,13 +16,13 @@ pub type Proposal {
   pub readonly request: Request,
   pub readonly preview: Preview,
   pub readonly revision: Int = 1,                      // goes up each time that the preview changes
-  pub readonly sign_offs: Map<Text, SignOff> = Map(),  // each person's latest, by their key
+  pub readonly sign_offs: Map<Text, SignOff> = Map(),  // each person's latest, by identity
   history: List<Difference> = [],                      // from each revision to the next
 }
   claim @revision == @history.size + 1
   // Nobody counts twice, and the author doesn't count at all.
   claim every key, sign_off in @sign_offs {
-    key == sign_off.stamp.by.key and key != @request.author.by.key
+    key == sign_off.stamp.by.identity() and key != @request.author.by.identity()
   }
   claim every _, sign_off in @sign_offs { sign_off.revision <= @revision }
   // A revision's number is never used for another preview, so a sign-off that has lapsed can't
@@ -47,20 +47,13 @@ pub fn Proposal.new(take request: Request, take preview: Preview) -> Proposal {
 // The sign-offs that count.
 pub fn Proposal.approvals(self) -> List<SignOff> {
   claim every sign_off in result {
-    sign_off.revision == @revision and sign_off.stamp.by.key != @request.author.by.key
+    sign_off.revision == @revision and sign_off.stamp.by.identity() != @request.author.by.identity()
   }
 
   // It has every sign-off that was given for this revision, and no other, and nobody's twice.
   claim every _, given in @sign_offs { result.has(given) == (given.revision == @revision) }
-  claim every sign_off in result { @sign_offs.get(sign_off.stamp.by.key) == sign_off }
+  claim every sign_off in result { @sign_offs.get(sign_off.stamp.by.identity()) == sign_off }
   claim result.size == @sign_offs.values().count(given => given.revision == @revision)
-  claim every later in 0..result.size {
-    every earlier in 0..later { result[earlier].stamp.by.key != result[later].stamp.by.key }
-  }
-
-  // Going by their names, whatever was saved with them, they're different people and not the
-  // author.
-  claim every given in result { given.stamp.by.identity() != @request.author.by.identity() }
   claim every later in 0..result.size {
     every earlier in 0..later {
       result[earlier].stamp.by.identity() != result[later].stamp.by.identity()
@@ -70,27 +63,24 @@ pub fn Proposal.approvals(self) -> List<SignOff> {
   @sign_offs.values().filter(sign_off => sign_off.revision == @revision)
 }
 
-pub fn Proposal.is_by(self, person: Person) -> Bool { person.key == @request.author.by.key }
-
-// Its author, and then everyone who has signed any revision.
-pub fn Proposal.participants(self) -> List<Person> {
-  [@request.author.by] + @sign_offs.map((_, given) => given.stamp.by)
+pub fn Proposal.is_by(self, person: Person) -> Bool {
+  person.identity() == @request.author.by.identity()
 }
 
 pub fn Proposal.last_signed_by(self, person: Person) -> Int? {
-  @sign_offs.get(person.key)?.revision
+  @sign_offs.get(person.identity())?.revision
 }
 
 // Whether this person has a sign-off that counts.
 pub spec fn Proposal.is_signed_by(self, person: Person) -> Bool {
-  @sign_offs.get(person.key) is some(given) and given.revision == @revision
+  @sign_offs.get(person.identity()) is some(given) and given.revision == @revision
 }
 
 // Whether this is `earlier` with one sign-off for its revision, and with nothing else changed.
 pub spec fn Proposal.adds_sign_off(self, earlier: Proposal, stamp: Stamp) -> Bool {
-  @sign_offs.get(stamp.by.key) == SignOff { stamp, revision: earlier.revision }
+  @sign_offs.get(stamp.by.identity()) == SignOff { stamp, revision: earlier.revision }
     and (every key: Text {
-      key == stamp.by.key or @sign_offs.get(key) == earlier.sign_offs.get(key)
+      key == stamp.by.identity() or @sign_offs.get(key) == earlier.sign_offs.get(key)
     })
     and identical(
       (@request, @preview, @history),
@@ -106,7 +96,7 @@ pub fn Proposal.sign(edit self, stamp: Stamp) {
   claim @approvals().size
     == (old self).approvals().size + if (old self).is_signed_by(stamp.by) { 0 } else { 1 }
 
-  @sign_offs[stamp.by.key] = SignOff { stamp, revision: @revision }
+  @sign_offs[stamp.by.identity()] = SignOff { stamp, revision: @revision }
 }
 
 pub fn Proposal.steps(self, schema: Schema) -> Script {

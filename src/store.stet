@@ -134,10 +134,11 @@ fn save_head(folder: Path, head: Head) {
   io.save("{folder}/head", sealed(bytes.encode(head))) catch e { fail StoreError.unconfirmed(e) }
 }
 
+// A checkpoint that's intact but breaks the engine's rules is from another version, which may have
+// told names apart differently. It's passed over, so the journal is replayed under today's rules.
 fn read_checkpoint(folder: Path) -> Checkpoint? {
   contents = io.read("{folder}/checkpoint") catch io.Error { reason: :missing, .. } { return none }
   bytes.try_decode<Checkpoint>(unsealed(contents, "checkpoint"))
-    else fail StoreError.damaged("checkpoint")
 }
 
 // Waiting until the journal has grown by half a checkpoint keeps the cost of checkpoints in
