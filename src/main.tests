@@ -314,6 +314,15 @@ test "no spelling of a name lets its owner sign their own proposal, or sign twic
   })
 }
 
+test "a Turkish name is the same person in capitals" with scenarios {
+  with_council(() => {
+    (author, signer) = each(("Işık", "IŞIK"), ("İpek", "ipek"), ("Çelik", "ÇELİK"))
+    _ = docket("propose --by {author} --title Clear 'delete from items'")
+    expect refusal("approve 1 --revision 1 --by {signer}")
+      == "1 you can't approve your own proposal"
+  })
+}
+
 // An early version made this store, which needs two sign-offs. It took a name with a no-break space
 // in it for another person's. Ann Lee wrote all five proposals, and these people signed them:
 //   1. Ann Lee and Cy
