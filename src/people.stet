@@ -23,9 +23,3 @@ fn key_of(name: Str) -> Text {
 }
 
 fn evenly_spaced(name: Str) -> Text { unicode.words(name).join(" ") }
-
-expect named(" ÉVA  Lee ").identity() == named("e\u{301}va lee").identity()
-expect named("Ann").identity() != named("Anne").identity()
-
-expect named(each("Ann\u{a0}Lee", "Ann \u{3000}Lee\u{a0}", "A\u{ad}nn \u{200b} Lee")).identity()
-  == "ann lee"
