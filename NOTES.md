@@ -25,7 +25,7 @@
 
 ## Other rules that a user would notice
 - Names that differ only in case, in the kind or number of spaces around their words, or in invisible
-  characters are the same person.
+  characters are the same person. So are names that differ only in the dot of an i, as Turkish needs.
 - Anyone may commit an approved proposal. Nothing commits by itself, and nothing expires.
 - A sign-off can't be taken back, and a proposal can't be edited. Its author can withdraw it.
 - A script that fails can't be proposed, but one that matches no rows can.

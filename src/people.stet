@@ -19,7 +19,9 @@ pub fn Person.identity(self) -> Text { key_of(@name) }
 
 fn key_of(name: Str) -> Text {
   visible = unicode.split_where(name, c => unicode.is_default_ignorable(c)).join("")
-  unicode.name_key(evenly_spaced(visible))
+
+  // Turkish pairs ı with I and i with İ, and other languages pair i with I, so all four are one.
+  unicode.name_key(unicode.upper(evenly_spaced(visible))).replace("i\u{307}", "i")
 }
 
 fn evenly_spaced(name: Str) -> Text { unicode.words(name).join(" ") }
