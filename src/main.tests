@@ -195,6 +195,21 @@ test "a script from an editor is shown as written, but can't control the termina
   })
 }
 
+test "an approver is shown a character that can't be seen" with scenarios {
+  with_council(() => {
+    expect propose("Move", "update items set committee = 'roads\u{200b}' where id = 1")
+      .ends_with(`update items 1: committee 'parks' -> 'roads\u{200b}'`)
+    expect docket("show 1").contains(`| update items set committee = 'roads\u{200b}'`)
+  })
+}
+
+test "nobody can sign without a name that can be seen" with scenarios {
+  with_approved_move(() => {
+    expect refusal("approve 1 --revision 1 --by '{each("\u{200b}", "\u{ad} \u{3164}")}'")
+      .starts_with("2 ")
+  })
+}
+
 test "a store asks for the sign-offs that it was made with, and logs those that counted"
     with scenarios {
   scenarios.run(main, autostart: false, () => {
