@@ -35,6 +35,8 @@
 - A table's columns, a row's key and a store's number of sign-offs never change.
 - A table or a column is named with a-z, 0-9 and _, starting with a letter, and not `and`, `from`,
   `not`, `or`, `select`, `set` or `where`. A script may write names and keywords in any case.
-- Text is compared by its bytes. It's printed with control characters as `\u{…}`, and `\` doubled.
+- Text is compared by its bytes. It's printed with `\` doubled, and with `\u{…}` for a control
+  character, an invisible, private or unassigned one, and any space but the plain one.
+- A name or a title is one line, and has to have something in it that can be seen.
 - Parentheses nest up to 200 deep.
 - If the disk fails as a change is being confirmed, the command says that it may have been saved.

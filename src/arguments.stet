@@ -64,5 +64,6 @@ pub Baseline is cli.Cli { approver as "--for NAME", since as "--since REVISION" 
 pub Actor is cli.Cli { by as "--by NAME" }
 
 fn is_label(text: Str) -> Bool {
-  not unicode.trim(text).is_empty() and not text.chars.any(c => c.is_unsafe_to_print())
+  text.chars.any(c => not (c.is_space() or unicode.is_default_ignorable(c)))
+    and not text.chars.any(c => c.is_unsafe_to_print())
 }

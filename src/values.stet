@@ -1,4 +1,5 @@
 // The values that cells hold, and how they're written for people.
+import unicode
 
 pub table Kind | description: Str {
   int          | "a number"
@@ -33,13 +34,14 @@ pub fn Value.literal(self) -> Text {
   }
 }
 
-// Spells out the characters with which a text could forge or hide a line of a preview.
+// Spells out the characters with which a text could forge or hide a line of a preview, and those
+// that can't be seen, with which it could pass for another text.
 pub fn escaped(text: Str) -> Text {
   var shown = ""
   for character in text.chars {
     if character == '\\' {
       shown.add("\\\\")
-    } else if character.is_unsafe_to_print() {
+    } else if not unicode.is_printable(character) or unicode.is_default_ignorable(character) {
       shown.add("\\u\{{Int(character).hex(1)}}")
     } else {
       shown.push_char(character)

@@ -27,7 +27,9 @@ test "every character can be read exactly from how it's printed" {
   set_time_limit(120s)
   for code in 0..=0x10ffff {
     character = Char.of(u32(code)) else continue
-    expect as_read(escaped("{character}")) == "{character}"
+    printed = escaped("{character}")
+    expect as_read(printed) == "{character}"
+    expect not printed.chars.any(c => c.is_unsafe_to_print())
   }
 }
 
