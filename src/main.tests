@@ -195,6 +195,16 @@ test "a script from an editor is shown as written, but can't control the termina
   })
 }
 
+test "a script that's an argument has to be UTF-8, and may start with a byte-order mark"
+    with scenarios {
+  with_council(() => {
+    latin_1 = concat(["insert into committees values ('caf", [0xe9], "', 5)"])
+    expect refusal("exec --by Dee \"{system.decode_file_name(latin_1)}\"")
+      == "2 can't read the script: it isn't UTF-8"
+    expect exec("\u{feff}delete from items") == "commit 2: 4 rows"
+  })
+}
+
 test "an approver is shown a character that can't be seen" with scenarios {
   with_council(() => {
     expect propose("Move", "update items set committee = 'roads\u{200b}' where id = 1")
