@@ -1,4 +1,5 @@
 // These tests run the real main on a simulated machine.
+import shlex
 import tasks
 import server/scenarios { CommandResult, check_all_or_nothing, check_concurrent, run_command }
 import ./samples
@@ -202,6 +203,30 @@ test "a script that's an argument has to be UTF-8, and may start with a byte-ord
     expect refusal("exec --by Dee \"{system.decode_file_name(latin_1)}\"")
       == "2 can't read the script: it isn't UTF-8"
     expect exec("\u{feff}delete from items") == "commit 2: 4 rows"
+  })
+}
+
+test "a script does the same as an argument as it does on standard input" (
+  value: List<u8>,
+  has_mark: Bool,
+) with scenarios {
+  // No argument can have a zero byte.
+  source = concat([
+    if has_mark { "\u{feff}" } else { "" },
+    "insert into notes values ('",
+    value.filter(byte => byte != 0),
+    "')",
+  ])
+
+  scenarios.run(main, autostart: false, () => {
+    for folder in ["one", "other"] {
+      _ = run_command("{folder} init")
+      _ = run_command("{folder} create-table notes topic:text")
+    }
+
+    expect run_command("one exec --by Dee {shlex.join([system.decode_file_name(source)])}")
+      == run_command("other exec --by Dee", input: source)
+    expect run_command("one rows notes") == run_command("other rows notes")
   })
 }
 
