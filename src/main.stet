@@ -58,11 +58,11 @@ fn run(folder: Path, command: Command) -> Lines {
     :tables => report.tables(store.snapshot(folder).database)
     :rows(name) => report.rows(store.snapshot(folder).database, name)
     :exec(script, actor) => {
-      source = script else read_script()
+      source = read_script(script)
       change(folder, state => state.execute(source, stamp(actor.by)))
     }
     :propose(script, pitch) => {
-      source = script else read_script()
+      source = read_script(script)
       request = Request { title: pitch.title, source, author: stamp(pitch.by) }
       change(folder, state => state.propose(request))
     }
@@ -107,8 +107,13 @@ fn commit_log(folder: Path) -> Lines {
   lines
 }
 
-fn read_script() -> Text {
-  input = io.read_stdin() catch e { fail UnreadableScript { reason: "{e}" } }
+fn read_script(argument: Text?) -> Text {
+  input = if argument is some(given) {
+    system.raw_name_bytes(given)
+  } else {
+    io.read_stdin() catch e { fail UnreadableScript { reason: "{e}" } }
+  }
+
   text = input.utf8() else fail UnreadableScript { reason: "it isn't UTF-8" }
   text.trim_prefix("\u{feff}")  // Some editors start a file with a byte-order mark.
 }
