@@ -43,6 +43,14 @@ test "a store has to be created, and only once" {
   expect snapshot("db") fails StoreError.damaged("head")
 }
 
+test "a store isn't made on top of another's checkpoint" {
+  fill(1)
+  io.remove("db/head")
+  io.remove("db/journal")
+  expect create("db", 1) fails StoreError.already_a_store
+  expect snapshot("db") fails StoreError.damaged("head")
+}
+
 test "what a crash left at the end of the journal is ignored" {
   fill(1)
   io.save("db/journal", concat([io.read("db/journal"), "torn".repeat(each(1, 500))]))
