@@ -51,6 +51,21 @@ test "a store isn't made on top of another's checkpoint" {
   expect snapshot("db") fails StoreError.damaged("head")
 }
 
+test "whichever files are left, init makes a store that works or changes nothing" {
+  fill(1)
+  for name in io.list_names("db") {
+    if each(false, true) { io.remove("db/{name}") }
+  }
+
+  before = copy Fs.files
+  create("db", 2) catch _ {
+    expect Fs.files == before and not before.is_empty()
+    return
+  }
+
+  expect snapshot("db") == Engine.new(2)
+}
+
 test "what a crash left at the end of the journal is ignored" {
   fill(1)
   io.save("db/journal", concat([io.read("db/journal"), "torn".repeat(each(1, 500))]))
