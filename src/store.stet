@@ -32,8 +32,12 @@ pub data Changed { state: Engine, saved: List<Event> }
 pub fn create(folder: Path, quorum: Quorum) {
   io.make_folders(folder)
   _lock = lock(folder, is_shared: false)
-  if io.exists("{folder}/head") or io.exists("{folder}/journal") { fail StoreError.already_a_store }
+  if io.exists("{folder}/head") or has_data(folder) { fail StoreError.already_a_store }
   save_head(folder, Head { quorum })
+}
+
+fn has_data(folder: Path) -> Bool {
+  io.exists("{folder}/journal") or io.exists("{folder}/checkpoint")
 }
 
 pub fn snapshot(folder: Path) -> Engine {
@@ -120,7 +124,7 @@ fn read_head(folder: Path) -> Head {
   claim if succeeds { io.sync(folder) returned _ }
 
   contents = io.read("{folder}/head") catch io.Error { reason: :missing, .. } {
-    if io.exists("{folder}/journal") { fail StoreError.damaged("head") }
+    if has_data(folder) { fail StoreError.damaged("head") }
     fail StoreError.not_a_store
   }
 
