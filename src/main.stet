@@ -28,6 +28,9 @@ type UnreadableScript { reason: Text }
 claim never uses files except [files.read, io.lock, io.sync, store.create, store.change]
 claim never uses Engine.apply except [Engine.record, store.load]
 
+// A command that only reads holds nobody up.
+claim never uses io.lock except [store.create, store.change]
+
 fn main() -> u8 {
   given = cli.read<Arguments>("docket") catch e { return cli.report(e) }
   lines = run(given.store.path(), given.command) catch failure {
