@@ -24,12 +24,10 @@ table Exit     | code: u8 {
 
 type UnreadableScript { reason: Text }
 
-// No command can go around the rules: only these write a store, and only a replay skips the reruns.
-claim never uses files except [files.read, io.lock, io.sync, store.create, store.change]
+// Only these write a store or lock it, so a command that only reads holds nobody up. And only a
+// replay skips the reruns.
+claim never uses files except [files.read, io.sync, store.create, store.change]
 claim never uses Engine.apply except [Engine.record, store.load]
-
-// A command that only reads holds nobody up.
-claim never uses io.lock except [store.create, store.change]
 
 fn main() -> u8 {
   given = cli.read<Arguments>("docket") catch e { return cli.report(e) }

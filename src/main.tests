@@ -448,6 +448,13 @@ test "a reader sees all of a change or none of it" (writer: Writer) with scenari
   with_two_proposals(() => check_concurrent("db list", writer.arguments, reads: readers))
 }
 
+test "a reader isn't confused by a checkpoint that's saved as it reads" with scenarios {
+  with_two_proposals(() => {
+    scenarios.remove_file("db/checkpoint")
+    check_concurrent("db {each("list", "log")}", Writer.commit.arguments, reads: readers)
+  })
+}
+
 // A command may succeed without its checkpoint, so that file's bytes aren't compared. The reads
 // still go through it.
 fn check_faults(writer: Writer, reads: [Text]) {

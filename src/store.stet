@@ -4,6 +4,9 @@
 //   a change. So whatever a crash leaves past that point is ignored, and anything that's wrong
 //   before it is reported as damage, and never mistaken for an unfinished write.
 // - `checkpoint` is the engine as of some point in the journal. It only saves time.
+//
+// Only writers take a lock. Readers need none, since the other two files are replaced whole, and
+// the part of the journal that a head covers never changes.
 import bytes { Bytes }
 import crc
 import io
@@ -31,7 +34,7 @@ pub data Changed { state: Engine, saved: List<Event> }
 
 pub fn create(folder: Path, quorum: Quorum) {
   io.make_folders(folder)
-  _lock = lock(folder, is_shared: false)
+  _lock = lock(folder)
   if io.exists("{folder}/head") or has_data(folder) { fail StoreError.already_a_store }
   save_head(folder, Head { quorum })
 }
@@ -40,10 +43,7 @@ fn has_data(folder: Path) -> Bool {
   io.exists("{folder}/journal") or io.exists("{folder}/checkpoint")
 }
 
-pub fn snapshot(folder: Path) -> Engine {
-  _lock = lock(folder, is_shared: true)
-  load(folder).state
-}
+pub fn snapshot(folder: Path) -> Engine { load(folder).state }
 
 // Every command that writes goes through here, one at a time.
 pub fn change<E>(folder: Path, decide: fn(Engine) -> Event fails E) -> Changed {
@@ -52,7 +52,7 @@ pub fn change<E>(folder: Path, decide: fn(Engine) -> Event fails E) -> Changed {
   claim if succeeds { save_head returned _ }
 
   // It takes the writers' lock before it loads. That it keeps the lock is only tested.
-  claim before load(_) { lock(is_shared: false) returned _ }
+  claim before load(_) { lock returned _ }
 
   // The one event is recorded on the state that was loaded, and all that came of it is appended,
   // just after what was loaded. That's also what the caller is told.
@@ -82,7 +82,7 @@ pub fn change<E>(folder: Path, decide: fn(Engine) -> Event fails E) -> Changed {
       and any Engine.record(state, _) returned _ { identical(checkpoint.state, state) }
   }
 
-  _lock = lock(folder, is_shared: false)
+  _lock = lock(folder)
   var loaded = load(folder)
   event = decide(loaded.state)
   saved = loaded.state.record(event)
@@ -101,20 +101,22 @@ pub fn change<E>(folder: Path, decide: fn(Engine) -> Event fails E) -> Changed {
 
 // Passes on every event that the store has saved, oldest first.
 pub fn each_event(folder: Path, visit: fn(Event)) {
-  // This needs no lock, since the part of the journal that a head covers never changes.
   read_journal(folder, Position {}, read_head(folder).end, visit)
 }
 
-fn lock(folder: Path, is_shared: Bool) -> io.Lock {
-  io.lock("{folder}/", shared: is_shared) catch io.Error { reason: :missing, .. } {
-    fail StoreError.not_a_store
-  }
+fn lock(folder: Path) -> io.Lock {
+  claim if succeeds { io.lock(shared: false) returned _ }
+
+  io.lock("{folder}/") catch io.Error { reason: :missing, .. } { fail StoreError.not_a_store }
 }
 
 fn load(folder: Path) -> Loaded {
+  // A writer saves the head before the checkpoint, so in this order the checkpoint is never ahead.
+  claim before read_head(_) { read_checkpoint returned _ }
+
+  saved = read_checkpoint(folder)
   head = read_head(folder)
-  var checkpoint = read_checkpoint(folder)
-    else Checkpoint { position: Position {}, state: Engine.new(head.quorum) }
+  var checkpoint = saved else Checkpoint { position: Position {}, state: Engine.new(head.quorum) }
   start = copy checkpoint.position
   read_journal(folder, start, head.end, event => checkpoint.state.apply(event))
   Loaded { head, state: take checkpoint.state, checkpoint_offset: start.offset }
@@ -124,7 +126,8 @@ fn read_head(folder: Path) -> Head {
   claim if succeeds { io.sync(folder) returned _ }
 
   contents = io.read("{folder}/head") catch io.Error { reason: :missing, .. } {
-    if has_data(folder) { fail StoreError.damaged("head") }
+    // Someone may have made the store, and changed it, since the head was missed.
+    if has_data(folder) and not io.exists("{folder}/head") { fail StoreError.damaged("head") }
     fail StoreError.not_a_store
   }
 

@@ -66,6 +66,12 @@ test "whichever files are left, init makes a store that works or changes nothing
   expect snapshot("db") == Engine.new(2)
 }
 
+test "a reader that looks just before a store is made and filled isn't told that it's damaged" {
+  fill(1)
+  for _ in 0..2 { Fs.read.answer_next(:failed(:missing)) }  // the checkpoint, and then the head
+  expect snapshot("db") fails StoreError.not_a_store
+}
+
 test "what a crash left at the end of the journal is ignored" {
   fill(1)
   io.save("db/journal", concat([io.read("db/journal"), "torn".repeat(each(1, 500))]))
