@@ -29,6 +29,16 @@ type UnreadableScript { reason: Text }
 claim never uses files except [files.read, io.sync, store.create, store.change]
 claim never uses Engine.apply except [Engine.record, store.load]
 
+// Whatever is recorded has passed the rule for its kind of command.
+claim before Engine.record(_, event) {
+  (any Engine.create_table returned allowed { identical(event, allowed) })
+    or (any Engine.execute returned allowed { identical(event, allowed) })
+    or (any Engine.propose returned allowed { identical(event, allowed) })
+    or (any Engine.approve returned allowed { identical(event, allowed) })
+    or (any Engine.commit returned allowed { identical(event, allowed) })
+    or (any Engine.withdraw returned allowed { identical(event, allowed) })
+}
+
 fn main() -> u8 {
   given = cli.read<Arguments>("docket") catch e { return cli.report(e) }
   lines = run(given.store.path(), given.command) catch failure {

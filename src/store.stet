@@ -33,11 +33,23 @@ type Loaded { head: Head, state: Engine, checkpoint_offset: Size }
 pub data Changed { state: Engine, saved: List<Event> }
 
 pub fn create(folder: Path, quorum: Quorum) {
+  // It never replaces a store, even one that's empty or has lost its head.
+  claim before save_head(_, _) { lock returned _ }
+  claim before save_head(_, _) {
+    io.exists(head_path(folder)) returned false and has_data(folder) returned false
+  }
+
+  claim if succeeds {
+    any save_head(_, head) returned _ { head == Head { quorum } }
+  }
+
   io.make_folders(folder)
   _lock = lock(folder)
-  if io.exists("{folder}/head") or has_data(folder) { fail StoreError.already_a_store }
+  if io.exists(head_path(folder)) or has_data(folder) { fail StoreError.already_a_store }
   save_head(folder, Head { quorum })
 }
+
+fn head_path(folder: Path) -> Path { "{folder}/head" }
 
 fn has_data(folder: Path) -> Bool {
   io.exists("{folder}/journal") or io.exists("{folder}/checkpoint")
@@ -125,9 +137,9 @@ fn load(folder: Path) -> Loaded {
 fn read_head(folder: Path) -> Head {
   claim if succeeds { io.sync(folder) returned _ }
 
-  contents = io.read("{folder}/head") catch io.Error { reason: :missing, .. } {
+  contents = io.read(head_path(folder)) catch io.Error { reason: :missing, .. } {
     // Someone may have made the store, and changed it, since the head was missed.
-    if has_data(folder) and not io.exists("{folder}/head") { fail StoreError.damaged("head") }
+    if has_data(folder) and not io.exists(head_path(folder)) { fail StoreError.damaged("head") }
     fail StoreError.not_a_store
   }
 
@@ -138,7 +150,9 @@ fn read_head(folder: Path) -> Head {
 }
 
 fn save_head(folder: Path, head: Head) {
-  io.save("{folder}/head", sealed(bytes.encode(head))) catch e { fail StoreError.unconfirmed(e) }
+  claim if succeeds { io.save(head_path(folder), durable: true) returned _ }
+
+  io.save(head_path(folder), sealed(bytes.encode(head))) catch e { fail StoreError.unconfirmed(e) }
 }
 
 // A checkpoint that's intact but breaks the engine's rules is from another version, which may have

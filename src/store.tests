@@ -43,6 +43,12 @@ test "a store has to be created, and only once" {
   expect snapshot("db") fails StoreError.damaged("head")
 }
 
+test "a store that's still empty can't be made again with fewer sign-offs" {
+  create("db", 2)
+  expect create("db", 1) fails StoreError.already_a_store
+  expect snapshot("db").quorum == 2
+}
+
 test "a store isn't made on top of another's checkpoint" {
   fill(1)
   io.remove("db/head")
