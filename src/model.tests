@@ -238,7 +238,10 @@ fn Pair.check(edit self, step: Step) {
 
 type SmallQuorum = Int where 1 <= it <= 3
 
-test "the engine agrees with the model" (quorum: SmallQuorum, steps: List<Step>) {
+// The model tries every pair of proposals after every step, so its time grows as the cube of this.
+type History = List<Step> where it.size <= 80
+
+test "the engine agrees with the model" (quorum: SmallQuorum, steps: History) {
   var pair = Pair.new(quorum)
   for step in steps { pair.check(step) }
 }
