@@ -1,22 +1,6 @@
 # Notes
 
 ## Open questions
-- **Is an edit to another column of a matched row "unrelated"?** Taken as yes. An update's effect
-  is the row's key and the old and new value of each cell that changes, and that is all that
-  approvers are shown. So correcting an item's title doesn't cancel an approval to move it. A script
-  that depends on the title can say so in a `where` or a `require`. A delete's effect is the whole
-  row, so any edit to that row cancels its approval. A row is known by its key, so an approval also
-  survives one commit that deletes the row and inserts another match with that key.
-- **Does a row that matches, but already has the new values, count as an effect?** Taken as yes,
-  from "including which rows match".
-- **How many sign-offs does a proposal need, and whose?** A number that's chosen when the store is
-  made, from anyone but the author. Names are taken on trust, and "Jo Anne" isn't "Joanne".
-- **Does "other work" need approval?** Taken as no: anyone can commit a script directly.
-- **Should approvers be warned of letters that look alike?** Taken as no. A Cyrillic "а" prints like
-  a Latin "a", and "é" like "e" with an accent after it, but they're different text. Spelling out all
-  but ASCII would show that, and make most languages unreadable.
-- **Should a warning cover three proposals?** Taken as no, since that means trying every set of them.
-  If two only spoil a third together, the warning comes when the first of them commits.
 - **Does a carriage return alone end a `--` comment?** Taken as no: only a line feed does. So in a
   file with no line feeds, a comment hides all that follows, even a `where`. Ending it there could
   change what a pending script means.
@@ -33,6 +17,21 @@
 7. What a command has reported as done survives a crash, and no command is ever half done.
 
 ## Other rules that a user would notice
+- An update's effect is the row's key and the old and new value of each cell that changes. So an edit
+  to another column, such as an item's title, doesn't cancel an approval to move it. A script that
+  depends on the title can say so in a `where` or a `require`.
+- A delete's effect is the whole row, so any edit to that row cancels its approval.
+- A row is known by its key, so an approval survives one commit that deletes the row and inserts
+  another with that key, if the effect on it is the same.
+- A row that matches, but already has the new values, counts as an effect.
+- Anyone can commit a script directly, with no approval.
+- A proposal needs the number of sign-offs that was chosen when the store was made, from anyone but
+  its author.
+- Warnings are only about pairs. If two proposals only spoil a third together, the warning comes when
+  the first of them commits.
+- Nobody is warned of letters that look alike. A Cyrillic "а" prints like a Latin "a", and "é" like
+  "e" with an accent after it, but they're different text.
+- Names are taken on trust, and "Jo Anne" isn't "Joanne".
 - Names that differ only in case, in the kind or number of spaces around their words, or in invisible
   characters are the same person. So are names that differ only in the dot of an i, as Turkish needs.
 - That goes for sign-offs that an earlier version saved too: the author's own is dropped from a
