@@ -405,6 +405,66 @@ test "in an old store, an author's own sign-off doesn't count, and nor does a se
   })
 }
 
+// The version that made this store let a comment hide a line, and saved each revision's whole
+// preview. The store needs two sign-offs, and has items 1, 2, 3 and 5. Ann wrote both proposals:
+//   1. closes every item, since its `where` is hidden. Bob and Cy have signed revision 2.
+//   2. raises every cost. It was blocked at revision 2, and Bob has signed revision 4.
+const old_proposals = embed "../test/old_proposals/"
+
+fn with_old_proposals(scene: fn()) {
+  scenarios.run(main, autostart: false, () => {
+    for (name, contents) in old_proposals { scenarios.write_file("db/{name}", contents) }
+    if each(false, true) { scenarios.remove_file("db/checkpoint") }
+    scene()
+  })
+}
+
+test "an old proposal whose comment hides a line keeps its meaning and its sign-offs"
+    with scenarios {
+  with_old_proposals(() => {
+    expect without_times(docket("show 1")) == """
+      proposal 1, revision 2, ready to commit: Close
+        proposed by Ann
+        no longer counts: revision 1 signed by Eve
+        signed by Bob
+        signed by Cy
+        | update items set status = 'closed' -- only item 1\\u\{d}where id = 1
+        update items 1: status 'open' -> 'closed'
+        update items 2: status 'open' -> 'closed'
+        update items 3: status 'open' -> 'closed'
+        update items 5: status 'open' -> 'closed'
+      """
+    expect docket("approve 2 --revision 4 --by Cy")
+      == "proposal 2, revision 4, ready to commit: Raise"
+    expect docket("commit 1 --by Ann")
+      == "commit 5: 4 rows\nreran proposal 2: its effects are the same"
+    expect docket("withdraw 2 --by Ann") == "withdrew proposal 2"
+  })
+}
+
+test "an old store keeps its log and its revisions, and takes new ones" with scenarios {
+  with_old_proposals(() => {
+    exec("delete from items where id = 2")
+    if each(false, true) { scenarios.remove_file("db/checkpoint") }
+    expect docket("diff 2 --for Eve") == """
+      proposal 2, revision 5, 0 of 2 sign-offs: Raise
+      differences from revision 1
+        - update items 1: cost 10 -> 11
+        + update items 1: cost 15 -> 16
+        - update items 2: cost 20 -> 21
+        + update items 5: cost 5 -> 6
+      """
+    expect docket("diff 2 --since 2").lines()[2..] == [
+      "  - the script fails at line 2: the requirement isn't met",
+      "  + update items 1: cost 15 -> 16",
+      "  + update items 3: cost 30 -> 31",
+      "  + update items 5: cost 5 -> 6",
+    ]
+    expect docket("log").lines().count(line => line.starts_with("commit ")) == 5
+    expect docket("log").contains(`-- three\u{d}, (4, 'open', 40)`)
+  })
+}
+
 table Writer   | arguments: Str {
   create_table | "db create-table minutes id:int"
   exec         | "db exec --by Dee 'delete from items where id = 1'"
