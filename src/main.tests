@@ -230,6 +230,45 @@ test "a script does the same as an argument as it does on standard input" (
   })
 }
 
+test "a comment that would hide a line is refused, but Windows line ends work" with scenarios {
+  scenarios.run(main, autostart: false, () => {
+    expect docket("init") == "created a store"
+    expect docket("create-table items id:int committee:text status:text") == "created table items"
+    inserts = "-- three items\r\ninsert into items values (1, 'parks', 'open'), -- first\r\n"
+      + "(2, 'parks', 'open'), (3, 'a--b\rc', 'open')\r\n"
+    expect run_command("db exec --by Dee", input: inserts)
+      == CommandResult { stdout: "commit 1: 3 rows\n" }
+
+    journal = scenarios.read_file_bytes("db/journal")
+    close = "update items set status = 'closed' -- only item 1"
+    expect refusal("exec --by Dee \"{close}\rwhere id = 1\"")
+      == "2 line 1, column 50: end a comment with a line feed"
+    clear = "delete from items -- Ann's closed ones\u{2028}where status = 'closed'\n"
+    stderr = "docket: line 1, column 39: end a comment with a line feed\n"
+    expect run_command("db propose --by Ann --title 'Clear closed items'", input: clear)
+      == CommandResult { exit_code: 2, stderr }
+    expect scenarios.read_file_bytes("db/journal") == journal
+
+    move = "update items set committee = 'roads'\r"
+      + "where committee = 'parks' and status = 'open' -- as agreed\r"
+    expect propose("'Move to roads'", move) == """
+      proposal 1, revision 1, 0 of 1 sign-offs: Move to roads
+        update items 1: committee 'parks' -> 'roads'
+        update items 2: committee 'parks' -> 'roads'
+      """
+    expect exec("{close}\r\nwhere id = 1") == """
+      commit 2: 1 row
+      reran proposal 1: its effects changed, so no earlier sign-off counts
+        proposal 1, revision 2, 0 of 1 sign-offs: Move to roads
+      """
+    expect docket("rows items") == """
+      items 1: committee 'parks', status 'closed'
+      items 2: committee 'parks', status 'open'
+      items 3: committee 'a--b\\u\{d}c', status 'open'
+      """
+  })
+}
+
 test "an approver is shown a character that can't be seen" with scenarios {
   with_council(() => {
     expect propose("Move", "update items set committee = 'roads\u{200b}' where id = 1")
