@@ -1,3 +1,4 @@
+import scan
 import ./samples { clerk, move_open_items }
 
 fn council() -> Engine { Engine { quorum: 2, database: samples.council() } }
@@ -131,4 +132,73 @@ test "only a proposal that may be affected is rerun" {
   expect engine.run("update items set cost = 0 where id = 4") is [:committed(_)]
   expect engine.run("update items set cost = 0 where id = 1") is [:committed(_), :confirmed(1)]
   expect engine.run("delete from items where id = 1") is [:committed(_), :revised(1, _)]
+}
+
+// What comments and quoted text are drawn from. Some share bytes with a line break, in UTF-8.
+table Piece           | text: Str  | breaks_line: Bool {
+  letter              | "a"        | false
+  space               | " "        | false
+  tab                 | "\t"       | false
+  quote               | "'"        | false
+  dash                | "-"        | false
+  dashes              | "--"       | false
+  a_with_ring         | "Å"        | false
+  ellipsis            | "…"        | false
+  carriage_return     | "\r"       | true
+  vertical_tab        | "\u{b}"    | true
+  form_feed           | "\u{c}"    | true
+  next_line           | "\u{85}"   | true
+  line_separator      | "\u{2028}" | true
+  paragraph_separator | "\u{2029}" | true
+}
+
+// A longer one would nearly always be refused.
+type Comment = List<Piece> where it.size <= 3
+
+fn mistake_in(command: fn() fails scan.ParseError | Refusal) -> scan.ParseError? {
+  command() catch scan.ParseError(mistake) { return mistake }
+  none
+}
+
+test "a new script is refused just if a comment hides a line, wherever that comment is" (
+  quoted: List<Piece>,
+  comments: List<(u8, Comment)>,
+  has_final_line_feed: Bool,
+) {
+  literal = "'{quoted.map(piece => piece.text.replace("'", "''")).join("")}'"
+  tokens = "update items set status = ? , cost = cost - -1 where id = 1 or committee = ? ;".words()
+    .map(word => word.replace("?", literal))
+
+  var source = "", hidden = List<Size>()
+  for gap in 0..=tokens.size {
+    for (place, comment) in comments {
+      // Places count from the script's end, since small numbers are drawn most often.
+      if Int(place) % (tokens.size + 1) != tokens.size - gap { continue }
+      source += "--"
+      for at, piece in comment {
+        if piece.breaks_line and at + 1 < comment.size { hidden.push(source.size) }
+        source += piece.text
+      }
+
+      source += "\n"
+    }
+
+    if tokens.get(gap) is some(token) {
+      source += if gap % 2 == 0 { " {token}" } else { "\r{token}" }
+    }
+  }
+
+  if not has_final_line_feed { source = source.trim_suffix("\n") }
+
+  var engine = council(), uncommented = council()
+  if hidden.first() is some(first) {
+    refusal = scan.new(source).error_at(first, "end a comment with a line feed")
+    expect mistake_in(() => engine.run(source)) == refusal
+    expect mistake_in(() => engine.park(source)) == refusal
+  } else {
+    engine.park(source)
+    engine.run(source)
+    uncommented.run(tokens.join(" "))
+    expect engine.database == uncommented.database
+  }
 }
