@@ -1,9 +1,7 @@
 # Notes
 
 ## Open questions
-- **Does a carriage return alone end a `--` comment?** Taken as no: only a line feed does. So in a
-  file with no line feeds, a comment hides all that follows, even a `where`. Ending it there could
-  change what a pending script means.
+None.
 
 ## Rules that must always hold
 1. A proposal commits exactly the row changes that I approved, on exactly the rows that I saw, or
@@ -15,6 +13,9 @@
 6. What I'm shown is true now: the preview, the differences since I signed, and which proposals
    would spoil which.
 7. What a command has reported as done survives a crash, and no command is ever half done.
+8. A comment in a new script never silently hides a line that follows it.
+9. A proposal that an earlier version left pending means the same in this one, even if a comment
+   hides a line of it, and keeps its colleagues' sign-offs.
 
 ## Other rules that a user would notice
 - An update's effect is the row's key and the old and new value of each cell that changes. So an edit
@@ -48,5 +49,6 @@
 - Text is compared by its bytes. It's printed with `\` doubled, and with `\u{…}` for a control
   character, an invisible, private or unassigned one, and any space but the plain one.
 - A name or a title is one line, and has to have something in it that can be seen.
+- A comment that would hide a line is reported before any other mistake in its script.
 - Parentheses nest up to 200 deep.
 - If the disk fails as a change is being confirmed, the command says that it may have been saved.

@@ -174,7 +174,7 @@ test "a new script is refused just if a comment hides a line, wherever that comm
     for (place, comment) in comments {
       // Places count from the script's end, since small numbers are drawn most often.
       if Int(place) % (tokens.size + 1) != tokens.size - gap { continue }
-      source += "--"
+      source += if source.ends_with("-") { " --" } else { "--" }
       for at, piece in comment {
         if piece.breaks_line and at + 1 < comment.size { hidden.push(source.size) }
         source += piece.text

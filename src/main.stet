@@ -10,6 +10,7 @@ import ./arguments { Actor, Arguments, Baseline, Command }
 import ./database { Schema }
 import ./engine { Engine, Refusal }
 import ./events { Event }
+import ./parser
 import ./people { Stamp }
 import ./proposal { Request }
 import ./report { Lines }
@@ -28,6 +29,9 @@ type UnreadableScript { reason: Text }
 // replay skips the reruns.
 claim never uses files except [files.read, io.sync, store.create, store.change]
 claim never uses Engine.apply except [Engine.record, store.load]
+
+// Only a script that's already pending is read without checking its comments.
+claim never uses parser.parse_pending except [parser.parse, proposal.Proposal.steps]
 
 // Whatever is recorded has passed the rule for its kind of command.
 claim before Engine.record(_, event) {

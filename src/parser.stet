@@ -7,6 +7,7 @@ import ./values { Kind }
 
 const digits = ascii_set_where(c => c is '0'..='9')
 const word_characters = ascii_set_where(c => c is 'a'..='z' | 'A'..='Z' | '0'..='9' | '_')
+const quote_or_dash = ascii_set("'-")
 const reserved_words: List<Text> = ["and", "from", "not", "or", "select", "set", "where"]
 
 // Keeps a hostile script from overflowing the stack.
@@ -20,12 +21,49 @@ pub fn is_name(name: Str) -> Bool {
 }
 
 pub fn parse(source: Str, schema: Schema) -> Script {
+  // A script means the same when it's rerun as it did when it was new.
+  claim if succeeds {
+    parse_pending(source, schema) returns steps and identical(result, steps)
+  }
+
+  check_comments(source)
+  parse_pending(source, schema)
+}
+
+// An earlier version may have parked a script whose comment hides a line. It keeps that meaning,
+// since that's what was previewed and signed.
+pub fn parse_pending(source: Str, schema: Schema) -> Script {
   var parser = Parser.new(source, schema)
   loop {
     parser.statement()
     if parser.input.skip_to_token() is not none { parser.input.expect_token(";") }
     if parser.input.skip_to_token() is none { return parser.steps }
   }
+}
+
+// Only a line feed ends a comment, so text after any other line break in one would look like part
+// of the script, and be ignored.
+fn check_comments(source: Str) {
+  var input = scan.new(source)
+  loop {
+    _ = input.eat_until_one_of(quote_or_dash)
+    if input.eat("--") {
+      _ = input.eat_chars_while(c => not is_line_break(c))
+      line_end = input.offset()
+      if input.eat_until('\n').char_count() > 1 {
+        fail input.error_at(line_end, "end a comment with a line feed")
+      }
+    } else if input.eat("'") {
+      _ = input.eat_until('\'')
+    }
+
+    // This passes the line feed, the closing quote or a minus sign.
+    if input.next() is none { return }
+  }
+}
+
+fn is_line_break(c: Char) -> Bool {
+  c is '\n' | '\r' | '\u{b}' | '\u{c}' | '\u{85}' | '\u{2028}' | '\u{2029}'
 }
 
 type Parser {

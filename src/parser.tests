@@ -68,6 +68,27 @@ test "a mistake is reported where it is" {
   expect mistake("require " + "(".repeat(100_000)) == "1:209 parentheses are nested too deeply"
 }
 
+test "a line break may only be a comment's last character" {
+  line_break = each("\r", "\u{b}", "\u{c}", "\u{85}", "\u{2028}", "\u{2029}")
+  start = "require 1 = 1;\ndelete from items -- é{line_break}"
+  expect mistake(start + each("", "\n", "\nwhere id = 1")) == "accepted"
+  expect mistake(start + each("where id = 1", " ", "\r", "\r\n"))
+    == "2:23 end a comment with a line feed"
+}
+
+test "a hidden line is reported, and not the mistake that hiding it makes" {
+  expect mistake("-- all\rdelete from items") == "1:7 end a comment with a line feed"
+  expect mistake("require 1 = ---\r1") == "1:16 end a comment with a line feed"
+}
+
+test "a comment starts at the first two dashes" {
+  expect parsed("require 1 ---\n-1 = 0") == parsed("require 1 - 1 = 0")
+}
+
+test "a quote that's never closed has no comment in it" {
+  expect mistake("require 'a -- b\rc") == "1:9 this quote is never closed"
+}
+
 test "a damaged script is accepted or refused, and never crashes" (position: u16, new_byte: u8?) {
   var source = concat([
     "insert into items values (-1, 'a''b', '', 2), (2, '', '', 1 - 1); -- note\n",

@@ -100,9 +100,9 @@ pub fn Proposal.sign(edit self, stamp: Stamp) {
 }
 
 pub fn Proposal.steps(self, schema: Schema) -> Script {
-  claim parser.parse(@request.source, schema) returns parsed and identical(result, parsed)
+  claim parser.parse_pending(@request.source, schema) returns parsed and identical(result, parsed)
 
-  parser.parse(@request.source, schema) catch _ { panic("it parsed when it was proposed") }
+  parser.parse_pending(@request.source, schema) catch _ { panic("it parsed when it was proposed") }
 }
 
 pub fn Proposal.rerun(self, snapshot: Database) -> Preview {
