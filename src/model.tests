@@ -4,7 +4,7 @@ import bytes
 import random
 import ./conflicts
 import ./differences { RowDifference }
-import ./effects { Effects, RowId }
+import ./effects { Change, Effects, RowId }
 import ./engine { Engine, Quorum }
 import ./events { Event }
 import ./plain { Rows }
@@ -87,7 +87,8 @@ type Step =
 
 type Pair {
   real: Engine,
-  replayed: Engine,  // This sees only what the real one would have put in its journal.
+  replayed: Engine,      // This sees only what the real one would have put in its journal.
+  rerun_bytes: Int = 0,  // what the last change's reruns would have added to the journal
   quorum: Int,
   rows: Rows = Map(),
   parked: Map<Int, Parked> = Map(),
@@ -110,7 +111,9 @@ fn Pair.pick(self, nth: u8) -> Int {
 
 fn Pair.accepts<E>(edit self, decide: fn(Engine) -> Event fails E) -> Bool {
   event = decide(@real) catch _ { return false }
-  for saved in @real.record(event) {
+  happened = @real.record(event)
+  @rerun_bytes = happened[1..].sum(finding => bytes.encode(finding).size)
+  for saved in happened {
     @replayed.apply(bytes.try_decode<Event>(bytes.encode(saved)) else panic("an event reads back"))
   }
 
@@ -167,12 +170,29 @@ fn Pair.take_step(edit self, step: Step) {
 fn Pair.commit_in_model(edit self, sketch: Sketch) {
   @rows = plain.run(sketch, @rows).rows
   @commit_count += 1
+  var allowance = 0
   for id in @parked.keys() {
     shown = plain.run(@parked[id].sketch, @rows).shown
+    allowance += bytes_allowed(id, @parked[id].shown(), shown)
     if shown == @parked[id].shown() { continue }
     @parked[id].revisions.push(shown)
     @parked[id].signers = Set()
   }
+
+  expect @rerun_bytes <= allowance
+}
+
+// A rerun may add to the journal what a preview of just the rows that differ would, and a byte more
+// for each. A row that has left counts as one with no cells, and a blocked preview has no rows.
+fn bytes_allowed(id: Int, earlier: Preview, later: Preview) -> Int {
+  :changes(now) = later else return bytes.encode(Event.revised(id, later)).size
+  (was, _) = parts_of(earlier)
+  news = Map.of(differing_rows(was, now), row => (row, now.get(row) else Change.update(Map())))
+  bytes.encode(Event.revised(id, :changes(news))).size + news.size
+}
+
+fn differing_rows(was: Effects, now: Effects) -> List<RowId> {
+  (was.keys() + now.keys()).filter(id => was.get(id) != now.get(id))
 }
 
 fn Pair.model_conflicts(self) -> List<(Int, Int)> {
@@ -217,7 +237,7 @@ fn Parked.expect_agreement(self, real: Proposal) {
   (now, now_blocked) = parts_of(@shown())
   for index, earlier in @revisions {
     (was, was_blocked) = parts_of(earlier)
-    ids = (was.keys() + now.keys()).filter(id => was.get(id) != now.get(id))
+    ids = differing_rows(was, now)
     rows = Map.of(ids, id => (id, RowDifference { was: was.get(id), now: now.get(id) }))
     expect real.difference_since(index + 1)
       == differences.Difference { was_blocked, now_blocked, rows }
