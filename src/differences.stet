@@ -58,11 +58,7 @@ pub fn Difference.undo(self, take later: Preview) -> Preview {
 
   if @was_blocked is some(failure) { return :blocked(failure) }
 
-  var changes: Effects = match take later {
-    :changes(all) => all
-    :blocked(_) => Map()
-  }
-
+  var changes = effects_of(later)
   for id, row in @rows {
     invariant every other: RowId {
       identical(
@@ -81,13 +77,20 @@ pub fn Difference.undo(self, take later: Preview) -> Preview {
   :changes(changes)
 }
 
+pub fn effects_of(take shown: Preview) -> Effects {
+  match take shown {
+    :changes(all) => all
+    :blocked(_) => Map()
+  }
+}
+
 fn row_ids(shown: Preview) -> List<RowId> {
   claim every id: RowId { result.has(id) or change_of(shown, id) is none }
 
   if shown is :changes(all) { all.keys() } else { [] }
 }
 
-fn change_of(shown: Preview, id: RowId) -> read Change? {
+pub fn change_of(shown: Preview, id: RowId) -> read Change? {
   claim match shown {
     :changes(all) => identical(result, all.get(id))
     :blocked(_) => result is none
@@ -96,7 +99,7 @@ fn change_of(shown: Preview, id: RowId) -> read Change? {
   if shown is :changes(all) { all.get(id) } else { none }
 }
 
-fn failure_of(shown: Preview) -> Failure? {
+pub fn failure_of(shown: Preview) -> Failure? {
   claim if result is some(failure) { shown == :blocked(failure) } else { shown is :changes(_) }
 
   if shown is :blocked(failure) { failure } else { none }

@@ -8,6 +8,7 @@ import ./effects { Effects, RowId }
 import ./events { Approval, Commit, Event }
 import ./marking { Footprint }
 import ./parser
+import ./patches
 import ./people { Stamp }
 import ./preview { Failure, Preview }
 import ./proposal { Proposal, Request }
@@ -407,7 +408,12 @@ fn Engine.rerun(edit self, id: Int) -> Event {
 
   parked = @pending[id]
   outcome = parked.rerun(@database)
-  finding: Event = if outcome == parked.preview { :confirmed(id) } else { :revised(id, outcome) }
+  finding: Event = if outcome == parked.preview {
+    :confirmed(id)
+  } else {
+    :patched(id, patches.between(parked.preview, outcome))
+  }
+
   @apply(finding)
   finding
 }
@@ -459,6 +465,7 @@ pub fn Engine.apply(edit self, event: Event) {
     :signed(id, stamp) => if not @pending[id].is_by(stamp.by) { @pending[id].sign(stamp) }
     :withdrawn(id, _) => @close(id, :withdrawn)
     :confirmed(_) => {}
+    :patched(id, patch) => @pending[id].add_revision(patch)
     :revised(id, outcome) => @pending[id].revise(outcome)
   }
 }

@@ -131,7 +131,7 @@ test "only a proposal that may be affected is rerun" {
   var engine = approved(move_open_items)
   expect engine.run("update items set cost = 0 where id = 4") is [:committed(_)]
   expect engine.run("update items set cost = 0 where id = 1") is [:committed(_), :confirmed(1)]
-  expect engine.run("delete from items where id = 1") is [:committed(_), :revised(1, _)]
+  expect engine.run("delete from items where id = 1") is [:committed(_), :patched(1, _)]
 }
 
 // What comments and quoted text are drawn from. Some share bytes with a line break, in UTF-8.

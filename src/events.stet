@@ -2,6 +2,7 @@
 import bytes { Bytes }
 import ./database { Column }
 import ./effects { Effects }
+import ./patches { Patch }
 import ./people { Stamp }
 import ./preview { Preview }
 import ./proposal { Request, SignOff }
@@ -18,7 +19,8 @@ pub type Event =
   | signed(id: Int, Stamp)
   | withdrawn(id: Int, Stamp)
   | confirmed(id: Int)         // A rerun gave the same preview.
-  | revised(id: Int, Preview)  // A rerun gave this one instead.
+  | patched(id: Int, Patch)    // A rerun gave one that differs by this.
+  | revised(id: Int, Preview)  // Earlier versions saved all of the new preview instead.
 
 pub Event is Bytes { is_saved = true }
 

@@ -10,6 +10,7 @@ import ./events { Event }
 import ./plain { Rows }
 import ./preview { Failure, Preview }
 import ./proposal { Proposal, Request }
+import ./report
 import ./samples { clerk }
 import ./sketches { Filter, Formula, Sketch }
 
@@ -227,6 +228,11 @@ fn Pair.expect_agreement(self) {
   for id, parked in @parked {
     expect @real_conflicts([id]) == pairs.filter(((first, second)) => id == first or id == second)
     parked.expect_agreement(@real.pending[id])
+
+    // `==` ignores the order of rows and of cells, which mustn't show in what's printed.
+    reopened = @replayed.pending[id]
+    expect report.preview_lines(reopened.preview, @real.database.schema)
+      == report.preview_lines(reopened.rerun(@real.database), @real.database.schema)
   }
 }
 

@@ -5,6 +5,7 @@ import bytes { Bytes }
 import ./database { Database, Schema }
 import ./differences { Difference }
 import ./parser
+import ./patches { Patch }
 import ./people { Person, Stamp }
 import ./preview { Preview }
 import ./script { Script }
@@ -115,7 +116,7 @@ pub fn Proposal.rerun(self, snapshot: Database) -> Preview {
 // preview is the same. Otherwise it's a later revision, for which no sign-off counts.
 pub spec fn Proposal.is_revision_of(self, earlier: Proposal, outcome: Preview) -> Bool {
   if outcome == earlier.preview { return identical(self, earlier) }
-  identical(@preview, outcome)
+  outcome == @preview
     and @request == earlier.request
     and @revision > earlier.revision
     and @approvals().is_empty()
@@ -131,12 +132,12 @@ spec fn leads(path: [Difference], from: Preview, to: Preview) -> Bool {
   any next: Preview { first.is_between(from, next) and leads(path[1..], next, to) }
 }
 
-// Takes in the result of a rerun.
+// Takes in the whole result of a rerun, as earlier versions saved it.
 pub fn Proposal.revise(edit self, rerun: Preview) {
   claim if rerun == old @preview {
     identical(self, old self)
   } else {
-    identical(@preview, rerun) and @approvals().is_empty()
+    rerun == @preview and @approvals().is_empty()
   }
 
   // What each revision showed is never forgotten.
@@ -147,20 +148,36 @@ pub fn Proposal.revise(edit self, rerun: Preview) {
     }
   }
 
-  if rerun == @preview { return }
-  difference = differences.between(@preview, rerun)
+  if rerun != @preview { @add_revision(patches.between(@preview, rerun)) }
+}
+
+pub fn Proposal.add_revision(edit self, patch: Patch) {
+  claim every rerun: Preview {
+    if patch.is_between(old @preview, rerun) { rerun == @preview }
+  }
+
+  claim @revision == old @revision + 1 and @approvals().is_empty()
+
+  // What each revision showed is never forgotten.
+  claim @showed(@preview, @revision)
+  claim every revision in 1..=old @revision {
+    every shown: Preview {
+      if (old self).showed(shown, revision) { @showed(shown, revision) }
+    }
+  }
+
+  difference = patch.apply(edit @preview)
   prove every start in 0..=@history.size {
     every shown: Preview {
-      if leads(@history[start..], shown, @preview) {
-        leads((@history + [difference])[start..], shown, rerun)
+      if leads(@history[start..], shown, old @preview) {
+        leads((@history + [difference])[start..], shown, @preview)
       }
     }
   } by {
-    leads_further(@history[start..], shown, @preview, difference, rerun)
+    leads_further(@history[start..], shown, old @preview, difference, @preview)
   }
 
   @history.push(difference)
-  @preview = rerun
   @revision += 1
 }
 

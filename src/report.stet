@@ -72,7 +72,7 @@ pub fn receipt(saved: [Event], state: Engine) -> Lines {
 
 fn proposal_to_warn_about(event: Event) -> Int? {
   match event {
-    :proposed(id, _, _) | :signed(id, _) | :confirmed(id) | :revised(id, _) => id
+    :proposed(id, _, _) | :signed(id, _) | :confirmed(id) | :patched(id, _) | :revised(id, _) => id
     :table_created(_, _) | :committed(_) | :withdrawn(_, _) => none
   }
 }
@@ -88,7 +88,7 @@ fn event_lines(event: Event, state: Engine) -> Lines {
     :signed(id, _) => [status_line(id, state)]
     :withdrawn(id, _) => ["withdrew proposal {id}"]
     :confirmed(id) => ["reran proposal {id}: its effects are the same"]
-    :revised(id, _) => headed(
+    :patched(id, _) | :revised(id, _) => headed(
       "reran proposal {id}: its effects changed, so no earlier sign-off counts",
       [status_line(id, state)],
     )

@@ -1,0 +1,76 @@
+// What the journal keeps of a new revision: just enough to get its preview from the last one's.
+// Unlike a Difference, that has nothing of the earlier side, so becoming blocked costs no rows.
+import ./differences { Difference, RowDifference, change_of, failure_of }
+import ./effects { Change, Effects, RowId }
+import ./preview { Failure, Preview }
+
+pub type Patch =
+  | rows(Map<RowId, Change?>)  // A row's change is none if it has left the preview.
+  | blocked(Failure)
+
+// Whether it has the later preview's failure, or else each row whose change differs, and no other.
+pub spec fn Patch.is_between(self, earlier: Preview, later: Preview) -> Bool {
+  match self {
+    :blocked(failure) => later == :blocked(failure)
+    :rows(rows) => later is :changes(_) and every id: RowId {
+      (was, now) = (change_of(earlier, id), change_of(later, id))
+      if rows.get(id) is some(change) { now != was and now == change } else { now == was }
+    }
+  }
+}
+
+pub fn between(earlier: Preview, later: Preview) -> Patch {
+  claim result.is_between(earlier, later)
+
+  match later {
+    :blocked(failure) => :blocked(failure)
+    :changes(changes) => {
+      var rows = Map<RowId, Change?>()
+      for id, now in changes {
+        if not (change_of(earlier, id) is some(was) and now == was) { rows[id] = now }
+      }
+
+      if earlier is :changes(shown) {
+        for id, _ in shown {
+          if not changes.has(id) { rows[id] = none }
+        }
+      }
+
+      :rows(rows)
+    }
+  }
+}
+
+// Returns the difference that it made. A load may replay thousands of patches, so this only visits
+// the rows that differ.
+pub fn Patch.apply(self, edit shown: Preview) -> Difference {
+  claim every later: Preview {
+    if @is_between(old shown, later) { later == shown }
+  }
+
+  claim result.is_between(old shown, shown)
+
+  match self {
+    :blocked(failure) => {
+      earlier = replace(edit shown, :blocked(failure))
+      differences.between(earlier, shown)
+    }
+    :rows(patched) => {
+      was_blocked = failure_of(shown)
+      var changes = differences.effects_of(replace(edit shown, :changes(Map())))
+      rows = set_rows(edit changes, patched)
+      shown = :changes(changes)
+      Difference { was_blocked, now_blocked: none, rows }
+    }
+  }
+}
+
+fn set_rows(edit changes: Effects, patched: Map<RowId, Change?>) -> Map<RowId, RowDifference> {
+  var rows = Map<RowId, RowDifference>()
+  for id, now in patched {
+    was = if now is some(change) { changes.put(id, change) } else { changes.swap_remove(id) }
+    if was != now { rows[id] = RowDifference { was, now } }
+  }
+
+  rows
+}
