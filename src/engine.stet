@@ -406,6 +406,12 @@ fn Engine.rerun(edit self, id: Int) -> Event {
 
   claim identical((old self).after_applying(result), self)
 
+  // What's saved of a rerun has no row whose change is the same as before.
+  claim result is :confirmed(_)
+    or (result is :patched(_, patch)
+      and (old @pending).get(id) is some(was)
+      and patch.is_between(was.preview, was.rerun(@database)))
+
   parked = @pending[id]
   outcome = parked.rerun(@database)
   finding: Event = if outcome == parked.preview {

@@ -12,11 +12,13 @@ pub type Patch =
 pub spec fn Patch.is_between(self, earlier: Preview, later: Preview) -> Bool {
   match self {
     :blocked(failure) => later == :blocked(failure)
-    :rows(rows) => later is :changes(_) and every id: RowId {
-      (was, now) = (change_of(earlier, id), change_of(later, id))
-      if rows.get(id) is some(change) { now != was and now == change } else { now == was }
-    }
+    :rows(rows) => later is :changes(_) and every id: RowId { covers(rows, id, earlier, later) }
   }
+}
+
+spec fn covers(rows: Map<RowId, Change?>, id: RowId, earlier: Preview, later: Preview) -> Bool {
+  (was, now) = (change_of(earlier, id), change_of(later, id))
+  if rows.get(id) is some(change) { now != was and identical(change, now) } else { now == was }
 }
 
 pub fn between(earlier: Preview, later: Preview) -> Patch {
@@ -27,11 +29,23 @@ pub fn between(earlier: Preview, later: Preview) -> Patch {
     :changes(changes) => {
       var rows = Map<RowId, Change?>()
       for id, now in changes {
+        invariant every other: RowId {
+          if changes.has(other) and not _rest.has(other) {
+            covers(rows, other, earlier, later)
+          } else {
+            not rows.has(other)
+          }
+        }
+
         if not (change_of(earlier, id) is some(was) and now == was) { rows[id] = now }
       }
 
       if earlier is :changes(shown) {
         for id, _ in shown {
+          invariant every other: RowId {
+            if changes.has(other) or not _rest.has(other) { covers(rows, other, earlier, later) }
+          }
+
           if not changes.has(id) { rows[id] = none }
         }
       }
@@ -68,6 +82,23 @@ pub fn Patch.apply(self, edit shown: Preview) -> Difference {
 fn set_rows(edit changes: Effects, patched: Map<RowId, Change?>) -> Map<RowId, RowDifference> {
   var rows = Map<RowId, RowDifference>()
   for id, now in patched {
+    invariant every other: RowId {
+      if patched.has(other) and not _rest.has(other) {
+        identical(changes.get(other), patched[other])
+      } else {
+        identical(changes.get(other), (old changes).get(other)) and not rows.has(other)
+      }
+    }
+
+    invariant every other: RowId {
+      (before, after) = ((old changes).get(other), changes.get(other))
+      if rows.get(other) is some(row) {
+        before != after and identical(row.was, before) and identical(row.now, after)
+      } else {
+        before == after
+      }
+    }
+
     was = if now is some(change) { changes.put(id, change) } else { changes.swap_remove(id) }
     if was != now { rows[id] = RowDifference { was, now } }
   }
