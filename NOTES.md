@@ -16,6 +16,8 @@ None.
 8. A comment in a new script never silently hides a line that follows it.
 9. A proposal that an earlier version left pending means the same in this one, even if a comment
    hides a line of it, and keeps its colleagues' sign-offs.
+10. The preview that I'm shown after the store is opened again is exactly what the last rerun gave,
+    with or without a checkpoint.
 
 ## Other rules that a user would notice
 - An update's effect is the row's key and the old and new value of each cell that changes. So an edit
