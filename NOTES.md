@@ -4,12 +4,13 @@
 None.
 
 ## Rules that must always hold
-1. A proposal commits exactly the row changes that I approved, on exactly the rows that I saw, or
-   it doesn't commit.
+1. A proposal commits exactly the changes to rows and rules that I approved, on exactly the rows that
+   I saw, or it doesn't commit.
 2. No proposal commits until enough different colleagues of its author have signed it.
 3. When a proposal's effects change, no earlier sign-off counts again, even if they change back.
-4. A commit that leaves a proposal's effects alone never costs it a sign-off.
-5. A pending proposal changes no rows and holds up nobody's work.
+4. A commit that leaves a proposal's effects alone never costs it a sign-off. If it changes a table's
+   rule, the same sign-offs are counted against the new one.
+5. A pending proposal changes no rows or rules, and holds up nobody's work.
 6. What I'm shown is true now: the preview, the differences since I signed, and which proposals
    would spoil which.
 7. What a command has reported as done survives a crash, and no command is ever half done.
@@ -18,6 +19,11 @@ None.
    hides a line of it, and keeps its colleagues' sign-offs.
 10. The preview that I'm shown after the store is opened again is exactly what the last rerun gave,
     with or without a checkpoint.
+11. A protected table's rows and rule change only by a proposal whose current revision is signed by
+    enough different people, other than its author, on the list in force just before it commits.
+12. A proposal is shown as ready to commit exactly when `commit` would accept it.
+13. An earlier version refuses to change a store that has a protected table, however fresh its
+    checkpoint.
 
 ## Other rules that a user would notice
 - An update's effect is the row's key and the old and new value of each cell that changes. So an edit
@@ -27,9 +33,13 @@ None.
 - A row is known by its key, so an approval survives one commit that deletes the row and inserts
   another with that key, if the effect on it is the same.
 - A row that matches, but already has the new values, counts as an effect.
-- Anyone can commit a script directly, with no approval.
-- A proposal needs the number of sign-offs that was chosen when the store was made, from anyone but
-  its author.
+- Anyone can commit a script directly, with no approval, unless it touches a protected table. So
+  anyone can give an unprotected table its first rule.
+- A rule is accepted even if some proposals could never meet it. Under `2 of 'Ann', 'Bob'`, someone
+  other than those two has to be the author. Nothing overrides a rule whose approvers have left.
+- A rule with its names spelled or ordered differently is a different rule, so setting it changes the
+  effects of a pending proposal that sets that table's rule.
+- `show` and `log` list every sign-off for the revision, whether or not a rule names its signer.
 - Warnings are only about pairs. If two proposals only spoil a third together, the warning comes when
   the first of them commits.
 - Nobody is warned of letters that look alike. A Cyrillic "а" prints like a Latin "a", and "é" like
@@ -44,7 +54,8 @@ None.
 - A script that fails can't be proposed, but one that matches no rows can.
 - Becoming blocked, failing for another reason and working again each make a new revision. A blocked
   proposal can't be signed, and is in no conflict warning.
-- Effects are net: a row that one script inserts and then deletes isn't shown.
+- Effects are net: a row that one script inserts and then deletes isn't shown, and doesn't touch its
+  table.
 - A table's columns, a row's key and a store's number of sign-offs never change.
 - A table or a column is named with a-z, 0-9 and _, starting with a letter, and not `and`, `from`,
   `not`, `or`, `select`, `set` or `where`. A script may write names and keywords in any case.
