@@ -1,9 +1,8 @@
 // The command line. The comments on its types are what --help prints.
 import cli
-import unicode
 import ./database { Column }
 import ./engine { Quorum }
-import ./values { Kind }
+import ./values { Kind, is_label }
 
 // Keeps tables in the folder STORE, and commits a proposed change only as it was approved.
 pub data Arguments { store: cli.File, command: Command }
@@ -62,8 +61,3 @@ pub Pitch is cli.Cli { by as "--by NAME" }
 pub Signature is cli.Cli { by as "--by NAME" }
 pub Baseline is cli.Cli { approver as "--for NAME", since as "--since REVISION" }
 pub Actor is cli.Cli { by as "--by NAME" }
-
-fn is_label(text: Str) -> Bool {
-  text.chars.any(c => not (c.is_space() or unicode.is_default_ignorable(c)))
-    and not text.chars.any(c => c.is_unsafe_to_print())
-}

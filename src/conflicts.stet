@@ -70,7 +70,7 @@ pub fn involving(ids: [Int], state: Engine) -> List<Conflict> {
   var found = List<Conflict>()
   var scratch: Database? = none  // The rows are copied once, and only if something needs a rerun.
   for spoiler, parked in state.pending {
-    invariant if scratch is some(rows) { rows.has_rows_of(state.database) }
+    invariant if scratch is some(rows) { rows.has_contents_of(state.database) }
     invariant every pair in found {
       pair.is_asked_about(ids, state) and not _rest.has(pair.spoiler)
     }
@@ -132,8 +132,8 @@ fn spoiled_by(
   state: Engine,
   edit scratch: Database?,
 ) -> List<Int> {
-  proved require if scratch is some(rows) { rows.has_rows_of(state.database) }
-  claim if scratch is some(rows) { rows.has_rows_of(state.database) }
+  proved require if scratch is some(rows) { rows.has_contents_of(state.database) }
+  claim if scratch is some(rows) { rows.has_contents_of(state.database) }
   claim every id in result { ids.has(id) }
   claim every id in ids {
     if scripts.get(id) is some(steps) and state.pending.get(id) is some(other) {

@@ -1,6 +1,7 @@
-// The committed tables and their rows.
+// The committed tables, with their rows and rules.
 import bytes { Bytes }
-import ./effects { Effects, RowId }
+import ./effects { Effects, RowId, Target, rule_target }
+import ./rules { Rule, Rules }
 import ./values { Kind, Row, Value }
 
 pub data Column { name: Text, kind: Kind }
@@ -14,6 +15,8 @@ pub type Schema = Map<Text, List<Column>>
 pub type Database {
   pub readonly schema: Schema,
   pub readonly rows: Map<Text, Map<Value, Row>>,  // by table, and then by key
+  // Earlier versions can't read a checkpoint that has this field, so they can't overlook a rule.
+  pub readonly rules: Rules = Map(),
 }
   // A row is kept under its own key, so a lookup and a scan find the same rows.
   claim every _, by_key in @rows {
@@ -33,6 +36,7 @@ pub fn Database.add_table(edit self, name: Str, take columns: List<Column>) {
   require not @schema.has(name)
   claim @schema.get(name) == columns and @rows.has(name)
   claim every id: RowId { @row(id) == (old self).row(id) }
+  claim identical(@rules, old @rules)
 
   @schema[name] = columns
   @rows[name] = Map()
@@ -45,47 +49,89 @@ pub fn Database.row(self, id: RowId) -> Row? {
   rows.get(id.key)
 }
 
-// Whether the listed rows have changed as it says since `earlier`, and no others have.
+// Whether the listed rows and rules have changed as it says since `earlier`, and no others have.
 pub spec fn Database.differs_by(self, changes: Effects, earlier: Database) -> Bool {
-  every id: RowId {
-    if changes.get(id) is some(change) {
+  (every id: RowId {
+    if changes.get(id.target()) is some(change) {
       change.turns(earlier.row(id), @row(id))
     } else {
       @row(id) == earlier.row(id)
     }
-  }
+  })
+    and every name: Text {
+      if changes.get(rule_target(name)) is some(change) {
+        change is :rule(made) and @rules.get(name) == made.to
+      } else {
+        @rules.get(name) == earlier.rules.get(name)
+      }
+    }
 }
 
 pub fn Database.apply(edit self, changes: Effects) {
-  // The listed rows change as it says, and no others do.
-  claim every id: RowId { changes.has(id) or @row(id) == (old self).row(id) }
-  claim every id, change in changes { @row(id) == change.applied_to((old self).row(id)) }
+  // The listed rows and rules change as it says, and no others do.
+  claim every id: RowId { changes.has(id.target()) or @row(id) == (old self).row(id) }
+  claim every target, change in changes {
+    if target.row_id() is some(id) { @row(id) == change.applied_to((old self).row(id)) }
+  }
+
   claim @differs_by(changes, old self)
 
-  for id, change in changes {
+  for target, change in changes {
     invariant every other: RowId {
-      if changes.get(other) is some(made) and not _rest.has(other) {
+      if changes.get(other.target()) is some(made) and not _rest.has(other.target()) {
         made.turns((old self).row(other), @row(other))
       } else {
         @row(other) == (old self).row(other)
       }
     }
 
-    @set_row(id, change.applied_to(@row(id)))
+    invariant every name: Text {
+      if changes.get(rule_target(name)) is some(done) and not _rest.has(rule_target(name)) {
+        done is :rule(made) and @rules.get(name) == made.to
+      } else {
+        @rules.get(name) == (old @rules).get(name)
+      }
+    }
+
+    if target.row_id() is some(id) {
+      @set_row(id, change.applied_to(@row(id)))
+    } else {
+      @set_rule(target.table_name, change.of_rule().to)
+    }
   }
 }
 
-pub spec fn Database.has_rows_of(self, other: Database) -> Bool {
-  every id: RowId { @row(id) == other.row(id) }
+pub spec fn Database.has_contents_of(self, other: Database) -> Bool {
+  (every id: RowId { @row(id) == other.row(id) })
+    and every name: Text { @rules.get(name) == other.rules.get(name) }
 }
 
-// Puts these rows back as they are in `original`.
-pub fn Database.restore(edit self, ids: [RowId], original: Database) {
+// Puts these rows and rules back as they are in `original`.
+pub fn Database.restore(edit self, targets: [Target], original: Database) {
   claim every id: RowId {
-    @row(id) == if ids.has(id) { original.row(id) } else { (old self).row(id) }
+    @row(id) == if targets.has(id.target()) { original.row(id) } else { (old self).row(id) }
   }
 
-  for id in ids { @set_row(id, original.row(id)) }
+  claim every name: Text {
+    @rules.get(name)
+      == if targets.has(rule_target(name)) {
+        original.rules.get(name)
+      } else {
+        (old @rules).get(name)
+      }
+  }
+
+  for target in targets {
+    if target.row_id() is some(id) {
+      @set_row(id, original.row(id))
+    } else {
+      @set_rule(target.table_name, original.rules.get(target.table_name))
+    }
+  }
+}
+
+fn Database.set_rule(edit self, table_name: Str, take rule: Rule?) {
+  if rule is some(given) { @rules[table_name] = given } else { @rules.swap_remove(table_name) }
 }
 
 fn Database.set_row(edit self, id: RowId, take row: Row?) {

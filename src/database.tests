@@ -12,7 +12,7 @@ test "the change between two states of a row turns one into the other" (
   database.set_row(id, was)
   database.set_row(neighbor, [neighbor.key])
   if effects.change_between(was, now) is some(change) {
-    database.apply(Map.of_pairs([(id, change)]))
+    database.apply(Map.of_pairs([(id.target(), change)]))
   }
 
   expect database.row(id) == now

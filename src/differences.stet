@@ -1,5 +1,5 @@
-// How two previews of a proposal differ.
-import ./effects { Change, Effects, RowId }
+// How two previews of a proposal differ. Here a rule that a preview sets counts as one of its rows.
+import ./effects { Change, Effects, Target }
 import ./preview { Failure, Preview }
 
 // A side is none if that preview doesn't have the row.
@@ -9,42 +9,44 @@ pub data RowDifference { was: Change?, now: Change? }
 pub data Difference {
   was_blocked: Failure?,
   now_blocked: Failure?,
-  rows: Map<RowId, RowDifference>,
+  rows: Map<Target, RowDifference>,
 }
 
 pub spec fn Difference.is_between(self, earlier: Preview, later: Preview) -> Bool {
-  @was_blocked == failure_of(earlier) and @now_blocked == failure_of(later) and every id: RowId {
-    (was, now) = (change_of(earlier, id), change_of(later, id))
-    if @rows.get(id) is some(row) {
-      was != now and row.was == was and row.now == now
-    } else {
-      was == now
+  @was_blocked == failure_of(earlier)
+    and @now_blocked == failure_of(later)
+    and every target: Target {
+      (was, now) = (change_of(earlier, target), change_of(later, target))
+      if @rows.get(target) is some(row) {
+        was != now and row.was == was and row.now == now
+      } else {
+        was == now
+      }
     }
-  }
 }
 
 pub fn between(earlier: Preview, later: Preview) -> Difference {
   // It has every row whose change differs, with both sides, and no other row.
-  claim every id: RowId {
-    result.rows.has(id) == (change_of(earlier, id) != change_of(later, id))
+  claim every target: Target {
+    result.rows.has(target) == (change_of(earlier, target) != change_of(later, target))
   }
 
-  claim every id, row in result.rows {
-    row.was == change_of(earlier, id) and row.now == change_of(later, id)
+  claim every target, row in result.rows {
+    row.was == change_of(earlier, target) and row.now == change_of(later, target)
   }
 
   claim result.is_between(earlier, later)
 
-  var rows = Map<RowId, RowDifference>()
-  ids = row_ids(earlier) + row_ids(later)
-  for at, id in ids {
-    invariant every done in ids[..at] {
+  var rows = Map<Target, RowDifference>()
+  targets = targets_of(earlier) + targets_of(later)
+  for at, target in targets {
+    invariant every done in targets[..at] {
       rows.has(done) or change_of(earlier, done) == change_of(later, done)
     }
 
-    was = change_of(earlier, id)
-    now = change_of(later, id)
-    if was != now { rows[id] = RowDifference { was, now } }
+    was = change_of(earlier, target)
+    now = change_of(later, target)
+    if was != now { rows[target] = RowDifference { was, now } }
   }
 
   Difference { was_blocked: failure_of(earlier), now_blocked: failure_of(later), rows }
@@ -59,8 +61,8 @@ pub fn Difference.undo(self, take later: Preview) -> Preview {
   if @was_blocked is some(failure) { return :blocked(failure) }
 
   var changes = effects_of(later)
-  for id, row in @rows {
-    invariant every other: RowId {
+  for target, row in @rows {
+    invariant every other: Target {
       identical(
         changes.get(other),
         if @rows.has(other) and not _rest.has(other) {
@@ -71,7 +73,7 @@ pub fn Difference.undo(self, take later: Preview) -> Preview {
       )
     }
 
-    if row.was is some(change) { changes[id] = change } else { changes.swap_remove(id) }
+    if row.was is some(change) { changes[target] = change } else { changes.swap_remove(target) }
   }
 
   :changes(changes)
@@ -84,19 +86,19 @@ pub fn effects_of(take shown: Preview) -> Effects {
   }
 }
 
-fn row_ids(shown: Preview) -> List<RowId> {
-  claim every id: RowId { result.has(id) or change_of(shown, id) is none }
+fn targets_of(shown: Preview) -> List<Target> {
+  claim every target: Target { result.has(target) or change_of(shown, target) is none }
 
   if shown is :changes(all) { all.keys() } else { [] }
 }
 
-pub fn change_of(shown: Preview, id: RowId) -> read Change? {
+pub fn change_of(shown: Preview, target: Target) -> read Change? {
   claim match shown {
-    :changes(all) => identical(result, all.get(id))
+    :changes(all) => identical(result, all.get(target))
     :blocked(_) => result is none
   }
 
-  if shown is :changes(all) { all.get(id) } else { none }
+  if shown is :changes(all) { all.get(target) } else { none }
 }
 
 pub fn failure_of(shown: Preview) -> Failure? {
@@ -111,8 +113,8 @@ pub proof fn order_is_ignored(difference: Difference, one: Preview, same: Previe
   claim if difference.is_between(one, other) { difference.is_between(same, other) }
   claim if difference.is_between(other, same) { difference.is_between(other, one) }
 
-  prove every id: RowId { are_alike(change_of(one, id), change_of(same, id)) } by {
-    equal_changes_are_alike(change_of(one, id), change_of(same, id))
+  prove every target: Target { are_alike(change_of(one, target), change_of(same, target)) } by {
+    equal_changes_are_alike(change_of(one, target), change_of(same, target))
   }
 }
 

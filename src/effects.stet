@@ -1,20 +1,45 @@
-// What a transaction does to the rows. This is what approvers see and sign, and what a commit
-// applies.
+// What a transaction does to the tables' rows and rules. This is what approvers see and sign, and
+// what a commit applies.
+import ./rules { Rule }
 import ./values { Row, Value }
 
 pub data RowId { table_name: Text, key: Value }
+
+// What a change is made to: the row with this key, or if there's no key, the table's rule. A row's
+// is saved just as its RowId was by earlier versions, which can't read a rule's.
+pub data Target { table_name: Text, key: Value? }
+
+pub fn RowId.target(self) -> Target { Target { table_name: @table_name, key: @key } }
+
+pub fn rule_target(table_name: Str) -> Target { Target { table_name, key: none } }
+
+pub fn Target.row_id(self) -> RowId? { RowId { table_name: @table_name, key: try @key } }
+
 pub data CellChange { from: Value, to: Value }
+
+// A side is none if the table is unprotected. The two may be equal.
+pub data RuleChange { from: Rule?, to: Rule? }
 
 pub type Change =
   | insert(Row)
   | delete(Row)
   // The cells that change, by column. There are none if the row matched but stays as it is.
   | update(Map<Size, CellChange>)
+  | rule(RuleChange)
 
-pub type Effects = Map<RowId, Change>
+pub type Effects = Map<Target, Change>
 
-pub fn in_order(ids: [RowId]) -> List<RowId> {
-  ids.sorted_by(id => (id.table_name[..], id.key.sort_key()))
+// Rules come before all rows.
+pub fn in_order(targets: [Target]) -> List<Target> {
+  targets.sorted_by(target => match target.key {
+    none => (0, target.table_name[..], (0, ""))
+    some(key) => (1, target.table_name[..], key.sort_key())
+  })
+}
+
+pub fn Change.of_rule(self) -> read RuleChange {
+  :rule(change) = self else panic("a row's change has a key")
+  change
 }
 
 // Whether the change is true to this state of its row: an insert overwrites nothing, a delete shows
@@ -25,6 +50,7 @@ pub spec fn Change.starts_from(self, before: Row?) -> Bool {
     :delete(row) => before == row
     :update(cells) => before is some(was)
       and every column, cell in cells { was.get(column) == cell.from and cell.from != cell.to }
+    :rule(_) => false
   }
 }
 
@@ -39,6 +65,7 @@ pub spec fn Change.turns(self, before: Row?, after: Row?) -> Bool {
       and every column in 0..was.size {
         now[column] == if cells.has(column) { cells[column].to } else { was[column] }
       }
+    :rule(_) => false
   }
 }
 
@@ -77,6 +104,7 @@ pub fn Change.applied_to(self, before: Row?) -> Row? {
     :insert(row) => row
     :delete(_) => none
     :update(cells) => with_cells(before else panic("an updated row exists"), cells)
+    :rule(_) => panic("a rule's change has no key")
   }
 }
 

@@ -147,9 +147,15 @@ pub fn Engine.commit(self, id: Int, stamp: Stamp) -> Event {
       and named.sign_offs == signed.approvals()
   }
 
-  // It never overwrites or deletes a value that the approvers weren't shown.
+  // It never overwrites or deletes a value or a rule that the approvers weren't shown.
   claim if succeeds and result is :committed(commit) {
-    every row, change in commit.changes { change.starts_from(@database.row(row)) }
+    every target, change in commit.changes {
+      if target.row_id() is some(row) {
+        change.starts_from(@database.row(row))
+      } else {
+        change is :rule(made) and made.from == @database.rules.get(target.table_name)
+      }
+    }
   }
 
   // With those sign-offs, all that decides it is whether a rerun gives the same preview.
@@ -433,8 +439,8 @@ pub fn Engine.apply(edit self, event: Event) {
   claim if event is :committed(commit) {
     every id: RowId {
       @database.row(id)
-        == if commit.changes.has(id) {
-          commit.changes[id].applied_to((old @database).row(id))
+        == if commit.changes.has(id.target()) {
+          commit.changes[id.target()].applied_to((old @database).row(id))
         } else {
           (old @database).row(id)
         }

@@ -412,6 +412,31 @@ test "a Turkish name is the same person in capitals" with scenarios {
   })
 }
 
+test "setting a rule is an effect like any other, but isn't counted as a row" with scenarios {
+  with_council(() => {
+    propose("Guard", "protect items by 2 of 'Bob', 'Cy', 'Di'")
+    expect propose("Free", "unprotect items") == """
+      proposal 2, revision 1, 0 of 1 sign-offs: Free
+        rule items: unprotected -> unprotected
+      warning: committing proposal 1 would change the effects of proposal 2
+      """
+    _ = docket("approve 1 --revision 1 --by Bob")
+    expect docket("commit 1 --by Ann")
+      .starts_with("commit 2: 0 rows\nreran proposal 2: its effects changed")
+
+    if each(false, true) { scenarios.remove_file("db/checkpoint") }
+    expect docket("diff 2").lines()[2..] == [
+      "  - rule items: unprotected -> unprotected",
+      "  + rule items: 2 of 'Bob', 'Cy', 'Di' -> unprotected",
+    ]
+    expect docket("tables") == """
+      items id:int committee:text status:text cost:int (4 rows), protected by 2 of 'Bob', 'Cy', 'Di'
+      committees name:text budget:int (2 rows)
+      """
+    expect docket("log").ends_with("\n  rule items: unprotected -> 2 of 'Bob', 'Cy', 'Di'")
+  })
+}
+
 // An early version made this store, which needs two sign-offs. It took a name with a no-break space
 // in it for another person's. Ann Lee wrote all five proposals, and these people signed them:
 //   1. Ann Lee and Cy

@@ -1,15 +1,19 @@
-// Tells which scripts a commit may affect, by looking only at the rows that it changes.
+// Tells which scripts a commit may affect, by looking only at the rows and rules that it changes.
 //
 // A script reaches a committed row only by selecting it, or by inserting one with the same key. If
-// it would do neither with a row as it was or as it becomes, that row's change can't affect it.
+// it would do neither with a row as it was or as it becomes, that row's change can't affect it. A
+// table's rule only affects a script that sets it.
 import ./database { Database }
-import ./effects { Change, Effects, RowId }
+import ./effects { Change, Effects, RowId, Target }
 import ./preview
 import ./script { Action, Addend, Condition, Expression, Script, Selection }
 import ./values { Row, Value }
 
-// The old and new states of the rows that a commit changes, by table and then by key.
-pub type Footprint { states: Map<Text, Map<Value, List<Row>>> }
+pub type Footprint {
+  // The old and new states of the rows that a commit changes, by table and then by key.
+  states: Map<Text, Map<Value, List<Row>>>,
+  changed_rules: Set<Text>,  // by table
+}
 
 spec fn Footprint.has(self, id: RowId, row: Row) -> Bool {
   @states.get(id.table_name) is some(changed)
@@ -23,18 +27,22 @@ spec fn Footprint.covers(self, id: RowId, was: Row?, now: Row?) -> Bool {
     or ((if was is some(row) { @has(id, row) }) and (if now is some(row) { @has(id, row) }))
 }
 
-spec fn Footprint.covers_change(self, id: RowId, change: Change, was: Row?) -> Bool {
+spec fn Footprint.covers_change(self, target: Target, change: Change, before: Database) -> Bool {
+  id = target.row_id()
+    else return @changed_rules.has(target.table_name)
+      or (change is :rule(made) and made.to == before.rules.get(target.table_name))
   every now: Row? {
-    if change.turns(was, now) { @covers(id, was, now) }
+    if change.turns(before.row(id), now) { @covers(id, before.row(id), now) }
   }
 }
 
 pub spec fn Footprint.is_of(self, changes: Effects, before: Database) -> Bool {
-  every id, change in changes { @covers_change(id, change, before.row(id)) }
+  every target, change in changes { @covers_change(target, change, before) }
 }
 
-// Whether the action reaches none of these rows, whatever its queries answer.
+// Whether the action reaches none of these rows or rules, whatever its queries answer.
 pub spec fn Footprint.is_clear_of(self, action: Action) -> Bool {
+  if action is :set_rule(table_name, _) { return not @changed_rules.has(table_name) }
   every id: RowId {
     every row: Row {
       every answers: List<Value> {
@@ -47,15 +55,19 @@ pub spec fn Footprint.is_clear_of(self, action: Action) -> Bool {
 pub fn Footprint.new(changes: Effects, before: Database) -> Footprint {
   claim result.is_of(changes, before)
 
-  var footprint = Footprint { states: Map() }
-  for id, change in changes {
+  var footprint = Footprint { states: Map(), changed_rules: Set() }
+  for target, change in changes {
     invariant every done, made in changes {
-      _rest.has(done) or footprint.covers_change(done, made, before.row(done))
+      _rest.has(done) or footprint.covers_change(done, made, before)
     }
 
-    was = before.row(id)
-    now = change.applied_to(was)
-    if was != now { footprint.add(id, was, now) }
+    if target.row_id() is some(id) {
+      was = before.row(id)
+      now = change.applied_to(was)
+      if was != now { footprint.add(id, was, now) }
+    } else if change.of_rule().to != before.rules.get(target.table_name) {
+      footprint.changed_rules.add(target.table_name)
+    }
   }
 
   footprint
@@ -105,6 +117,7 @@ fn Footprint.may_be_reached_by(self, action: Action) -> Bool {
     :insert(table_name, cells) => @may_have_key(table_name, cells[0])
     :update(selection, _) | :delete(selection) | :ask(selection, _) => @may_be_in(selection)
     :demand(_) => false
+    :set_rule(table_name, _) => @changed_rules.has(table_name)
   }
 }
 

@@ -27,6 +27,13 @@ test "other rows, other tables and writes that change nothing don't" {
   expect not is_marked("delete from items where id = 1", "delete from items where id = 2")
 }
 
+test "a changed rule marks just the scripts that set it" {
+  protect = "protect items by 1 of 'Bob'"
+  expect is_marked(each(protect, "unprotect items"), protect)
+  expect not is_marked(each("delete from items", "unprotect committees"), protect)
+  expect not is_marked(protect, each("delete from items", "unprotect items"))
+}
+
 test "an insert is marked by its key" {
   add_fifth = "insert into items values (5, '', '', 0)"
   expect is_marked(add_fifth, add_fifth)
@@ -104,7 +111,7 @@ test "a row that some answers would select is always marked" (shape: Shape) {
   states = List.filled_by(9, n => cells(n / 3, n % 3))
   for row in states {
     var changes: Effects = Map()
-    changes[effects.RowId { table_name: "items", key: row[0] }] = :insert(row)
+    changes[Target { table_name: "items", key: row[0] }] = :insert(row)
     if states.any(answers => selection.condition.holds(row, answers)) {
       expect Footprint.new(changes, samples.empty_council()).may_be_in(selection)
     }

@@ -4,7 +4,7 @@ import bytes
 import random
 import ./conflicts
 import ./differences { RowDifference }
-import ./effects { Change, Effects, RowId }
+import ./effects { Change, Effects, RowId, Target }
 import ./engine { Engine, Quorum }
 import ./events { Event }
 import ./plain { Rows }
@@ -192,7 +192,7 @@ fn bytes_allowed(id: Int, earlier: Preview, later: Preview) -> Int {
   bytes.encode(Event.revised(id, :changes(news))).size + news.size
 }
 
-fn differing_rows(was: Effects, now: Effects) -> List<RowId> {
+fn differing_rows(was: Effects, now: Effects) -> List<Target> {
   (was.keys() + now.keys()).filter(id => was.get(id) != now.get(id))
 }
 

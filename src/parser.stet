@@ -1,9 +1,11 @@
 // Reads a script, and checks its names and types against the schema. README.md has the grammar.
 import scan
 import ./database { Column, Schema }
+import ./people
+import ./rules { Rule }
 import ./script { Action, Addend, Comparison, Condition, Expression, Query, Script, Selection }
 import ./script { Step, Term }
-import ./values { Kind }
+import ./values { Kind, is_label }
 
 const digits = ascii_set_where(c => c is '0'..='9')
 const word_characters = ascii_set_where(c => c is 'a'..='z' | 'A'..='Z' | '0'..='9' | '_')
@@ -90,7 +92,10 @@ fn Parser.statement(edit self) {
       @add_step(start, :delete(@selection(@table_name())))
     }
     "require" => @add_step(start, :demand(@condition([])))
-    else => fail @input.error_at(start, "expected insert, update, delete or require")
+    "protect" => @add_step(start, :set_rule(@table_name(), @rule()))
+    "unprotect" => @add_step(start, :set_rule(@table_name(), none))
+    else =>
+      fail @input.error_at(start, "expected insert, update, delete, require, protect or unprotect")
   }
 }
 
@@ -137,6 +142,38 @@ fn Parser.update(edit self) -> Action {
     @input.expect_token("=")
     assignments[column] = @value_for(columns[column], columns)
     if not @input.eat_token(",") { return :update(@selection(table_name), assignments) }
+  }
+}
+
+fn Parser.rule(edit self) -> Rule {
+  @expect_keyword("by")
+  start = @next_offset()
+  needed = @number()
+  @expect_keyword("of")
+  names = @approvers()
+  if not (1 <= needed <= names.size) {
+    fail @input.error_at(start, "expected a number from 1 to {names.size}, the number of names")
+  }
+
+  Rule { needed, names }
+}
+
+fn Parser.approvers(edit self) -> List<Text> {
+  var names = List<Text>(), seen = Set<Text>()
+  loop {
+    start = @next_offset()
+    if @input.skip_to_token() is not some('\'') { fail @input.error("expected a name in quotes") }
+    name = @quoted_text()
+    if not is_label(name) {
+      fail @input.error_at(start, "a name must be one line of text")
+    }
+
+    if not seen.add(people.named(name).identity()) {
+      fail @input.error_at(start, "this person is listed twice")
+    }
+
+    names.push(name)
+    if not @input.eat_token(",") { return names }
   }
 }
 

@@ -45,7 +45,7 @@ test "a query is asked before the step that uses it" {
 }
 
 test "a mistake is reported where it is" {
-  expect mistake("") == "1:1 expected insert, update, delete or require"
+  expect mistake("") == "1:1 expected insert, update, delete, require, protect or unprotect"
   expect mistake("delete items") == "1:8 expected from"
   expect mistake("delete from\n  itemz") == "2:3 there's no table named itemz"
   expect mistake("delete from items wher id = 1").starts_with("1:19 expected")
@@ -66,6 +66,34 @@ test "a mistake is reported where it is" {
     == "1:17 expected count, sum or a column"
 
   expect mistake("require " + "(".repeat(100_000)) == "1:209 parentheses are nested too deeply"
+}
+
+test "a rule needs a table, different people, and a number that they can meet" {
+  expect mistake("protect itemz by 1 of 'Bob'") == "1:9 there's no table named itemz"
+  expect mistake("unprotect itemz") == "1:11 there's no table named itemz"
+  expect mistake("protect items 1 of 'Bob'") == "1:15 expected by"
+  expect mistake("protect items by 1 'Bob'") == "1:20 expected of"
+  expect mistake("protect items by 1 of {each("", "Bob", "1")}") == "1:23 expected a name in quotes"
+  expect mistake("protect items by 1 of 'Bob',") == "1:29 expected a name in quotes"
+  expect mistake("protect items by {each(-1, 0, 3)} of 'Bob', 'Cy'")
+    == "1:18 expected a number from 1 to 2, the number of names"
+  expect mistake("protect items by 1 of '{each("", " ", "\u{200b}", "a\nb", "a\u{1b}[8m")}'")
+    == "1:23 a name must be one line of text"
+}
+
+test "no spelling of a name lets a rule list its owner twice" {
+  again = each("Işık Ray", "IŞIK RAY", " Işık\u{a0} Ray", "Işık R\u{200b}ay")
+  expect mistake("protect items by 2 of 'Işık Ray', 'Cy', '{again}'")
+    == "1:41 this person is listed twice"
+}
+
+test "the words of a rule aren't reserved, and may be in any case" {
+  name = each("protect", "unprotect", "by", "of")
+  expect is_name(name)
+  schema: Schema = Map.of_pairs([(name, [Column { name, kind: :int }])])
+  steps = parse("PROTECT {name} BY 1 Of 'Bob'; Unprotect {name}", schema)
+  expect steps.map(step => step.action)
+    == [:set_rule(name, Rule { needed: 1, names: ["Bob"] }), :set_rule(name, none)]
 }
 
 test "a line break may only be a comment's last character" {
@@ -93,6 +121,7 @@ test "a damaged script is accepted or refused, and never crashes" (position: u16
   var source = concat([
     "insert into items values (-1, 'a''b', '', 2), (2, '', '', 1 - 1); -- note\n",
     "update items set cost = cost + (select sum(budget) from committees) where not (id < 3);",
+    "protect items by 2 of 'Bob', 'Di O''Hara'; unprotect committees;",
     "require (select count(*) from items) > 0 or (select name from committees) <> 'x'",
   ])
 

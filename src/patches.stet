@@ -1,24 +1,31 @@
 // What the journal keeps of a new revision: just enough to get its preview from the last one's.
-// Unlike a Difference, that has nothing of the earlier side, so becoming blocked costs no rows.
+// Unlike a Difference, that has nothing of the earlier side, so becoming blocked costs no rows. As
+// there, a rule that a preview sets counts as one of its rows.
 import ./differences { Difference, RowDifference, change_of, failure_of }
-import ./effects { Change, Effects, RowId }
+import ./effects { Change, Effects, Target }
 import ./preview { Failure, Preview }
 
 pub type Patch =
-  | rows(Map<RowId, Change?>)  // A row's change is none if it has left the preview.
+  | rows(Map<Target, Change?>)  // A row's change is none if it has left the preview.
   | blocked(Failure)
 
 // Whether it has the later preview's failure, or else each row whose change differs, and no other.
 pub spec fn Patch.is_between(self, earlier: Preview, later: Preview) -> Bool {
   match self {
     :blocked(failure) => later == :blocked(failure)
-    :rows(rows) => later is :changes(_) and every id: RowId { covers(rows, id, earlier, later) }
+    :rows(rows) => later is :changes(_)
+      and every target: Target { covers(rows, target, earlier, later) }
   }
 }
 
-spec fn covers(rows: Map<RowId, Change?>, id: RowId, earlier: Preview, later: Preview) -> Bool {
-  (was, now) = (change_of(earlier, id), change_of(later, id))
-  if rows.get(id) is some(change) { now != was and identical(change, now) } else { now == was }
+spec fn covers(
+  rows: Map<Target, Change?>,
+  target: Target,
+  earlier: Preview,
+  later: Preview,
+) -> Bool {
+  (was, now) = (change_of(earlier, target), change_of(later, target))
+  if rows.get(target) is some(change) { now != was and identical(change, now) } else { now == was }
 }
 
 pub fn between(earlier: Preview, later: Preview) -> Patch {
@@ -27,9 +34,9 @@ pub fn between(earlier: Preview, later: Preview) -> Patch {
   match later {
     :blocked(failure) => :blocked(failure)
     :changes(changes) => {
-      var rows = Map<RowId, Change?>()
-      for id, now in changes {
-        invariant every other: RowId {
+      var rows = Map<Target, Change?>()
+      for target, now in changes {
+        invariant every other: Target {
           if changes.has(other) and not _rest.has(other) {
             covers(rows, other, earlier, later)
           } else {
@@ -37,16 +44,16 @@ pub fn between(earlier: Preview, later: Preview) -> Patch {
           }
         }
 
-        if not (change_of(earlier, id) is some(was) and now == was) { rows[id] = now }
+        if not (change_of(earlier, target) is some(was) and now == was) { rows[target] = now }
       }
 
       if earlier is :changes(shown) {
-        for id, _ in shown {
-          invariant every other: RowId {
+        for target, _ in shown {
+          invariant every other: Target {
             if changes.has(other) or not _rest.has(other) { covers(rows, other, earlier, later) }
           }
 
-          if not changes.has(id) { rows[id] = none }
+          if not changes.has(target) { rows[target] = none }
         }
       }
 
@@ -79,10 +86,10 @@ pub fn Patch.apply(self, edit shown: Preview) -> Difference {
   }
 }
 
-fn set_rows(edit changes: Effects, patched: Map<RowId, Change?>) -> Map<RowId, RowDifference> {
-  var rows = Map<RowId, RowDifference>()
-  for id, now in patched {
-    invariant every other: RowId {
+fn set_rows(edit changes: Effects, patched: Map<Target, Change?>) -> Map<Target, RowDifference> {
+  var rows = Map<Target, RowDifference>()
+  for target, now in patched {
+    invariant every other: Target {
       if patched.has(other) and not _rest.has(other) {
         identical(changes.get(other), patched[other])
       } else {
@@ -90,7 +97,7 @@ fn set_rows(edit changes: Effects, patched: Map<RowId, Change?>) -> Map<RowId, R
       }
     }
 
-    invariant every other: RowId {
+    invariant every other: Target {
       (before, after) = ((old changes).get(other), changes.get(other))
       if rows.get(other) is some(row) {
         before != after and identical(row.was, before) and identical(row.now, after)
@@ -99,8 +106,13 @@ fn set_rows(edit changes: Effects, patched: Map<RowId, Change?>) -> Map<RowId, R
       }
     }
 
-    was = if now is some(change) { changes.put(id, change) } else { changes.swap_remove(id) }
-    if was != now { rows[id] = RowDifference { was, now } }
+    was = if now is some(change) {
+      changes.put(target, change)
+    } else {
+      changes.swap_remove(target)
+    }
+
+    if was != now { rows[target] = RowDifference { was, now } }
   }
 
   rows

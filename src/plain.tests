@@ -23,9 +23,9 @@ pub fn run(sketch: Sketch, rows: Rows) -> Outcome {
   var changes: Effects = Map()
   for id in workspace.touched {
     match (rows.get(id), workspace.rows.get(id)) {
-      (some(was), some(now)) => changes[id] = cell_changes(was, now)
-      (some(was), none) => changes[id] = :delete(was)
-      (none, some(now)) => changes[id] = :insert(now)
+      (some(was), some(now)) => changes[id.target()] = cell_changes(was, now)
+      (some(was), none) => changes[id.target()] = :delete(was)
+      (none, some(now)) => changes[id.target()] = :insert(now)
       (none, none) => {}
     }
   }

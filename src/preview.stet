@@ -2,7 +2,7 @@
 part proofs/matches, proofs/steps, proofs/scripts, proofs/reruns
 
 import ./database { Database }
-import ./effects { Change, Effects, RowId }
+import ./effects { Change, Effects, RowId, RuleChange, rule_target }
 import ./script { Action, Condition, Expression, Query, Script, Selection, Step }
 import ./values { Row, Value }
 
@@ -29,6 +29,7 @@ pub fn run(steps: Script, snapshot: Database) -> Preview {
 type Transaction {
   snapshot: read Database,
   written: Map<Text, Map<Value, Row?>> = Map(),  // none for a deleted row
+  rule_changes: Map<Text, RuleChange> = Map(),
   answers: List<Value> = [],
 }
   claim every _, own in @written {
@@ -47,6 +48,10 @@ fn Transaction.perform(edit self, action: Action) {
     :delete(selection) => @delete(selection)
     :demand(condition) => if not condition.holds([], @answers) { fail Obstacle.unmet_requirement }
     :ask(selection, query) => @answers.push(@answer(selection, query))
+    :set_rule(table_name, rule) => @rule_changes[table_name] = RuleChange {
+      from: @snapshot.rules.get(table_name),
+      to: rule,
+    }
   }
 }
 
@@ -159,6 +164,7 @@ fn Transaction.write(edit self, table_name: Str, key: Value, take row: Row?) {
   claim @has_written(id) and @state_of(id) == row
   claim every other: RowId { other == id or @keeps(other, old self) }
   claim identical(@snapshot, old @snapshot) and @answers == old @answers
+  claim identical(@rule_changes, old @rule_changes)
 
   @written.get_or_insert(table_name, Map())[key] = row
 }
@@ -240,27 +246,32 @@ fn Transaction.net_effects(self) -> Effects {
   claim @amounts_to(result)
 
   var changes: Effects = Map()
+  for table_name, change in @rule_changes { changes[rule_target(table_name)] = :rule(change) }
   for table_name, rows in @written {
+    invariant @has_rule_effects(changes)
     invariant every id: RowId {
       if _rest.has(id.table_name) {
-        not changes.has(id)
+        not changes.has(id.target())
       } else {
-        @has_net_effect(id, changes.get(id))
+        @has_net_effect(id, changes.get(id.target()))
       }
     }
 
     spec of_other_tables = changes
     for key, after in rows {
+      invariant @has_rule_effects(changes)
       invariant every other: RowId {
         if other.table_name == table_name and not _rest.has(other.key) {
-          @has_net_effect(other, changes.get(other))
+          @has_net_effect(other, changes.get(other.target()))
         } else {
-          identical(changes.get(other), of_other_tables.get(other))
+          identical(changes.get(other.target()), of_other_tables.get(other.target()))
         }
       }
 
       id = RowId { table_name, key }
-      if effects.change_between(@snapshot.row(id), after) is some(change) { changes[id] = change }
+      if effects.change_between(@snapshot.row(id), after) is some(change) {
+        changes[id.target()] = change
+      }
     }
   }
 

@@ -42,6 +42,24 @@ test "a script sees its own writes, and only their net effect is shown" {
     == "update items 1: cost 10 -> 50"
 }
 
+test "a rule is shown as it is before and after the whole script, even if that's the same" {
+  expect shown("protect items by 1 of 'Bob'; protect items by 2 of 'Di', 'Cy'")
+    == "rule items: unprotected -> 2 of 'Di', 'Cy'"
+  expect shown("protect items by 1 of 'Bob'; unprotect items")
+    == "rule items: unprotected -> unprotected"
+}
+
+test "rules come before all rows, in order of table" {
+  expect shown("delete from committees where budget = 100; unprotect items; unprotect committees")
+    == "rule committees: unprotected -> unprotected; rule items: unprotected -> unprotected; "
+      + "delete committees 'parks': budget 100"
+}
+
+test "a rule's names are shown as quoted text, spelled as they were written" {
+  expect shown("protect items by 1 of ' di  O''Hara', 'C\u{200b}y\u{a0}\\'")
+    == `rule items: unprotected -> 1 of ' di  O''Hara', 'C\u{200b}y\u{a0}\\'`
+}
+
 test "a query is answered once, before its statement changes anything" {
   expect shown("update committees set budget = (select sum(budget) from committees)")
     == "update committees 'parks': budget 100 -> 300; update committees 'roads': budget 200 -> 300"

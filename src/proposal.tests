@@ -1,9 +1,12 @@
-import ./effects { Change, RowId }
+import ./effects { Change, Target }
 import ./samples { clerk }
 
 fn deleting(keys: [Int]) -> Preview {
   :changes(
-    Map.of(keys, key => (RowId { table_name: "items", key: :int(key) }, Change.delete([:int(key)])))
+    Map.of(
+      keys,
+      key => (Target { table_name: "items", key: :int(key) }, Change.delete([:int(key)])),
+    )
   )
 }
 
@@ -51,7 +54,7 @@ test "the difference from any revision has just the rows that differ" (
     for (revision, earlier_keys) in seen {
       difference = parked.difference_since(revision) else panic("the revision exists")
       for key in 0..=3 {
-        expect difference.rows.has(RowId { table_name: "items", key: :int(key) })
+        expect difference.rows.has(Target { table_name: "items", key: :int(key) })
           == (earlier_keys.has(key) != keys.has(key))
       }
     }

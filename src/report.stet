@@ -2,12 +2,13 @@
 import ./conflicts
 import ./database { Column, Database, Schema }
 import ./differences { Difference, RowDifference }
-import ./effects { Change, Effects, RowId }
+import ./effects { Change, Effects, Target }
 import ./engine { Engine, Refusal }
 import ./events { Approval, Commit, Event, Origin }
 import ./people { Stamp }
 import ./preview { Failure, Preview }
 import ./proposal { Request, SignOff }
+import ./rules { Rule }
 import ./values { Row }
 
 pub type Lines = List<Text>
@@ -15,7 +16,12 @@ pub type Lines = List<Text>
 pub fn tables(snapshot: Database) -> Lines {
   snapshot.schema.map((name, columns) => {
     declarations = columns.map(column => column.declaration()).join(" ")
-    "{name} {declarations} ({row_count(snapshot.rows[name].size)})"
+    line = "{name} {declarations} ({row_count(snapshot.rows[name].size)})"
+    if snapshot.rules.get(name) is some(rule) {
+      "{line}, protected by {rule.description()}"
+    } else {
+      line
+    }
   })
 }
 
@@ -55,10 +61,10 @@ fn difference_lines(found: Difference, schema: Schema) -> Lines {
     if found.now_blocked is some(failure) { lines.push("+ {failure_line(failure)}") }
   }
 
-  for id in effects.in_order(found.rows.keys()) {
-    RowDifference { was, now } = found.rows[id]
-    if was is some(change) { lines.push("- {change_line(id, change, schema)}") }
-    if now is some(change) { lines.push("+ {change_line(id, change, schema)}") }
+  for target in effects.in_order(found.rows.keys()) {
+    RowDifference { was, now } = found.rows[target]
+    if was is some(change) { lines.push("- {change_line(target, change, schema)}") }
+    if now is some(change) { lines.push("+ {change_line(target, change, schema)}") }
   }
 
   lines
@@ -80,7 +86,10 @@ fn proposal_to_warn_about(event: Event) -> Int? {
 fn event_lines(event: Event, state: Engine) -> Lines {
   match event {
     :table_created(name, _) => ["created table {name}"]
-    :committed(commit) => ["commit {commit.number}: {row_count(commit.changes.size)}"]
+    :committed(commit) => {
+      count = commit.changes.count((_, change) => change is not :rule(_))
+      ["commit {commit.number}: {row_count(count)}"]
+    }
     :proposed(id, _, _) => {
       parked = state.pending[id]
       headed(status_line(id, state), preview_lines(parked.preview, state.database.schema))
@@ -169,27 +178,30 @@ pub fn preview_lines(shown: Preview, schema: Schema) -> Lines {
 
 fn effect_lines(changes: Effects, schema: Schema) -> Lines {
   if changes.is_empty() { return ["no rows change"] }
-  effects.in_order(changes.keys()).map(id => change_line(id, changes[id], schema))
+  effects.in_order(changes.keys()).map(target => change_line(target, changes[target], schema))
 }
 
-fn change_line(id: RowId, change: Change, schema: Schema) -> Text {
-  columns = schema[id.table_name]
+fn change_line(target: Target, change: Change, schema: Schema) -> Text {
+  columns = schema[target.table_name]
   match change {
-    :insert(row) => "insert {row_line(id.table_name, row, columns)}"
-    :delete(row) => "delete {row_line(id.table_name, row, columns)}"
-    :update(cells) if cells.is_empty() => "match {row_name(id)}: no change"
+    :insert(row) => "insert {row_line(target.table_name, row, columns)}"
+    :delete(row) => "delete {row_line(target.table_name, row, columns)}"
+    :update(cells) if cells.is_empty() => "match {name_of(target)}: no change"
     :update(cells) => {
       parts = cells.map((column, cell) => {
         "{columns[column].name} {cell.from.literal()} -> {cell.to.literal()}"
       })
 
-      "update {row_name(id)}: {parts.join(", ")}"
+      "update {name_of(target)}: {parts.join(", ")}"
     }
+    :rule(made) => "rule {name_of(target)}: {protection(made.from)} -> {protection(made.to)}"
   }
 }
 
+fn protection(rule: Rule?) -> Text { rule?.description() else "unprotected" }
+
 fn row_line(table_name: Str, row: Row, columns: [Column]) -> Text {
-  var line = row_name(RowId { table_name, key: row[0] })
+  var line = name_of(Target { table_name, key: row[0] })
   for column in 1..columns.size {
     line += if column == 1 { ": " } else { ", " }
     line += "{columns[column].name} {row[column].literal()}"
@@ -198,12 +210,14 @@ fn row_line(table_name: Str, row: Row, columns: [Column]) -> Text {
   line
 }
 
-fn row_name(id: RowId) -> Text { "{id.table_name} {id.key.literal()}" }
+fn name_of(target: Target) -> Text {
+  if target.key is some(key) { "{target.table_name} {key.literal()}" } else { target.table_name }
+}
 
 fn failure_line(failure: Failure) -> Text {
   reason: Text = match failure.obstacle {
     :unmet_requirement => "the requirement isn't met"
-    :duplicate_key(id) => "{row_name(id)} already exists"
+    :duplicate_key(id) => "{name_of(id.target())} already exists"
     :not_one_row => "the select doesn't match exactly one row"
     :number_too_large => "a number doesn't fit in 64 bits"
   }

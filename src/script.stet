@@ -1,5 +1,6 @@
 // A script, once its names and types have been checked, and what its expressions mean.
 import ./effects { RowId }
+import ./rules { Rule }
 import ./values { Row, Value }
 
 // `answer(n)` is the result of the script's nth query, counted from 0.
@@ -32,6 +33,7 @@ pub type Action =
   | update(Selection, Map<Size, Expression>)
   | delete(Selection)
   | demand(Condition)
+  | set_rule(Text, Rule?)  // With none, it unprotects the table.
   // A `(select …)` becomes a step of its own, just before the step that uses its answer.
   | ask(Selection, Query)
 
@@ -114,7 +116,7 @@ pub spec fn Action.reaches(self, id: RowId, state: Row?, answers: [Value]) -> Bo
       and key.meaning([], answers) == id.key
     :update(selection, _) | :delete(selection) | :ask(selection, _) =>
       selection.selects(id, state, answers)
-    :demand(_) => false
+    :demand(_) | :set_rule(_, _) => false
   }
 }
 

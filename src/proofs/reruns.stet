@@ -1,9 +1,12 @@
-// Why a script needn't be run again if it can't reach any row that has changed. The proof follows
-// its runs on the two snapshots side by side, and shows that they write and answer the same.
+// Why a script needn't be run again if it can't reach any row or rule that has changed. The proof
+// follows its runs on the two snapshots side by side, and shows that they write and answer the
+// same.
 part of preview
 
-// Whether the action reaches no row that differs, in either state, whatever its queries answer.
+// Whether the action reaches no row that differs, in either state, whatever its queries answer, and
+// sets no rule that differs.
 pub spec fn is_blind_to(action: Action, before: Database, after: Database) -> Bool {
+  if action is :set_rule(name, _) { return before.rules.get(name) == after.rules.get(name) }
   every id: RowId {
     every answers: List<Value> {
       if action.reaches(id, before.row(id), answers) or action.reaches(id, after.row(id), answers) {
@@ -70,8 +73,8 @@ proof fn effects_agree(a: Transaction, b: Transaction, of_a: Effects, of_b: Effe
   require agree(a, b), a.amounts_to(of_a), b.amounts_to(of_b)
   claim of_b == of_a
 
-  prove every id, change in of_a { of_b.get(id) is some(other) and other == change } by {
-    if of_b.get(id) is some(other) {
+  prove every target, change in of_a { of_b.get(target) is some(other) and other == change } by {
+    if of_b.get(target) is some(other) and target.row_id() is some(id) {
       effects.only_one_change(other, change, a.snapshot.row(id), a.state_of(id))
     }
   }
@@ -170,7 +173,7 @@ proof fn gets_no_further(
 }
 
 spec fn agree(a: Transaction, b: Transaction) -> Bool {
-  a.answers == b.answers and every id: RowId {
+  a.answers == b.answers and a.rule_changes == b.rule_changes and every id: RowId {
     a.has_written(id) == b.has_written(id)
       and if a.has_written(id) {
         a.state_of(id) == b.state_of(id) and a.snapshot.row(id) == b.snapshot.row(id)

@@ -19,14 +19,28 @@ spec fn Transaction.results_from(self, steps: [Step], snapshot: Database) -> Boo
   claim if result { identical(@snapshot, snapshot) }
 
   final = steps.last()
-    else return identical(@snapshot, snapshot) and @written.is_empty() and @answers.is_empty()
+    else return identical(@snapshot, snapshot)
+      and @written.is_empty()
+      and @rule_changes.is_empty()
+      and @answers.is_empty()
   any earlier: Transaction {
     earlier.results_from(steps[..steps.size - 1], snapshot) and @follows(earlier, final.action)
   }
 }
 
 spec fn Transaction.amounts_to(self, changes: Effects) -> Bool {
-  every id: RowId { @has_net_effect(id, changes.get(id)) }
+  @has_rule_effects(changes) and every id: RowId { @has_net_effect(id, changes.get(id.target())) }
+}
+
+// Each rule that was set is listed, even if it's unchanged, and no other.
+spec fn Transaction.has_rule_effects(self, changes: Effects) -> Bool {
+  every name: Text {
+    if changes.get(rule_target(name)) is some(listed) {
+      listed is :rule(change) and @rule_changes.get(name) == change
+    } else {
+      not @rule_changes.has(name)
+    }
+  }
 }
 
 // Each row that was written is listed, even if it's unchanged, unless it came and went again.

@@ -11,14 +11,28 @@ spec fn Transaction.follows(self, earlier: Transaction, action: Action) -> Bool 
     :insert(_, cells) => @answers == earlier.answers
       and cells.first() is some(key)
       and key.meaning([], @answers) is not none
-    :update(_, _) | :delete(_) => @answers == earlier.answers
+    :update(_, _) | :delete(_) | :set_rule(_, _) => @answers == earlier.answers
   }
 
-  is_carried_out and identical(@snapshot, earlier.snapshot) and every id: RowId {
-    if earlier.would_write(id, action) {
-      @has_written(id) and turns(action, earlier.state_of(id), @state_of(id), earlier.answers)
+  is_carried_out
+    and identical(@snapshot, earlier.snapshot)
+    and @has_rules_after(earlier, action)
+    and every id: RowId {
+      if earlier.would_write(id, action) {
+        @has_written(id) and turns(action, earlier.state_of(id), @state_of(id), earlier.answers)
+      } else {
+        @keeps(id, earlier)
+      }
+    }
+}
+
+// However often a script sets a table's rule, the change is from the one in the snapshot.
+spec fn Transaction.has_rules_after(self, earlier: Transaction, action: Action) -> Bool {
+  every name: Text {
+    if action is :set_rule(table_name, rule) and name == table_name {
+      @rule_changes.get(name) == RuleChange { from: earlier.snapshot.rules.get(name), to: rule }
     } else {
-      @keeps(id, earlier)
+      @rule_changes.get(name) == earlier.rule_changes.get(name)
     }
   }
 }
@@ -38,7 +52,7 @@ spec fn turns(action: Action, before: Row?, after: Row?, answers: [Value]) -> Bo
     :update(_, assignments) =>
       before is some(was) and after is some(now) and is_updated(was, now, assignments, answers)
     :delete(_) => after is none
-    :demand(_) | :ask(_, _) => false
+    :demand(_) | :ask(_, _) | :set_rule(_, _) => false
   }
 }
 
@@ -74,7 +88,7 @@ spec fn Transaction.is_stopped_by(self, obstacle: Obstacle, action: Action) -> B
     :update(selection, assignments) => obstacle == :number_too_large and any row: Row {
       @is_match(selection, row) and overflows(row, assignments, @answers)
     }
-    :delete(_) => false
+    :delete(_) | :set_rule(_, _) => false
     :demand(condition) => obstacle == :unmet_requirement and not condition.is_met([], @answers)
     :ask(selection, query) => obstacle == obstacle_to(query) and @gets(none, selection, query)
   }
@@ -92,11 +106,13 @@ spec fn Transaction.has_done(
   earlier: Transaction,
   action: Action,
 ) -> Bool {
-  @answers == earlier.answers and identical(@snapshot, earlier.snapshot) and every id: RowId {
-    if id.table_name == table_name and earlier.state_of(id) is some(row) and rows.has(row) {
-      @has_written(id) and turns(action, row, @state_of(id), earlier.answers)
-    } else {
-      @keeps(id, earlier)
+  @answers == earlier.answers
+    and identical((@snapshot, @rule_changes), (earlier.snapshot, earlier.rule_changes))
+    and every id: RowId {
+      if id.table_name == table_name and earlier.state_of(id) is some(row) and rows.has(row) {
+        @has_written(id) and turns(action, row, @state_of(id), earlier.answers)
+      } else {
+        @keeps(id, earlier)
+      }
     }
-  }
 }
