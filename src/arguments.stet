@@ -12,7 +12,7 @@ pub type Command =
   | create_table(name: Text, columns: Columns)  // add a table, whose first column is its key
   | tables  // list the tables
   | rows(name: Text)  // print a table's rows
-  | exec(script: Text?, Actor)  // commit a script, or standard input, with no approval
+  | exec(script: Text?, Actor)  // commit a script, or standard input, to unprotected tables
   | propose(script: Text?, Pitch)  // preview a script, or standard input, and park it
   | list  // list the pending proposals
   | show(proposal: Int)  // print a proposal's script, sign-offs and effects

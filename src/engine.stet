@@ -7,6 +7,7 @@ import ./database { Column, Database }
 import ./effects { Effects, RowId }
 import ./events { Approval, Commit, Event }
 import ./marking { Footprint }
+import ./needs
 import ./parser
 import ./patches
 import ./people { Stamp }
@@ -23,6 +24,7 @@ pub type Refusal =
   | table_exists(Text)
   | repeated_column(Text)
   | script_fails(Failure)
+  | protected(table_name: Text)
   | no_such_proposal
   | no_such_revision
   | never_signed
@@ -70,8 +72,9 @@ pub fn Engine.create_table(self, name: Str, columns: [Column]) -> Event {
 
 // Commits a script directly, as work that needs no approval.
 pub fn Engine.execute(self, source: Str, stamp: Stamp) -> Event {
-  // It commits whenever its script works, whatever is pending, and closes no proposal.
-  claim succeeds == works_on(source, @database)
+  // It commits whenever its script works and touches no protected table, whatever is pending, and
+  // closes no proposal.
+  claim succeeds == (works_on(source, @database) and not touches_protected(source, @database))
   claim if succeeds {
     result is :committed(commit)
       and commit.number == @commit_count + 1
@@ -81,6 +84,10 @@ pub fn Engine.execute(self, source: Str, stamp: Stamp) -> Event {
   }
 
   changes = @effects_of(source)
+  if needs.protected_tables(changes, @database.rules).first() is some(name) {
+    fail Refusal.protected(name)
+  }
+
   :committed(Commit { number: @commit_count + 1, stamp, origin: :direct(source), changes })
 }
 
@@ -195,6 +202,12 @@ pub fn Engine.find(self, id: Int) -> read Proposal {
 spec fn works_on(source: Str, snapshot: Database) -> Bool {
   steps = parser.parse(source, snapshot.schema) catch _ { return false }
   preview.run(steps, snapshot) is :changes(_)
+}
+
+spec fn touches_protected(source: Str, snapshot: Database) -> Bool {
+  steps = parser.parse(source, snapshot.schema) catch _ { return false }
+  preview.run(steps, snapshot) is :changes(changes)
+    and any target, _ in changes { snapshot.rules.has(target.table_name) }
 }
 
 spec fn has_effects(source: Str, snapshot: Database, changes: Effects) -> Bool {

@@ -437,6 +437,43 @@ test "setting a rule is an effect like any other, but isn't counted as a row" wi
   })
 }
 
+test "exec refuses a script that touches a protected table, and saves nothing" with scenarios {
+  with_council(() => {
+    exec("protect items by 1 of 'Dee'")
+    journal = scenarios.read_file_bytes("db/journal")
+    source = each(
+      "insert into items values (5, 'parks', 'open', 0)",
+      "delete from committees; delete from items where id = 1",
+      "update items set cost = cost",
+      "unprotect items; delete from items",
+      "protect items by 1 of 'Dee'",
+    )
+    expect refusal("exec --by Dee \"{source}\"") == "1 items is protected, so propose the change"
+    expect scenarios.read_file_bytes("db/journal") == journal
+  })
+}
+
+test "exec may read a protected table, or leave it with no line in the preview" with scenarios {
+  with_council(() => {
+    exec("protect items by 1 of 'Bob'")
+    expect exec("update committees set budget = (select sum(cost) from items)")
+      == "commit 3: 2 rows"
+    expect exec("delete from items where id = 5") == "commit 4: 0 rows"
+    expect exec("insert into items values (5, '', '', 0); delete from items where id = 5")
+      == "commit 5: 0 rows"
+  })
+}
+
+test "exec names the first protected table, unless the script fails" with scenarios {
+  with_council(() => {
+    exec("protect items by 1 of 'Bob'; protect committees by 1 of 'Bob'")
+    expect refusal("exec --by Dee 'unprotect items; delete from committees'")
+      == "1 committees is protected, so propose the change"
+    expect refusal("exec --by Dee 'delete from items; require 1 = 2'")
+      == "1 the script fails at line 1: the requirement isn't met"
+  })
+}
+
 // An early version made this store, which needs two sign-offs. It took a name with a no-break space
 // in it for another person's. Ann Lee wrote all five proposals, and these people signed them:
 //   1. Ann Lee and Cy

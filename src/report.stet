@@ -155,6 +155,7 @@ pub fn refusal_line(refusal: Refusal) -> Text {
     :table_exists(name) => "there's already a table named {name}"
     :repeated_column(name) => "two columns are named {name}"
     :script_fails(failure) => failure_line(failure)
+    :protected(name) => "{name} is protected, so propose the change"
     :no_such_proposal => "there's no such proposal"
     :no_such_revision => "the proposal has no such revision"
     :never_signed => "they haven't signed any revision, so use show to see all of it"
