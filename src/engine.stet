@@ -7,7 +7,7 @@ import ./database { Column, Database }
 import ./effects { Effects, RowId }
 import ./events { Approval, Commit, Event }
 import ./marking { Footprint }
-import ./needs
+import ./needs { Need, Status }
 import ./parser
 import ./patches
 import ./people { Stamp }
@@ -33,7 +33,7 @@ pub type Refusal =
   | not_the_author
   | other_revision(current: Int)
   | already_signed
-  | too_few_sign_offs(count: Int, needed: Int)
+  | too_few_sign_offs(unmet: List<Need>)
   | effects_differ
 
 pub type Engine {
@@ -130,6 +130,10 @@ pub fn Engine.approve(self, id: Int, revision: Int, stamp: Stamp) -> Event {
   :signed(id, stamp)
 }
 
+pub fn Engine.status(self, id: Int) -> Status {
+  needs.status(@pending[id], @quorum, @database.rules)
+}
+
 pub fn Engine.commit(self, id: Int, stamp: Stamp) -> Event {
   // What's committed is what was previewed, and enough people signed that very revision.
   claim if succeeds {
@@ -138,6 +142,11 @@ pub fn Engine.commit(self, id: Int, stamp: Stamp) -> Event {
       and signed.preview is :changes(previewed)
       and commit.changes == previewed
       and signed.sign_offs.values().count(given => given.revision == signed.revision) >= @quorum
+  }
+
+  // Enough of them are on the list of each protected table that it touches.
+  claim if succeeds and result is :committed(commit) {
+    needs.are_met(@database.rules, commit.changes, @pending[id].approvals())
   }
 
   // The commit names this proposal, which closes it, and has the sign-offs that counted, for the
@@ -165,9 +174,9 @@ pub fn Engine.commit(self, id: Int, stamp: Stamp) -> Event {
     }
   }
 
-  // With those sign-offs, all that decides it is whether a rerun gives the same preview.
-  claim if @pending.get(id) is some(signed) and signed.approvals().size >= @quorum {
-    succeeds == (signed.preview is :changes(_) and signed.rerun(@database) == signed.preview)
+  // All that decides it is whether the proposal is ready, and a rerun gives the same preview.
+  claim if @pending.get(id) is some(signed) {
+    succeeds == (@status(id) is :ready and signed.rerun(@database) == signed.preview)
   }
 
   parked = @find(id)
@@ -177,8 +186,8 @@ pub fn Engine.commit(self, id: Int, stamp: Stamp) -> Event {
   changes = unless_blocked(parked.rerun(@database))
   if not (parked.preview is :changes(seen) and changes == seen) { fail Refusal.effects_differ }
 
+  if @status(id) is :waiting(unmet) { fail Refusal.too_few_sign_offs(unmet) }
   sign_offs = parked.approvals()
-  if sign_offs.size < @quorum { fail Refusal.too_few_sign_offs(sign_offs.size, @quorum) }
   approval = Approval { id, request: parked.request, revision: parked.revision, sign_offs }
   :committed(Commit { number: @commit_count + 1, stamp, origin: :approved(approval), changes })
 }

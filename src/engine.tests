@@ -17,6 +17,11 @@ fn Engine.sign(edit self, name: Str, revision: Int = 1) {
 
 fn Engine.finish(edit self) { _ = @record(@commit(1, clerk("Ann"))) }
 
+fn Engine.expect_too_few_sign_offs(edit self, count: Int) {
+  unmet: List<Need> = [Need { table_name: none, count, needed: 2 }]
+  expect @finish() fails Refusal.too_few_sign_offs(unmet)
+}
+
 fn approved(source: Str) -> Engine {
   var engine = council()
   engine.park(source)
@@ -50,7 +55,7 @@ test "a proposal needs enough colleagues, and commits once" {
   expect engine.sign(" ANN") fails Refusal.own_proposal
   engine.sign("Bob")
   expect engine.sign("bob") fails Refusal.already_signed
-  expect engine.finish() fails Refusal.too_few_sign_offs(1, 2)
+  engine.expect_too_few_sign_offs(1)
   engine.sign("Cy")
   expect engine.database == samples.council()
 
@@ -90,7 +95,7 @@ test "when other rows match, the proposal has to be approved again" {
       "delete from items where id = 2; insert into items values (5, 'parks', 'open', 20)",
     )
   )
-  expect engine.finish() fails Refusal.too_few_sign_offs(0, 2)
+  engine.expect_too_few_sign_offs(0)
   expect engine.sign("Bob") fails Refusal.other_revision(2)
   engine.sign("Bob", 2)
   engine.sign("Cy", 2)
@@ -100,7 +105,7 @@ test "when other rows match, the proposal has to be approved again" {
 test "a new match counts even if that row wouldn't change" {
   var engine = approved("update items set status = 'closed' where committee = 'parks'")
   engine.run("insert into items values (5, 'parks', 'closed', 0)")
-  expect engine.finish() fails Refusal.too_few_sign_offs(0, 2)
+  engine.expect_too_few_sign_offs(0)
 }
 
 test "a proposal whose script fails is blocked until it works again" {
@@ -109,7 +114,7 @@ test "a proposal whose script fails is blocked until it works again" {
   expect engine.sign("Bob", 2) fails Refusal.script_fails(_)
   expect engine.finish() fails Refusal.script_fails(_)
   engine.run("delete from committees where name = 'arts'")
-  expect engine.finish() fails Refusal.too_few_sign_offs(0, 2)
+  engine.expect_too_few_sign_offs(0)
 }
 
 test "a commit is refused even if the change to its effects went unnoticed" {

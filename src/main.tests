@@ -474,6 +474,65 @@ test "exec names the first protected table, unless the script fails" with scenar
   })
 }
 
+fn approve(id: Int, name: Str) -> ignorable Text {
+  docket("approve {id} --revision 1 --by '{name}'")
+}
+
+test "a proposal is judged by the rule in force, and not by the one that it sets" with scenarios {
+  scenarios.run(main, autostart: false, () => {
+    expect docket("init") == "created a store"
+    expect docket("create-table items id:int committee:text status:text") == "created table items"
+    inserts =
+      "insert into items values (1, 'parks', 'open'), (2, 'roads', 'open'), (3, 'parks', 'closed')"
+    expect exec("protect items by 1 of 'Bob', 'Ann'; {inserts}") == "commit 1: 3 rows"
+    expect refusal("exec --by Bob 'unprotect items; delete from items where id = 3'")
+      == "1 items is protected, so propose the change"
+
+    hand_over = "update items set committee = 'roads' where status = 'open'; unprotect items; "
+      + "protect items by 2 of 'Eve', 'Di O''Hara', 'Cy'"
+    expect propose("'Hand over to roads'", hand_over) == """
+      proposal 1, revision 1, 0 of 1 sign-offs, 0 of 1 for items: Hand over to roads
+        rule items: 1 of 'Bob', 'Ann' -> 2 of 'Eve', 'Di O''Hara', 'Cy'
+        update items 1: committee 'parks' -> 'roads'
+        match items 2: no change
+      """
+    expect approve(1, "Eve") == "proposal 1, revision 1, 0 of 1 for items: Hand over to roads"
+    expect refusal("approve 1 --revision 1 --by Ann") == "1 you can't approve your own proposal"
+    expect refusal("commit 1 --by Bob") == "1 the proposal has 0 of 1 for items"
+    expect approve(1, "BOB") == "proposal 1, revision 1, ready to commit: Hand over to roads"
+    expect docket("commit 1 --by Ann") == "commit 2: 2 rows"
+  })
+}
+
+test "a sign-off counts toward the store's number and every list that names its signer"
+    with scenarios {
+  with_council(() => {
+    exec("protect items by 2 of 'Bob', 'Cy', ' Di  Işık'; protect committees by 1 of 'cy'")
+    propose("Clear", "delete from items; delete from committees")
+    unmet = "0 of 1 sign-offs, 0 of 1 for committees, 0 of 2 for items"
+    expect docket("list") == "proposal 1, revision 1, {unmet}: Clear"
+    expect refusal("commit 1 --by Ann") == "1 the proposal has {unmet}"
+    expect approve(1, "Cy") == "proposal 1, revision 1, 1 of 2 for items: Clear"
+    expect approve(1, "DI IŞIK") == "proposal 1, revision 1, ready to commit: Clear"
+    expect docket("commit 1 --by Ann") == "commit 3: 6 rows"
+  })
+}
+
+test "a proposal needs a table's approvers only while its preview touches that table"
+    with scenarios {
+  with_council(() => {
+    exec("protect items by 1 of 'Bob'")
+    propose("Trim", "delete from items where cost > (select sum(budget) from committees)")
+    expect approve(1, "Eve") == "proposal 1, revision 1, ready to commit: Trim"
+    expect exec("update committees set budget = 15")
+      .ends_with("\n  proposal 1, revision 2, 0 of 1 sign-offs, 0 of 1 for items: Trim")
+    _ = docket("approve 1 --revision 2 --by Bob")
+    exec("update committees set budget = 0")
+    expect docket("approve 1 --revision 3 --by Eve")
+      == "proposal 1, revision 3, 0 of 1 for items: Trim"
+  })
+}
+
 // An early version made this store, which needs two sign-offs. It took a name with a no-break space
 // in it for another person's. Ann Lee wrote all five proposals, and these people signed them:
 //   1. Ann Lee and Cy

@@ -5,6 +5,7 @@ import ./differences { Difference, RowDifference }
 import ./effects { Change, Effects, Target }
 import ./engine { Engine, Refusal }
 import ./events { Approval, Commit, Event, Origin }
+import ./needs { Need }
 import ./people { Stamp }
 import ./preview { Failure, Preview }
 import ./proposal { Request, SignOff }
@@ -106,14 +107,22 @@ fn event_lines(event: Event, state: Engine) -> Lines {
 
 fn status_line(id: Int, state: Engine) -> Text {
   parked = state.pending[id]
-  count = parked.approvals().size
-  status: Text = match parked.preview {
-    :blocked(_) => "blocked"
-    :changes(_) if count >= state.quorum => "ready to commit"
-    :changes(_) => "{count} of {state.quorum} sign-offs"
+  status: Text = match state.status(id) {
+    :blocked => "blocked"
+    :waiting(unmet) => needs_text(unmet)
+    :ready => "ready to commit"
   }
 
   "proposal {id}, revision {parked.revision}, {status}: {parked.request.title}"
+}
+
+fn needs_text(unmet: [Need]) -> Text {
+  parts = unmet.map(need => match need.table_name {
+    none => "{need.count} of {need.needed} sign-offs"
+    some(name) => "{need.count} of {need.needed} for {name}"
+  })
+
+  parts.join(", ")
 }
 
 pub fn commit_lines(commit: Commit, schema: Schema) -> Lines {
@@ -165,7 +174,7 @@ pub fn refusal_line(refusal: Refusal) -> Text {
     :not_the_author => "only its author can withdraw a proposal"
     :other_revision(current) => "the proposal is at revision {current}, so review that one"
     :already_signed => "you've already signed this revision"
-    :too_few_sign_offs(count, needed) => "the proposal has {count} of {needed} sign-offs"
+    :too_few_sign_offs(unmet) => "the proposal has {needs_text(unmet)}"
     :effects_differ => "the script no longer does what was previewed, so propose it again"
   }
 }
