@@ -96,7 +96,7 @@ pub fn Database.apply(edit self, changes: Effects) {
     if target.row_id() is some(id) {
       @set_row(id, change.applied_to(@row(id)))
     } else {
-      @set_rule(target.table_name, change.of_rule().to)
+      set_rule(edit @rules, target.table_name, change.of_rule().to)
     }
   }
 }
@@ -125,13 +125,23 @@ pub fn Database.restore(edit self, targets: [Target], original: Database) {
     if target.row_id() is some(id) {
       @set_row(id, original.row(id))
     } else {
-      @set_rule(target.table_name, original.rules.get(target.table_name))
+      set_rule(edit @rules, target.table_name, original.rules.get(target.table_name))
     }
   }
 }
 
-fn Database.set_rule(edit self, table_name: Str, take rule: Rule?) {
-  if rule is some(given) { @rules[table_name] = given } else { @rules.swap_remove(table_name) }
+// The rules that were in force just before these changes were applied.
+pub fn Database.rules_before(self, changes: Effects) -> Rules {
+  var earlier = copy @rules
+  for target, change in changes {
+    if change is :rule(made) { set_rule(edit earlier, target.table_name, made.from) }
+  }
+
+  earlier
+}
+
+fn set_rule(edit in_force: Rules, table_name: Str, take rule: Rule?) {
+  if rule is some(given) { in_force[table_name] = given } else { in_force.swap_remove(table_name) }
 }
 
 fn Database.set_row(edit self, id: RowId, take row: Row?) {

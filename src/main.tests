@@ -533,6 +533,49 @@ test "a proposal needs a table's approvers only while its preview touches that t
   })
 }
 
+test "a new rule recounts the sign-offs that a proposal has, and loses none" with scenarios {
+  with_council(() => {
+    exec("protect items by 1 of 'Bob'")
+    for id in 1..=3 { propose("Drop{id}", "delete from items where id = {id}") }
+    approve(1, "Bob")
+    approve(2, "Cy")
+    propose("Swap", "protect items by 1 of 'Cy'")
+    approve(4, "Bob")
+    expect docket("conflicts") == ""
+    expect docket("commit 4 --by Ann") == """
+      commit 3: 0 rows
+      recounted proposal 1, revision 1, 0 of 1 for items: Drop1
+      recounted proposal 2, revision 1, ready to commit: Drop2
+      """
+    if each(false, true) { scenarios.remove_file("db/checkpoint") }
+    expect refusal("commit 1 --by Ann") == "1 the proposal has 0 of 1 for items"
+
+    propose("Free", "unprotect items")
+    approve(5, "Cy")
+    expect docket("commit 5 --by Ann") == """
+      commit 4: 0 rows
+      recounted proposal 1, revision 1, ready to commit: Drop1
+      recounted proposal 3, revision 1, 0 of 1 sign-offs: Drop3
+      """
+    expect docket("commit 1 --by Ann") == "commit 5: 1 row"
+  })
+}
+
+test "recounts come between reruns and warnings, and leave out a new revision" with scenarios {
+  with_approved_move(() => {
+    propose("Drop", "delete from items where id = 1")
+    expect exec("protect items by 1 of 'Cy'; update items set cost = 0 where id = 1") == """
+      commit 2: 1 row
+      reran proposal 1: its effects are the same
+      reran proposal 2: its effects changed, so no earlier sign-off counts
+        proposal 2, revision 2, 0 of 1 sign-offs, 0 of 1 for items: Drop
+      recounted proposal 1, revision 1, 0 of 1 for items: Move
+      warning: committing proposal 1 would change the effects of proposal 2
+      warning: committing proposal 2 would change the effects of proposal 1
+      """
+  })
+}
+
 // An early version made this store, which needs two sign-offs. It took a name with a no-break space
 // in it for another person's. Ann Lee wrote all five proposals, and these people signed them:
 //   1. Ann Lee and Cy

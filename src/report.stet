@@ -74,7 +74,21 @@ fn difference_lines(found: Difference, schema: Schema) -> Lines {
 // Says what a command did, given the state that it left.
 pub fn receipt(saved: [Event], state: Engine) -> Lines {
   saved.flat_map(event => event_lines(event, state))
+    + recounted(saved, state).map(id => "recounted {status_line(id, state)}")
     + warnings(saved.filter_map(event => proposal_to_warn_about(event)), state)
+}
+
+// The proposals whose status a commit has changed, by changing a rule, with no new revision.
+fn recounted(saved: [Event], state: Engine) -> List<Int> {
+  [:committed(commit), ..] = saved else return []
+  earlier = state.database.rules_before(commit.changes)
+  if earlier == state.database.rules { return [] }
+
+  revised = Set.of(saved.filter_map(event => if event is :patched(id, _) { id } else { none }))
+  state.pending.keys().filter(id => {
+    not revised.has(id)
+      and state.status(id) != needs.status(state.pending[id], state.quorum, earlier)
+  })
 }
 
 fn proposal_to_warn_about(event: Event) -> Int? {
