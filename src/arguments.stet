@@ -14,7 +14,7 @@ pub type Command =
   | rows(name: Text)  // print a table's rows
   | exec(script: Text?, Actor)  // commit a script, or standard input, to unprotected tables
   | propose(script: Text?, Pitch)  // preview a script, or standard input, and park it
-  | list  // list the pending proposals
+  | list(Audience)  // list the pending proposals
   | show(proposal: Int)  // print a proposal's script, sign-offs and effects
   | diff(proposal: Int, Baseline)  // print how its effects differ from the previous revision's
   | conflicts  // list the pending proposals that would spoil each other
@@ -33,6 +33,10 @@ pub data Pitch { by: Label, title: Label }
 pub data Signature {
   by: Label,
   revision: Int,  // the revision that you reviewed
+}
+
+pub data Audience {
+  approver: Label?,  // list just those that this person's sign-off would help
 }
 
 pub data Baseline {
@@ -59,5 +63,6 @@ type Label = Text where is_label(it), "must be one line of text"
 pub Arguments is cli.Cli { store as "STORE", command as "COMMAND" }
 pub Pitch is cli.Cli { by as "--by NAME" }
 pub Signature is cli.Cli { by as "--by NAME" }
+pub Audience is cli.Cli { approver as "--for NAME" }
 pub Baseline is cli.Cli { approver as "--for NAME", since as "--since REVISION" }
 pub Actor is cli.Cli { by as "--by NAME" }

@@ -10,7 +10,7 @@ import ./marking { Footprint }
 import ./needs { Need, Status }
 import ./parser
 import ./patches
-import ./people { Stamp }
+import ./people { Person, Stamp }
 import ./preview { Failure, Preview }
 import ./proposal { Proposal, Request }
 import ./script { Script }
@@ -132,6 +132,15 @@ pub fn Engine.approve(self, id: Int, revision: Int, stamp: Stamp) -> Event {
 
 pub fn Engine.status(self, id: Int) -> Status {
   needs.status(@pending[id], @quorum, @database.rules)
+}
+
+// Whether this person could sign the proposal now, and that would count toward an unmet need.
+pub fn Engine.is_waiting_for(self, id: Int, person: Person) -> Bool {
+  parked = @pending[id]
+  not parked.is_by(person)
+    and parked.last_signed_by(person) != parked.revision
+    and @status(id) is :waiting(unmet)
+    and unmet.any(need => need.counts(person, @database.rules))
 }
 
 pub fn Engine.commit(self, id: Int, stamp: Stamp) -> Event {

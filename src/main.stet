@@ -81,7 +81,8 @@ fn run(folder: Path, command: Command) -> Lines {
       request = Request { title: pitch.title, source, author: stamp(pitch.by) }
       change(folder, state => state.propose(request))
     }
-    :list => report.pending(store.snapshot(folder))
+    :list(audience) =>
+      report.pending(store.snapshot(folder), audience.approver.map(name => people.named(name)))
     :show(id) => report.details(id, store.snapshot(folder))
     :diff(id, baseline) => difference(id, baseline, store.snapshot(folder))
     :conflicts => {

@@ -576,6 +576,29 @@ test "recounts come between reruns and warnings, and leave out a new revision" w
   })
 }
 
+fn titles_for(name: Str) -> Text {
+  docket("list --for '{name}'").lines().filter_map(line => line.words().last()).join(" ")
+}
+
+test "list --for shows just the proposals that a person's sign-off would help" with scenarios {
+  with_council(() => {
+    exec("protect items by 2 of 'Ann', 'Bob', 'Cy', 'Di'")
+    for title in ["Unsigned", "Half", "Ready"] { propose(title, "delete from items") }
+    propose("Blocked", "delete from items; require (select count(*) from committees) > 0")
+    exec("delete from committees")
+    approve(2, "Bob")
+    approve(3, "Bob")
+    approve(3, "Cy")
+    expect docket("list --for DI") == """
+      proposal 1, revision 1, 0 of 1 sign-offs, 0 of 2 for items: Unsigned
+      proposal 2, revision 1, 1 of 2 for items: Half
+      """
+    expect titles_for(each("bob", "Eve")) == "Unsigned"
+    expect titles_for("Ann") == ""
+    expect refusal("list --for ' '").starts_with("2 ")
+  })
+}
+
 // An early version made this store, which needs two sign-offs. It took a name with a no-break space
 // in it for another person's. Ann Lee wrote all five proposals, and these people signed them:
 //   1. Ann Lee and Cy

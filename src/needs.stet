@@ -1,11 +1,18 @@
 // Which sign-offs a change needs. It's judged by the rules in force, and never by those that it
 // sets.
 import ./effects { Effects }
+import ./people { Person }
 import ./proposal { Proposal, SignOff }
 import ./rules { Rule, Rules }
 
 // It has no table if it's the store's own number of sign-offs.
 pub data Need { table_name: Text?, count: Int, needed: Int }
+
+// Whether a sign-off from this person counts toward it.
+pub fn Need.counts(self, person: Person, in_force: Rules) -> Bool {
+  name = @table_name else return true
+  in_force[name].identities().has(person.identity())
+}
 
 pub type Status =
   | blocked

@@ -6,7 +6,7 @@ import ./effects { Change, Effects, Target }
 import ./engine { Engine, Refusal }
 import ./events { Approval, Commit, Event, Origin }
 import ./needs { Need }
-import ./people { Stamp }
+import ./people { Person, Stamp }
 import ./preview { Failure, Preview }
 import ./proposal { Request, SignOff }
 import ./rules { Rule }
@@ -33,7 +33,11 @@ pub fn rows(snapshot: Database, table_name: Str) -> Lines {
   all_rows.map(row => row_line(table_name, row, columns))
 }
 
-pub fn pending(state: Engine) -> Lines { state.pending.map((id, _) => status_line(id, state)) }
+pub fn pending(state: Engine, approver: Person?) -> Lines {
+  var ids = state.pending.keys()
+  if approver is some(person) { ids.retain(id => state.is_waiting_for(id, person)) }
+  ids.map(id => status_line(id, state))
+}
 
 pub fn details(id: Int, state: Engine) -> Lines {
   parked = state.find(id)
