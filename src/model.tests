@@ -7,7 +7,7 @@ import ./differences { RowDifference }
 import ./effects { Change, Effects, RowId, Target }
 import ./engine { Engine, Quorum }
 import ./events { Event }
-import ./plain { Rows }
+import ./plain { Contents, Rows }
 import ./preview { Failure, Preview }
 import ./proposal { Proposal, Request }
 import ./report
@@ -16,7 +16,7 @@ import ./sketches { Filter, Formula, Sketch }
 
 type Small = Int where 0 <= it <= 2
 
-// Seven kinds of script that often collide in one table, and any other script.
+// Eight kinds of script that often collide in one table, and any other script.
 type Job =
   | add(id: Small, group: Small)
   | add_next(group: Small)
@@ -25,6 +25,7 @@ type Job =
   | drop(group: Small, cost: Small)
   | raise_within_budget(group: Small)
   | gather_cheaper_than(id: Small)
+  | set_rule(seed: u32)
   | fill(seed: u32)
   | drawn(seed: u32)
 
@@ -65,6 +66,10 @@ fn Job.sketch(self) -> Sketch {
         Filter.both(cell_is(group_column, ">", 0), :compare(:column(cost_column), "<", limit))
       [:update(:items, [(group_column, number(0))], cheaper)]
     }
+    :set_rule(seed) => {
+      var rng = random.new(seed)
+      [:set_rule(:items, sketches.draw_rule(edit rng))]
+    }
     :fill(seed) | :drawn(seed) => {
       var rng = random.new(seed)
       if self is :fill(_) { sketches.draw_first_rows(edit rng) } else { sketches.draw(edit rng) }
@@ -78,6 +83,10 @@ data Parked { sketch: Sketch, author: Name, revisions: List<Preview>, signers: S
 
 fn Parked.shown(self) -> Preview { @revisions[@revisions.size - 1] }
 
+fn Parked.can_be_signed_by(self, name: Name) -> Bool {
+  name != @author and @shown() is :changes(_) and not @signers.has(name.name)
+}
+
 // `nth` picks among the pending proposals.
 type Step =
   | exec(Job)
@@ -88,10 +97,11 @@ type Step =
 
 type Pair {
   real: Engine,
-  replayed: Engine,      // This sees only what the real one would have put in its journal.
-  rerun_bytes: Int = 0,  // what the last change's reruns would have added to the journal
+  replayed: Engine,           // This sees only what the real one would have put in its journal.
+  rerun_bytes: Int = 0,       // what the last change's reruns would have added to the journal
+  recounts: List<Text> = [],  // those lines of the last commit's receipt
   quorum: Int,
-  rows: Rows = Map(),
+  contents: Contents = Contents {},
   parked: Map<Int, Parked> = Map(),
   last_id: Int = 0,
   commit_count: Int = 0,
@@ -114,6 +124,10 @@ fn Pair.accepts<E>(edit self, decide: fn(Engine) -> Event fails E) -> Bool {
   event = decide(@real) catch _ { return false }
   happened = @real.record(event)
   @rerun_bytes = happened[1..].sum(finding => bytes.encode(finding).size)
+  if event is :committed(_) {
+    @recounts = report.receipt(happened, @real).filter(line => line.starts_with("recounted"))
+  }
+
   for saved in happened {
     @replayed.apply(bytes.try_decode<Event>(bytes.encode(saved)) else panic("an event reads back"))
   }
@@ -125,13 +139,14 @@ fn Pair.take_step(edit self, step: Step) {
   match step {
     :exec(job) => {
       sketch = job.sketch()
-      works = plain.run(sketch, @rows).shown is :changes(_)
-      expect @accepts(real => real.execute(sketches.source(sketch), clerk("dee"))) == works
-      if works { @commit_in_model(sketch) }
+      is_allowed = plain.run(sketch, @contents).shown is :changes(changes)
+        and @protected_in(changes).is_empty()
+      expect @accepts(real => real.execute(sketches.source(sketch), clerk("dee"))) == is_allowed
+      if is_allowed { @commit_in_model(sketch) }
     }
     :propose(job, author) => {
       sketch = job.sketch()
-      shown = plain.run(sketch, @rows).shown
+      shown = plain.run(sketch, @contents).shown
       request = Request {
         title: "A change",
         source: sketches.source(sketch),
@@ -146,16 +161,13 @@ fn Pair.take_step(edit self, step: Step) {
     :approve(nth, name, is_late) => {
       id = @pick(nth)
       revision = (@parked.get(id) else return).revisions.size - if is_late { 1 } else { 0 }
-      is_allowed = not is_late
-        and name != @parked[id].author
-        and @parked[id].shown() is :changes(_)
-        and not @parked[id].signers.has(name.name)
+      is_allowed = not is_late and @parked[id].can_be_signed_by(name)
       expect @accepts(real => real.approve(id, revision, clerk(name.name))) == is_allowed
       if is_allowed { @parked[id].signers.add(name.name) }
     }
     :commit(nth, name) => {
       id = @pick(nth)
-      is_allowed = @parked.get(id) is some(parked) and parked.signers.size >= @quorum
+      is_allowed = @parked.has(id) and @status_line(id).contains("ready to commit")
       expect @accepts(real => real.commit(id, clerk(name.name))) == is_allowed
       if is_allowed and @parked.swap_remove(id) is some(closed) { @commit_in_model(closed.sketch) }
     }
@@ -168,19 +180,53 @@ fn Pair.take_step(edit self, step: Step) {
   }
 }
 
+fn Pair.protected_in(self, changes: Effects) -> List<Text> {
+  @contents.rules.keys().sorted().filter(name => changes.any((line, _) => line.table_name == name))
+}
+
+fn Pair.unmet_needs(self, shown: Preview, signers: [Text]) -> List<Text> {
+  var unmet = List<Text>()
+  if signers.size < @quorum { unmet.push("{signers.size} of {@quorum} sign-offs") }
+  for table_name in @protected_in(parts_of(shown).0) {
+    rule = @contents.rules[table_name]
+    count = rule.names.count(name => signers.has(name.trim().lower_ascii()))
+    if count < rule.needed { unmet.push("{count} of {rule.needed} for {table_name}") }
+  }
+
+  unmet
+}
+
+fn Pair.status_line(self, id: Int) -> Text {
+  parked = @parked[id]
+  var status = @unmet_needs(parked.shown(), parked.signers.keys()).join(", ")
+  if status.is_empty() { status = "ready to commit" }
+  if parked.shown() is :blocked(_) { status = "blocked" }
+  "proposal {id}, revision {parked.revisions.size}, {status}: A change"
+}
+
+fn Pair.would_be_helped(self, parked: Parked, name: Name) -> Bool {
+  signers = parked.signers.keys()
+  parked.can_be_signed_by(name)
+    and @unmet_needs(parked.shown(), signers + [name.name]) != @unmet_needs(parked.shown(), signers)
+}
+
 fn Pair.commit_in_model(edit self, sketch: Sketch) {
-  @rows = plain.run(sketch, @rows).rows
+  var unrevised = Map.of(@parked.keys(), id => (id, @status_line(id)))
+  @contents = plain.run(sketch, @contents).after
   @commit_count += 1
   var allowance = 0
   for id in @parked.keys() {
-    shown = plain.run(@parked[id].sketch, @rows).shown
+    shown = plain.run(@parked[id].sketch, @contents).shown
     allowance += bytes_allowed(id, @parked[id].shown(), shown)
     if shown == @parked[id].shown() { continue }
     @parked[id].revisions.push(shown)
     @parked[id].signers = Set()
+    unrevised.swap_remove(id)
   }
 
   expect @rerun_bytes <= allowance
+  recounted = unrevised.filter((id, line) => line != @status_line(id)).keys().sorted()
+  expect @recounts == recounted.map(id => "recounted {@status_line(id)}")
 }
 
 // A rerun may add to the journal what a preview of just the rows that differ would, and a byte more
@@ -199,7 +245,7 @@ fn differing_rows(was: Effects, now: Effects) -> List<Target> {
 fn Pair.model_conflicts(self) -> List<(Int, Int)> {
   var found = List<(Int, Int)>()
   for first, spoiler in @parked {
-    after = plain.run(spoiler.sketch, @rows).rows
+    after = plain.run(spoiler.sketch, @contents).after
     for second, other in @parked {
       if first == second or other.shown() is :blocked(_) { continue }
       if plain.run(other.sketch, after).shown != other.shown() { found.push((first, second)) }
@@ -219,9 +265,16 @@ fn Pair.expect_agreement(self) {
     for key, row in by_key { rows[RowId { table_name, key }] = row }
   }
 
-  expect (rows, @real.commit_count) == (@rows, @commit_count)
-  expect @real.pending.keys() == @parked.keys().sorted()
+  ids = @parked.keys().sorted()
+  expect Contents { rows, rules: @real.database.rules } == @contents
+  expect (@real.pending.keys(), @real.commit_count) == (ids, @commit_count)
   expect @replayed == @real
+
+  expect report.pending(@real, none) == ids.map(id => @status_line(id))
+  for name in Name.all {
+    helped = ids.filter(id => @would_be_helped(@parked[id], name))
+    expect report.pending(@real, clerk(name.name).by) == helped.map(id => @status_line(id))
+  }
 
   pairs = @model_conflicts()
   expect @real_conflicts(@parked.keys()) == pairs
@@ -278,6 +331,20 @@ test "the engine agrees with the model over long histories with many approvals" 
   var rng = random.new(each(0..40)), pair = Pair.new(2)
   for _ in 0..300 {
     job = colliding_job(edit rng)
+    pair.check(pair.random_step(edit rng, job))
+  }
+}
+
+test "the engine agrees with the model while a table's rule keeps changing" {
+  set_time_limit(120s)
+  var rng = random.new(each(0..30)), pair = Pair.new(each(1, 2))
+  for _ in 0..120 {
+    job = if rng.below(2) == 0 {
+      Job.set_rule(u32(rng.below(1 << 32)))
+    } else {
+      colliding_job(edit rng)
+    }
+
     pair.check(pair.random_step(edit rng, job))
   }
 }

@@ -1,36 +1,51 @@
 // A slow, plain meaning for scripts, written from README.md. It shares only data types with the
 // engine: it has no parser and no lookup by key, and works on a copy of all the rows.
-import ./effects { CellChange, Change, Effects, RowId }
+import ./effects { CellChange, Change, Effects, RowId, RuleChange, Target }
 import ./preview { Failure, Obstacle, Preview }
+import ./rules { Rules }
 import ./sketches { Filter, Formula, Selected, Sketch, Statement, Table }
 import ./values { Row, Value }
 
 pub type Rows = Map<RowId, Row>
 
-// What approvers should be shown, and the rows that a commit should leave.
-pub data Outcome { shown: Preview, rows: Rows }
+pub data Contents { rows: Rows = Map(), rules: Rules = Map() }
 
-type Workspace { rows: Rows, touched: Set<RowId> = Set() }
+// What approvers should be shown, and what a commit should leave.
+pub data Outcome { shown: Preview, after: Contents }
 
-pub fn run(sketch: Sketch, rows: Rows) -> Outcome {
-  var workspace = Workspace { rows }
+type Workspace {
+  rows: Rows,
+  rules: Rules,
+  touched: Set<RowId> = Set(),
+  rules_set: Set<Text> = Set(),
+}
+
+pub fn run(sketch: Sketch, before: Contents) -> Outcome {
+  var workspace = Workspace { rows: before.rows, rules: before.rules }
   for index, statement in sketch {
     workspace.perform(statement) catch obstacle {
-      return Outcome { shown: :blocked(Failure { line: index + 1, obstacle }), rows }
+      return Outcome { shown: :blocked(Failure { line: index + 1, obstacle }), after: before }
     }
   }
 
   var changes: Effects = Map()
   for id in workspace.touched {
-    match (rows.get(id), workspace.rows.get(id)) {
-      (some(was), some(now)) => changes[id.target()] = cell_changes(was, now)
-      (some(was), none) => changes[id.target()] = :delete(was)
-      (none, some(now)) => changes[id.target()] = :insert(now)
+    target = Target { table_name: id.table_name, key: id.key }
+    match (before.rows.get(id), workspace.rows.get(id)) {
+      (some(was), some(now)) => changes[target] = cell_changes(was, now)
+      (some(was), none) => changes[target] = :delete(was)
+      (none, some(now)) => changes[target] = :insert(now)
       (none, none) => {}
     }
   }
 
-  Outcome { shown: :changes(changes), rows: workspace.rows }
+  for name in workspace.rules_set {
+    change = RuleChange { from: before.rules.get(name), to: workspace.rules.get(name) }
+    changes[Target { table_name: name, key: none }] = :rule(change)
+  }
+
+  after = Contents { rows: workspace.rows, rules: workspace.rules }
+  Outcome { shown: :changes(changes), after }
 }
 
 fn cell_changes(was: Row, now: Row) -> Change {
@@ -59,6 +74,15 @@ fn Workspace.perform(edit self, statement: Statement) {
     }
     :demand(filter) => if not passes(with_answers(filter, @rows), []) {
       fail Obstacle.unmet_requirement
+    }
+    :set_rule(target, rule) => {
+      if rule is some(given) {
+        @rules[target.name] = given
+      } else {
+        @rules.swap_remove(target.name)
+      }
+
+      @rules_set.add(target.name)
     }
   }
 }

@@ -98,11 +98,11 @@ test "any script has the effects that its plain meaning gives" (seed: u32) {
   var rng = random.new(seed)
   first_rows = sketches.draw_first_rows(edit rng)
   snapshot = samples.filled_by(first_rows)
-  rows = plain.run(first_rows, Map()).rows
+  contents = plain.run(first_rows, plain.Contents {}).after
   for _ in 0..100 {
     sketch = sketches.draw(edit rng)
     source = sketches.source(sketch)
     expect (source, run(parser.parse(source, snapshot.schema), snapshot))
-      == (source, plain.run(sketch, rows).shown)
+      == (source, plain.run(sketch, contents).shown)
   }
 }

@@ -2,6 +2,7 @@
 // They have few values between them, so that they often touch the same rows.
 import random { Rng }
 import ./database { Column }
+import ./rules { Rule }
 import ./values { Kind, Value }
 
 // Two tables have the same kind of key, and one has a text key.
@@ -39,6 +40,7 @@ pub type Statement =
   | update(Table, assignments: List<(Size, Formula)>, Filter)
   | delete(Table, Filter)
   | demand(Filter)
+  | set_rule(Table, Rule?)
 
 pub type Sketch = List<Statement>
 
@@ -58,6 +60,9 @@ fn Statement.source(self) -> Text {
     }
     :delete(target, filter) => "delete from {target.name}{filter.clause(target.columns())}"
     :demand(filter) => "require {filter.source([])}"
+    :set_rule(target, none) => "unprotect {target.name}"
+    :set_rule(target, some(rule)) =>
+      "protect {target.name} by {rule.needed} of '{rule.names.join("', '")}'"
   }
 }
 
@@ -119,7 +124,7 @@ pub fn draw(edit rng: Rng) -> Sketch {
 fn draw_statement(edit rng: Rng) -> Statement {
   target = one_of(edit rng, Table.all)
   columns = target.columns()
-  match rng.below(10) {
+  match rng.below(11) {
     0..=3 => {
       row_count = if rng.below(5) == 0 { 2 } else { 1 }
       :insert(target, List.filled_by(row_count, _ => {
@@ -138,8 +143,18 @@ fn draw_statement(edit rng: Rng) -> Statement {
       :update(target, assignments, draw_clause(edit rng, columns, 2))
     }
     7..=8 => :delete(target, draw_clause(edit rng, columns, 2))
-    else => :demand(draw_filter(edit rng, [], 2))
+    9 => :demand(draw_filter(edit rng, [], 2))
+    else => :set_rule(target, draw_rule(edit rng))
   }
+}
+
+// The names are the model's four people, and most aren't spelled as they sign.
+pub fn draw_rule(edit rng: Rng) -> Rule? {
+  if rng.below(3) == 0 { return none }
+  var names: List<Text> = ["Ann", "bob", " CY", "Dee"]
+  rng.shuffle(edit names)
+  names.truncate(1 + rng.below(4))
+  Rule { needed: 1 + rng.below(names.size), names }
 }
 
 // Here and below, `depth` limits the nesting of filters and queries.
