@@ -714,6 +714,13 @@ test "two commands at once act as if one ran after the other" (first: Writer, se
   with_two_proposals(() => check_concurrent(first.arguments, second.arguments, reads: readers))
 }
 
+test "nobody gets past a rule by committing just as it changes" with scenarios {
+  with_approved_move(() => {
+    protect = `db exec --by Cy "protect items by 1 of 'Cy'"`
+    check_concurrent(protect, each(Writer.exec, Writer.commit).arguments, reads: readers)
+  })
+}
+
 test "of two people who make a store at once, only one succeeds" with scenarios {
   scenarios.run(main, autostart: false, () => check_concurrent("db init", "db init --sign-offs 2"))
 }

@@ -1,5 +1,10 @@
 import system { FakeDisk }
+import ./database { Column, Schema }
+import ./effects { Change, RowId }
+import ./people { Stamp }
+import ./proposal { Proposal }
 import ./samples { clerk }
+import ./values { Row, Value }
 
 with Fs, Disk, FileInfo, FileControl = FakeDisk.new()
 
@@ -126,4 +131,49 @@ test "if the head can't be saved, the change is reported as unconfirmed" {
   fill(1)
   Disk.publish.answer_next(:failed(:full))
   expect add_item(1) fails StoreError.unconfirmed(_)
+}
+
+// These are what the last version without rules read, as far as the test below needs them.
+data OldDatabase { schema: Schema, rows: Map<Text, Map<Value, Row>> }
+
+data OldEngine {
+  quorum: Int,
+  database: OldDatabase,
+  commit_count: Int,
+  pending: Map<Int, Proposal>,
+  endings: Map<Int, engine.Ending>,
+}
+
+data OldCheckpoint { position: Position, state: OldEngine }
+data OldCommit { number: Int, stamp: Stamp, origin: events.Origin, changes: Map<RowId, Change> }
+type OldEvent = table_created(Text, List<Column>) | committed(OldCommit)
+
+OldCheckpoint is Bytes
+OldEvent is Bytes
+
+// That version passed over a checkpoint that it couldn't read, but stopped at such an event.
+fn old_version_loads() -> Bool {
+  checkpoint = bytes.try_decode<OldCheckpoint>(unsealed(io.read("db/checkpoint"), "checkpoint"))
+  journal = io.read("db/journal")
+  var at: Int = checkpoint?.position.offset else 0
+  while at < journal.size {
+    if bytes.try_decode_at<OldEvent>(journal, edit at) is none { return false }
+  }
+
+  true
+}
+
+const old_checkpoint: [u8] = embed "../test/old_proposals/checkpoint"
+
+expect bytes.try_decode<OldCheckpoint>(unsealed(old_checkpoint, "checkpoint")) is not none
+
+test "an earlier version can't load a store with a protected table, however fresh its checkpoint" {
+  fill(3)
+  expect old_version_loads()
+  stale = io.read("db/checkpoint")
+  io.remove("db/checkpoint")
+  _ = change("db", state => state.execute("protect items by 1 of 'Bob'", clerk("Ann")))
+  expect read_checkpoint("db")?.position == read_head("db").end
+  if each(false, true) { io.save("db/checkpoint", stale) }
+  expect not old_version_loads()
 }

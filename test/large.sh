@@ -48,3 +48,14 @@ docket rows items
 printed "$rows" 'cost 1$'
 docket log
 printed 3 '^commit'
+
+# A rule with a long list recounts every proposal, and then lets one through.
+{ echo "protect items by 2 of 'Bob'"; seq "$rows" | sed "s/.*/, 'Clerk &'/"; } | docket exec --by Dee
+printed 19 '^recounted .* of 2 for items'
+docket list --for "clerk $rows"
+printed 19 '^proposal'
+docket approve 2 --revision 1 --by Bob
+docket approve 2 --revision 1 --by "clerk $rows"
+printed 1 'ready to commit'
+docket commit 2 --by Ann
+printed 1 '^commit 5: 2,000 rows'
