@@ -13,6 +13,7 @@ import ./patches
 import ./people { Person, Stamp }
 import ./preview { Failure, Preview }
 import ./proposal { Proposal, Request }
+import ./rules { Rule }
 import ./script { Script }
 
 pub type Quorum = Int where it >= 1
@@ -75,6 +76,7 @@ pub fn Engine.execute(self, source: Str, stamp: Stamp) -> Event {
   // It commits whenever its script works and touches no protected table, whatever is pending, and
   // closes no proposal.
   claim succeeds == (works_on(source, @database) and not touches_protected(source, @database))
+  claim if succeeds { @is_permitted(result) }
   claim if succeeds {
     result is :committed(commit)
       and commit.number == @commit_count + 1
@@ -154,9 +156,7 @@ pub fn Engine.commit(self, id: Int, stamp: Stamp) -> Event {
   }
 
   // Enough of them are on the list of each protected table that it touches.
-  claim if succeeds and result is :committed(commit) {
-    needs.are_met(@database.rules, commit.changes, @pending[id].approvals())
-  }
+  claim if succeeds { @is_permitted(result) }
 
   // The commit names this proposal, which closes it, and has the sign-offs that counted, for the
   // log.
@@ -276,6 +276,24 @@ spec fn Engine.keeps_all_but(self, id: Int, earlier: Engine) -> Bool {
   }
 }
 
+// Whether the event commits just what a pending proposal shows, and enough people on the rule's
+// list have signed that revision. Proposal's claims say that they differ, and aren't its author.
+spec fn Engine.is_signed_for(self, event: Event, rule: Rule) -> Bool {
+  event is :committed(commit)
+    and commit.origin is :approved(named)
+    and @pending.get(named.id) is some(signed)
+    and signed.preview is :changes(previewed)
+    and commit.changes == previewed
+    and needs.is_met(rule, signed.approvals())
+}
+
+pub spec fn Engine.is_permitted(self, event: Event) -> Bool {
+  :committed(commit) = event else return true
+  every target, _ in commit.changes {
+    if @database.rules.get(target.table_name) is some(rule) { @is_signed_for(event, rule) }
+  }
+}
+
 // It's none if an event would panic.
 spec fn Engine.after_replaying(self, saved: [Event]) -> Engine? {
   final = saved.last() else return self
@@ -307,6 +325,16 @@ pub fn Engine.record(edit self, event: Event) -> List<Event> {
       }
   }
 
+  // A protected table's rows and rule stay as they are, unless its own approvers have agreed.
+  // main.stet claims that every event that's recorded is permitted.
+  claim every name, rule in old @database.rules {
+    if (old self).is_permitted(event) and not (old self).is_signed_for(event, rule) {
+      @database.rules.get(name) == rule and every id: RowId {
+        if id.table_name == name { @database.row(id) == (old @database).row(id) }
+      }
+    }
+  }
+
   // Nothing else that's done with a proposal touches the tables.
   claim event is :committed(_) | :table_created(_, _) or identical(@database, old @database)
 
@@ -329,7 +357,7 @@ pub fn Engine.record(edit self, event: Event) -> List<Event> {
   }
 
   claim if event is :table_created(_, _) {
-    identical(@pending, old @pending)
+    identical((@pending, @database.rules), old (@pending, @database.rules))
       and every id: RowId { @database.row(id) == (old @database).row(id) }
   }
 

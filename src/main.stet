@@ -43,6 +43,9 @@ claim before Engine.record(_, event) {
     or (any Engine.withdraw returned allowed { identical(event, allowed) })
 }
 
+// No command touches a protected table without its approvers, as listed at that very moment.
+claim before Engine.record(state, event) { state.is_permitted(event) }
+
 fn main() -> u8 {
   given = cli.read<Arguments>("docket") catch e { return cli.report(e) }
   lines = run(given.store.path(), given.command) catch failure {

@@ -23,7 +23,7 @@ pub spec fn is_met(rule: Rule, sign_offs: [SignOff]) -> Bool {
   sign_offs.count(given => rule.lists(given.stamp.by)) >= rule.needed
 }
 
-pub spec fn are_met(in_force: Rules, changes: Effects, sign_offs: [SignOff]) -> Bool {
+spec fn are_met(in_force: Rules, changes: Effects, sign_offs: [SignOff]) -> Bool {
   every target, _ in changes {
     if in_force.get(target.table_name) is some(rule) { is_met(rule, sign_offs) }
   }
@@ -54,7 +54,7 @@ fn need_of(table_name: Str, rule: Rule, sign_offs: [SignOff]) -> Need {
 }
 
 // Whether the preview has a line for this table's rule, or for one of its rows.
-pub spec fn touches(changes: Effects, table_name: Str) -> Bool {
+spec fn touches(changes: Effects, table_name: Str) -> Bool {
   any target, _ in changes { target.table_name == table_name }
 }
 
@@ -67,6 +67,10 @@ pub fn protected_tables(changes: Effects, in_force: Rules) -> List<Text> {
 
   var names = Set<Text>()
   for target, _ in changes {
+    invariant every done, _ in changes {
+      if in_force.has(done.table_name) and not _rest.has(done) { names.has(done.table_name) }
+    }
+
     if in_force.has(target.table_name) { names.add(target.table_name) }
   }
 

@@ -245,8 +245,7 @@ fn Transaction.each_match(self, selection: Selection, edit seen: Visited, visit:
 fn Transaction.net_effects(self) -> Effects {
   claim @amounts_to(result)
 
-  var changes: Effects = Map()
-  for table_name, change in @rule_changes { changes[rule_target(table_name)] = :rule(change) }
+  var changes = @rule_effects()
   for table_name, rows in @written {
     invariant @has_rule_effects(changes)
     invariant every id: RowId {
@@ -273,6 +272,26 @@ fn Transaction.net_effects(self) -> Effects {
         changes[id.target()] = change
       }
     }
+  }
+
+  changes
+}
+
+fn Transaction.rule_effects(self) -> Effects {
+  claim @has_rule_effects(result)
+  claim every target, _ in result { target.key is none }
+
+  var changes: Effects = Map()
+  for table_name, change in @rule_changes {
+    invariant every name: Text {
+      if changes.get(rule_target(name)) is some(listed) {
+        listed is :rule(made) and @rule_changes.get(name) == made
+      } else {
+        _rest.has(name) or not @rule_changes.has(name)
+      }
+    }
+
+    changes[rule_target(table_name)] = :rule(change)
   }
 
   changes

@@ -73,9 +73,15 @@ proof fn effects_agree(a: Transaction, b: Transaction, of_a: Effects, of_b: Effe
   require agree(a, b), a.amounts_to(of_a), b.amounts_to(of_b)
   claim of_b == of_a
 
-  prove every target, change in of_a { of_b.get(target) is some(other) and other == change } by {
-    if of_b.get(target) is some(other) and target.row_id() is some(id) {
-      effects.only_one_change(other, change, a.snapshot.row(id), a.state_of(id))
+  prove every target: effects.Target { of_b.get(target) == of_a.get(target) } by {
+    if target.row_id() is some(id) {
+      prove identical(target, id.target())
+      prove a.has_net_effect(id, of_a.get(target)) and b.has_net_effect(id, of_b.get(target))
+      if of_a.get(target) is some(change) and of_b.get(target) is some(other) {
+        effects.only_one_change(other, change, a.snapshot.row(id), a.state_of(id))
+      }
+    } else {
+      prove identical(target, rule_target(target.table_name))
     }
   }
 }

@@ -17,6 +17,9 @@ pub spec fn Preview.is_true_of(self, steps: [Step], snapshot: Database) -> Bool 
 
 spec fn Transaction.results_from(self, steps: [Step], snapshot: Database) -> Bool {
   claim if result { identical(@snapshot, snapshot) }
+  claim if result {
+    every name, change in @rule_changes { change.from == snapshot.rules.get(name) }
+  }
 
   final = steps.last()
     else return identical(@snapshot, snapshot)
