@@ -133,6 +133,13 @@ pub fn Engine.approve(self, id: Int, revision: Int, stamp: Stamp) -> Event {
 }
 
 pub fn Engine.status(self, id: Int) -> Status {
+  // It goes by this store's number of sign-offs, and by the rules that are in force now.
+  claim (result is :ready)
+    == (@pending.get(id) is some(parked)
+      and parked.preview is :changes(shown)
+      and parked.approvals().size >= @quorum
+      and needs.are_met(@database.rules, shown, parked.approvals()))
+
   needs.status(@pending[id], @quorum, @database.rules)
 }
 

@@ -23,7 +23,7 @@ pub spec fn is_met(rule: Rule, sign_offs: [SignOff]) -> Bool {
   sign_offs.count(given => rule.lists(given.stamp.by)) >= rule.needed
 }
 
-spec fn are_met(in_force: Rules, changes: Effects, sign_offs: [SignOff]) -> Bool {
+pub spec fn are_met(in_force: Rules, changes: Effects, sign_offs: [SignOff]) -> Bool {
   every target, _ in changes {
     if in_force.get(target.table_name) is some(rule) { is_met(rule, sign_offs) }
   }
