@@ -1,12 +1,17 @@
 # Notes
 
 ## Open questions
-None.
+- Should a sign-off count once its signer has been handed the proposal? A hand-over keeps sign-offs,
+  but rules 2 and 11 don't let an author's count. For now it's kept, and doesn't count while they're
+  the author. So that hand-over can leave a ready proposal short of a sign-off.
+- May the clerk who proposed a script sign it once it's been handed over? For now she can't, or she
+  could propose it, hand it to anyone, sign it and commit it, with no colleague having seen it.
 
 ## Rules that must always hold
 1. A proposal commits exactly the changes to rows and rules that I approved, on exactly the rows that
    I saw, or it doesn't commit.
-2. No proposal commits until enough different colleagues of its author have signed it.
+2. No proposal commits until enough different colleagues of its author have signed it. Neither its
+   current author nor the clerk who proposed it counts as one, here or in rule 11.
 3. When a proposal's effects change, no earlier sign-off counts again, even if they change back.
 4. A commit that leaves a proposal's effects alone never costs it a sign-off. If it changes a table's
    rule, the same sign-offs are counted against the new one.
@@ -24,6 +29,9 @@ None.
 12. A proposal is shown as ready to commit exactly when `commit` would accept it.
 13. An earlier version refuses to change a store that has a protected table, however fresh its
     checkpoint.
+14. Handing a proposal over changes no rows, no rules and no other proposal, and never changes what
+    it would do.
+15. A proposal can be withdrawn by its current author, and by nobody else.
 
 ## Other rules that a user would notice
 - An update's effect is the row's key and the old and new value of each cell that changes. So an edit
@@ -36,10 +44,15 @@ None.
 - Anyone can commit a script directly, with no approval, unless it touches a protected table. So
   anyone can give an unprotected table its first rule.
 - A rule is accepted even if some proposals could never meet it. Under `2 of 'Ann', 'Bob'`, someone
-  other than those two has to be the author. Nothing overrides a rule whose approvers have left.
+  other than those two has to propose it and be its author. Nothing overrides a rule whose approvers
+  have left.
 - A rule with its names spelled or ordered differently is a different rule, so setting it changes the
   effects of a pending proposal that sets that table's rule.
-- `show` and `log` list every sign-off for the revision, whether or not a rule names its signer.
+- `show` and `log` list every sign-off for the revision, whether or not a rule names its signer. But
+  `show` lists the current author's as `no longer counts`, and `log` leaves it out.
+- Someone who was handed a proposal, and didn't propose it, is a colleague again once it's handed on.
+  They can sign it, and a sign-off that they gave for this revision counts again.
+- A hand-over's `from` name is spelled as it was when that person became the author.
 - Warnings are only about pairs. If two proposals only spoil a third together, the warning comes when
   the first of them commits.
 - Nobody is warned of letters that look alike. A Cyrillic "а" prints like a Latin "a", and "é" like
