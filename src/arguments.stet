@@ -21,6 +21,7 @@ pub type Command =
   | approve(proposal: Int, Signature)  // sign off on a proposal's effects
   | commit(proposal: Int, Actor)  // commit an approved proposal
   | withdraw(proposal: Int, Actor)  // take back your proposal
+  | hand_over(proposal: Int, Succession)  // make someone else a proposal's author
   | log  // print every commit
 
 pub data Policy {
@@ -33,6 +34,11 @@ pub data Pitch { by: Label, title: Label }
 pub data Signature {
   by: Label,
   revision: Int,  // the revision that you reviewed
+}
+
+pub data Succession {
+  to: Label,  // the new author
+  by: Label,
 }
 
 pub data Audience {
@@ -63,6 +69,7 @@ type Label = Text where is_label(it), "must be one line of text"
 pub Arguments is cli.Cli { store as "STORE", command as "COMMAND" }
 pub Pitch is cli.Cli { by as "--by NAME" }
 pub Signature is cli.Cli { by as "--by NAME" }
+pub Succession is cli.Cli { to as "--to NAME", by as "--by NAME" }
 pub Audience is cli.Cli { approver as "--for NAME" }
 pub Baseline is cli.Cli { approver as "--for NAME", since as "--since REVISION" }
 pub Actor is cli.Cli { by as "--by NAME" }

@@ -12,7 +12,7 @@ import ./parser
 import ./patches
 import ./people { Person, Stamp }
 import ./preview { Failure, Preview }
-import ./proposal { Proposal, Request }
+import ./proposal { HandOver, Proposal, Request }
 import ./rules { Rule }
 import ./script { Script }
 
@@ -32,6 +32,7 @@ pub type Refusal =
   | closed(Ending)
   | own_proposal
   | not_the_author
+  | already_theirs
   | other_revision(current: Int)
   | already_signed
   | too_few_sign_offs(unmet: List<Need>)
@@ -114,6 +115,7 @@ pub fn Engine.approve(self, id: Int, revision: Int, stamp: Stamp) -> Event {
       and @pending.get(id) is some(signed)
       and signed.revision == revision
       and signed.request.author.by.identity() != stamp.by.identity()
+      and signed.author().identity() != stamp.by.identity()
   }
 
   // Any colleague can sign the current revision, once, unless it's blocked.
@@ -122,10 +124,11 @@ pub fn Engine.approve(self, id: Int, revision: Int, stamp: Stamp) -> Event {
       and signed.revision == revision
       and signed.preview is :changes(_)
       and signed.request.author.by.identity() != stamp.by.identity()
+      and signed.author().identity() != stamp.by.identity()
       and not signed.is_signed_by(stamp.by))
 
   parked = @find(id)
-  if parked.is_by(stamp.by) { fail Refusal.own_proposal }
+  if parked.is_own(stamp.by) { fail Refusal.own_proposal }
   if revision != parked.revision { fail Refusal.other_revision(parked.revision) }
   if parked.preview is :blocked(failure) { fail Refusal.script_fails(failure) }
   if parked.last_signed_by(stamp.by) == revision { fail Refusal.already_signed }
@@ -146,7 +149,7 @@ pub fn Engine.status(self, id: Int) -> Status {
 // Whether this person could sign the proposal now, and that would count toward an unmet need.
 pub fn Engine.is_waiting_for(self, id: Int, person: Person) -> Bool {
   parked = @pending[id]
-  not parked.is_by(person)
+  not parked.is_own(person)
     and parked.last_signed_by(person) != parked.revision
     and @status(id) is :waiting(unmet)
     and unmet.any(need => need.counts(person, @database.rules))
@@ -210,12 +213,18 @@ pub fn Engine.commit(self, id: Int, stamp: Stamp) -> Event {
 
 pub fn Engine.withdraw(self, id: Int, stamp: Stamp) -> Event {
   claim succeeds
-    == (@pending.get(id) is some(parked)
-      and parked.request.author.by.identity() == stamp.by.identity())
+    == (@pending.get(id) is some(parked) and parked.author().identity() == stamp.by.identity())
   claim if succeeds { result == :withdrawn(id, stamp) }
 
   if not @find(id).is_by(stamp.by) { fail Refusal.not_the_author }
   :withdrawn(id, stamp)
+}
+
+// Anyone may do this, since the author may be gone.
+pub fn Engine.hand_over(self, id: Int, to: Person, stamp: Stamp) -> Event {
+  parked = @find(id)
+  if parked.is_by(to) { fail Refusal.already_theirs }
+  :handed_over(id, HandOver { from: parked.author(), to, stamp })
 }
 
 pub fn Engine.find(self, id: Int) -> read Proposal {
@@ -355,7 +364,7 @@ pub fn Engine.record(edit self, event: Event) -> List<Event> {
   claim if event is :signed(id, stamp) {
     (old @pending).get(id) is some(was)
       and @pending.get(id) is some(now)
-      and (if was.is_by(stamp.by) { identical(now, was) } else { now.adds_sign_off(was, stamp) })
+      and (if was.is_own(stamp.by) { identical(now, was) } else { now.adds_sign_off(was, stamp) })
       and @keeps_all_but(id, old self)
   }
 
@@ -540,8 +549,9 @@ pub fn Engine.apply(edit self, event: Event) {
     }
     :proposed(id, request, changes) => @open(id, Proposal.new(request, :changes(changes)))
     // A version that told names apart differently may have saved the author's own sign-off.
-    :signed(id, stamp) => if not @pending[id].is_by(stamp.by) { @pending[id].sign(stamp) }
+    :signed(id, stamp) => if not @pending[id].is_own(stamp.by) { @pending[id].sign(stamp) }
     :withdrawn(id, _) => @close(id, :withdrawn)
+    :handed_over(id, transfer) => @pending[id].hand_over(transfer)
     :confirmed(_) => {}
     :patched(id, patch) => @pending[id].add_revision(patch)
     :revised(id, outcome) => @pending[id].revise(outcome)

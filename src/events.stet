@@ -5,7 +5,7 @@ import ./effects { Effects }
 import ./patches { Patch }
 import ./people { Stamp }
 import ./preview { Preview }
-import ./proposal { Request, SignOff }
+import ./proposal { HandOver, Request, SignOff }
 
 pub data Approval { id: Int, request: Request, revision: Int, sign_offs: List<SignOff> }
 pub type Origin = direct(source: Text) | approved(Approval)
@@ -18,6 +18,7 @@ pub type Event =
   | proposed(id: Int, Request, Effects)
   | signed(id: Int, Stamp)
   | withdrawn(id: Int, Stamp)
+  | handed_over(id: Int, HandOver)
   | confirmed(id: Int)         // A rerun gave the same preview.
   | patched(id: Int, Patch)    // A rerun gave one that differs by this.
   | revised(id: Int, Preview)  // Earlier versions saved all of the new preview instead.

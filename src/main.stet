@@ -41,6 +41,7 @@ claim before Engine.record(_, event) {
     or (any Engine.approve returned allowed { identical(event, allowed) })
     or (any Engine.commit returned allowed { identical(event, allowed) })
     or (any Engine.withdraw returned allowed { identical(event, allowed) })
+    or (any Engine.hand_over returned allowed { identical(event, allowed) })
 }
 
 // No command touches a protected table without its approvers, as listed at that very moment.
@@ -96,6 +97,10 @@ fn run(folder: Path, command: Command) -> Lines {
       change(folder, state => state.approve(id, signature.revision, stamp(signature.by)))
     :commit(id, actor) => change(folder, state => state.commit(id, stamp(actor.by)))
     :withdraw(id, actor) => change(folder, state => state.withdraw(id, stamp(actor.by)))
+    :hand_over(id, succession) => change(
+      folder,
+      state => state.hand_over(id, people.named(succession.to), stamp(succession.by)),
+    )
     :log => commit_log(folder)
   }
 }

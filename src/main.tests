@@ -488,9 +488,9 @@ test "a proposal is judged by the rule in force, and not by the one that it sets
     expect refusal("exec --by Bob 'unprotect items; delete from items where id = 3'")
       == "1 items is protected, so propose the change"
 
-    hand_over = "update items set committee = 'roads' where status = 'open'; unprotect items; "
+    transfer = "update items set committee = 'roads' where status = 'open'; unprotect items; "
       + "protect items by 2 of 'Eve', 'Di O''Hara', 'Cy'"
-    expect propose("'Hand over to roads'", hand_over) == """
+    expect propose("'Hand over to roads'", transfer) == """
       proposal 1, revision 1, 0 of 1 sign-offs, 0 of 1 for items: Hand over to roads
         rule items: 1 of 'Bob', 'Ann' -> 2 of 'Eve', 'Di O''Hara', 'Cy'
         update items 1: committee 'parks' -> 'roads'
@@ -599,6 +599,94 @@ test "list --for shows just the proposals that a person's sign-off would help" w
   })
 }
 
+fn hand_over(id: Int, name: Str) -> ignorable Text {
+  docket("hand-over {id} --to '{name}' --by Dee")
+}
+
+test "a proposal that's handed over can be withdrawn by its new author alone" with scenarios {
+  scenarios.run(main, autostart: false, () => {
+    expect docket("init --sign-offs 2") == "created a store"
+    expect docket("create-table items id:int committee:text status:text") == "created table items"
+    expect propose("'Add the pond'", "insert into items values (1, 'parks', 'open')") == """
+      proposal 1, revision 1, 0 of 2 sign-offs: Add the pond
+        insert items 1: committee 'parks', status 'open'
+      """
+    expect approve(1, "Bob") == "proposal 1, revision 1, 1 of 2 sign-offs: Add the pond"
+    expect hand_over(1, " Cy  Lee") == """
+      handed proposal 1 from Ann to Cy Lee
+      proposal 1, revision 1, 1 of 2 sign-offs: Add the pond
+      """
+    if each(false, true) { scenarios.remove_file("db/checkpoint") }
+    expect refusal("hand-over 1 --to 'CY LEE' --by Dee") == "1 the proposal is already theirs"
+    expect refusal("withdraw 1 --by {each("Ann", "Dee")}")
+      == "1 only its author can withdraw a proposal"
+    expect docket("withdraw 1 --by 'cy lee'") == "withdrew proposal 1"
+  })
+}
+
+test "a hand-over that's refused saves nothing" with scenarios {
+  with_two_proposals(() => {
+    _ = docket("commit 1 --by Ann")
+    _ = docket("withdraw 2 --by Ann")
+    propose("Clear", "delete from items")
+    journal = scenarios.read_file_bytes("db/journal")
+    for id in [0, 1, 2, 4] {
+      expect refusal("hand-over {id} --to Ann --by Dee") == refusal("withdraw {id} --by Ann")
+    }
+
+    expect refusal("hand-over 3 --to ' ANN' --by Dee") == "1 the proposal is already theirs"
+    for bad in ["' '", "\u{200b}", "'a\n  signed by Bob'"] {
+      expect refusal("hand-over 3 --to {bad} --by Dee").starts_with("2 ")
+      expect refusal("hand-over 3 --to Cy --by {bad}").starts_with("2 ")
+    }
+
+    for half in ["--to Cy", "--by Dee"] { expect refusal("hand-over 3 {half}").starts_with("2 ") }
+    expect scenarios.read_file_bytes("db/journal") == journal
+  })
+}
+
+test "a hand-over gives no warnings, and works again, even on a blocked proposal" with scenarios {
+  with_approved_move(() => {
+    expect propose("Add", "insert into items values (5, 'parks', 'open', 0)").contains("warning")
+    expect hand_over(2, "Cy")
+      == "handed proposal 2 from Ann to Cy\nproposal 2, revision 1, 0 of 1 sign-offs: Add"
+    exec("insert into items values (5, 'roads', 'open', 0)")
+    expect hand_over(2, "ann")
+      == "handed proposal 2 from Cy to ann\nproposal 2, revision 2, blocked: Add"
+    expect refusal("withdraw 2 --by Cy") == "1 only its author can withdraw a proposal"
+    expect docket("withdraw 2 --by Ann") == "withdrew proposal 2"
+  })
+}
+
+test "a sign-off doesn't count while its signer is the author" with scenarios {
+  with_approved_move(() => {
+    exec("protect items by 1 of 'Bob'")
+    unmet = "0 of 1 sign-offs, 0 of 1 for items"
+    expect hand_over(1, "BOB").ends_with("\nproposal 1, revision 1, {unmet}: Move")
+    if each(false, true) { scenarios.remove_file("db/checkpoint") }
+    expect refusal("commit 1 --by Bob") == "1 the proposal has {unmet}"
+    expect hand_over(1, "Cy").ends_with("\nproposal 1, revision 1, ready to commit: Move")
+    expect docket("commit 1 --by Cy") == "commit 3: 2 rows"
+  })
+}
+
+test "neither the author nor the clerk who proposed it can sign, but one in between can"
+    with scenarios {
+  with_council(() => {
+    propose("Clear", "delete from items")
+    hand_over(1, "Bob")
+    hand_over(1, "Cy")
+    for name in ["Ann", "Cy"] {
+      expect titles_for(name) == ""
+      expect refusal("approve 1 --revision 1 --by {name}")
+        == "1 you can't approve your own proposal"
+    }
+
+    expect titles_for("Bob") == "Clear"
+    expect approve(1, "Bob") == "proposal 1, revision 1, ready to commit: Clear"
+  })
+}
+
 // An early version made this store, which needs two sign-offs. It took a name with a no-break space
 // in it for another person's. Ann Lee wrote all five proposals, and these people signed them:
 //   1. Ann Lee and Cy
@@ -698,6 +786,7 @@ table Writer   | arguments: Str {
   approve      | "db approve 2 --revision 1 --by Cy"
   commit       | "db commit 1 --by Ann"
   withdraw     | "db withdraw 1 --by Ann"
+  hand_over    | "db hand-over 1 --to Bob --by Dee"
 }
 
 const readers: List<Text> = ["db tables", "db rows items", "db list"]

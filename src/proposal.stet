@@ -10,8 +10,11 @@ import ./people { Person, Stamp }
 import ./preview { Preview }
 import ./script { Script }
 
+// Its `author` is whoever proposed it, even after a hand-over.
 pub data Request { title: Text, source: Text, author: Stamp }
+
 pub data SignOff { stamp: Stamp, revision: Int }
+pub data HandOver { from: Person, to: Person, stamp: Stamp }
 
 pub type Proposal {
   pub readonly request: Request,
@@ -19,9 +22,10 @@ pub type Proposal {
   pub readonly revision: Int = 1,                      // goes up each time that the preview changes
   pub readonly sign_offs: Map<Text, SignOff> = Map(),  // each person's latest, by identity
   history: List<Difference> = [],                      // from each revision to the next
+  pub readonly hand_overs: List<HandOver> = [],        // oldest first
 }
   claim @revision == @history.size + 1
-  // Nobody counts twice, and the author doesn't count at all.
+  // Nobody counts twice, and whoever proposed it has no sign-off at all.
   claim every key, sign_off in @sign_offs {
     key == sign_off.stamp.by.identity() and key != @request.author.by.identity()
   }
@@ -31,7 +35,7 @@ pub type Proposal {
   claim every method {
     @revision > old @revision or (@revision == old @revision and identical(@preview, old @preview))
   }
-  // Its script and its author never change.
+  // Its title, its script and who proposed it never change.
   claim every method { @request == old @request }
 
 pub Proposal is Bytes
@@ -39,40 +43,58 @@ pub Proposal is Equal
 
 pub fn Proposal.new(take request: Request, take preview: Preview) -> Proposal {
   claim result.request == request and identical(result.preview, preview)
-  claim result.revision == 1 and result.sign_offs.is_empty()
+  claim result.revision == 1 and result.sign_offs.is_empty() and result.hand_overs.is_empty()
   claim result.showed(preview, 1)
 
   Proposal { request, preview }
 }
 
-// The sign-offs that count.
+// The sign-offs that count. Someone who signed and was then handed the proposal keeps theirs, but
+// it doesn't count while they're the author.
 pub fn Proposal.approvals(self) -> List<SignOff> {
   claim every sign_off in result {
-    sign_off.revision == @revision and sign_off.stamp.by.identity() != @request.author.by.identity()
+    sign_off.revision == @revision
+      and sign_off.stamp.by.identity() != @request.author.by.identity()
+      and sign_off.stamp.by.identity() != @author().identity()
   }
 
-  // It has every sign-off that was given for this revision, and no other, and nobody's twice.
-  claim every _, given in @sign_offs { result.has(given) == (given.revision == @revision) }
+  // It has every sign-off that anyone else gave for this revision, and no other, and nobody's
+  // twice.
+  claim every _, given in @sign_offs {
+    result.has(given) == (given.revision == @revision and not @is_by(given.stamp.by))
+  }
+
   claim every sign_off in result { @sign_offs.get(sign_off.stamp.by.identity()) == sign_off }
-  claim result.size == @sign_offs.values().count(given => given.revision == @revision)
+  claim result.size == @sign_offs.values()
+    .count(given => given.revision == @revision and not @is_by(given.stamp.by))
   claim every later in 0..result.size {
     every earlier in 0..later {
       result[earlier].stamp.by.identity() != result[later].stamp.by.identity()
     }
   }
 
-  @sign_offs.values().filter(sign_off => sign_off.revision == @revision)
+  @sign_offs.values().filter(given => given.revision == @revision and not @is_by(given.stamp.by))
 }
 
-pub fn Proposal.is_by(self, person: Person) -> Bool {
-  person.identity() == @request.author.by.identity()
+pub fn Proposal.author(self) -> read Person {
+  if @hand_overs.last() is some(latest) { latest.to } else { @request.author.by }
 }
+
+pub fn Proposal.is_by(self, person: Person) -> Bool { person.identity() == @author().identity() }
+
+// Whether it's this person's own, so that they can't sign it. It stays so for whoever proposed it,
+// or they could hand it to anyone and then approve their own script.
+pub fn Proposal.is_own(self, person: Person) -> Bool {
+  @is_by(person) or person.identity() == @request.author.by.identity()
+}
+
+pub fn Proposal.hand_over(edit self, transfer: HandOver) { @hand_overs.push(transfer) }
 
 pub fn Proposal.last_signed_by(self, person: Person) -> Int? {
   @sign_offs.get(person.identity())?.revision
 }
 
-// Whether this person has a sign-off that counts.
+// Whether this person has signed the current revision.
 pub spec fn Proposal.is_signed_by(self, person: Person) -> Bool {
   @sign_offs.get(person.identity()) is some(given) and given.revision == @revision
 }
@@ -84,13 +106,13 @@ pub spec fn Proposal.adds_sign_off(self, earlier: Proposal, stamp: Stamp) -> Boo
       key == stamp.by.identity() or @sign_offs.get(key) == earlier.sign_offs.get(key)
     })
     and identical(
-      (@request, @preview, @history),
-      (earlier.request, earlier.preview, earlier.history),
+      (@request, @preview, @history, @hand_overs),
+      (earlier.request, earlier.preview, earlier.history, earlier.hand_overs),
     )
 }
 
 pub fn Proposal.sign(edit self, stamp: Stamp) {
-  require not @is_by(stamp.by)
+  require not @is_own(stamp.by)
   claim @adds_sign_off(old self, stamp)
 
   // Signing counts once, however often it's done.
@@ -118,6 +140,7 @@ pub spec fn Proposal.is_revision_of(self, earlier: Proposal, outcome: Preview) -
   if outcome == earlier.preview { return identical(self, earlier) }
   outcome == @preview
     and @request == earlier.request
+    and identical(@hand_overs, earlier.hand_overs)
     and @revision > earlier.revision
     and @approvals().is_empty()
 }

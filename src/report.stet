@@ -98,7 +98,7 @@ fn recounted(saved: [Event], state: Engine) -> List<Int> {
 fn proposal_to_warn_about(event: Event) -> Int? {
   match event {
     :proposed(id, _, _) | :signed(id, _) | :confirmed(id) | :patched(id, _) | :revised(id, _) => id
-    :table_created(_, _) | :committed(_) | :withdrawn(_, _) => none
+    :table_created(_, _) | :committed(_) | :withdrawn(_, _) | :handed_over(_, _) => none
   }
 }
 
@@ -115,6 +115,10 @@ fn event_lines(event: Event, state: Engine) -> Lines {
     }
     :signed(id, _) => [status_line(id, state)]
     :withdrawn(id, _) => ["withdrew proposal {id}"]
+    :handed_over(id, transfer) => [
+      "handed proposal {id} from {transfer.from.name} to {transfer.to.name}",
+      status_line(id, state),
+    ]
     :confirmed(id) => ["reran proposal {id}: its effects are the same"]
     :patched(id, _) | :revised(id, _) => headed(
       "reran proposal {id}: its effects changed, so no earlier sign-off counts",
@@ -190,6 +194,7 @@ pub fn refusal_line(refusal: Refusal) -> Text {
     :closed(:withdrawn) => "the proposal has been withdrawn"
     :own_proposal => "you can't approve your own proposal"
     :not_the_author => "only its author can withdraw a proposal"
+    :already_theirs => "the proposal is already theirs"
     :other_revision(current) => "the proposal is at revision {current}, so review that one"
     :already_signed => "you've already signed this revision"
     :too_few_sign_offs(unmet) => "the proposal has {needs_text(unmet)}"
