@@ -13,7 +13,7 @@ import ./events { Event }
 import ./parser
 import ./people { Stamp }
 import ./proposal { Request }
-import ./report { Lines }
+import ./report { HandOvers, Lines }
 import ./store { StoreError }
 
 table Exit     | code: u8 {
@@ -121,11 +121,14 @@ fn difference(id: Int, baseline: Baseline, state: Engine) -> Lines {
   report.difference(id, since, state)
 }
 
+// A commit doesn't repeat its proposal's hand-overs, since a new field there would keep earlier
+// versions out of stores that have none.
 fn commit_log(folder: Path) -> Lines {
-  var lines: Lines = [], schema: Schema = Map()
+  var lines: Lines = [], schema: Schema = Map(), hand_overs: HandOvers = Map()
   store.each_event(folder, event => {
     if event is :table_created(name, columns) { schema[name] = columns }
-    if event is :committed(commit) { lines += report.commit_lines(commit, schema) }
+    if event is :handed_over(id, transfer) { hand_overs.get_or_insert(id, []).push(transfer) }
+    if event is :committed(commit) { lines += report.commit_lines(commit, schema, hand_overs) }
   })
 
   lines

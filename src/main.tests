@@ -687,6 +687,44 @@ test "neither the author nor the clerk who proposed it can sign, but one in betw
   })
 }
 
+test "show and log give each of a proposal's own hand-overs, oldest first" with scenarios {
+  with_two_proposals(() => {
+    approve(1, "Cy")
+    _ = tasks.sleep(24h)
+    _ = docket("hand-over 1 --to ' Di  Lee' --by 'Eve  Ray '")
+    hand_over(2, "Fay")
+    _ = tasks.sleep(24h)
+    hand_over(1, "Bob")
+    if each(false, true) { scenarios.remove_file("db/checkpoint") }
+    shown = docket("show 1")
+    expect without_times(shown).starts_with("""
+      proposal 1, revision 1, ready to commit: Move
+        proposed by Ann
+        handed to Di Lee by Eve Ray
+        handed to Bob by Dee
+        no longer counts: revision 1 signed by Bob
+        signed by Cy
+        | update
+      """)
+    expect shown.lines()[1..4].map(line => line.cut_text(" at ").1?.first_bytes(10) else "")
+      == ["2027-03-01", "2027-03-02", "2027-03-03"]
+
+    _ = docket("commit 1 --by Ann")
+    expect docket("log").contains(shown.lines()[1..4].join("\n"))
+    expect without_times(docket("log")).ends_with("""
+      commit 2 by Ann
+        proposal 1, revision 1: Move
+        proposed by Ann
+        handed to Di Lee by Eve Ray
+        handed to Bob by Dee
+        signed by Cy
+        | {samples.move_open_items}
+        update items 1: committee 'parks' -> 'roads'
+        update items 2: committee 'parks' -> 'roads'
+      """)
+  })
+}
+
 // An early version made this store, which needs two sign-offs. It took a name with a no-break space
 // in it for another person's. Ann Lee wrote all five proposals, and these people signed them:
 //   1. Ann Lee and Cy
@@ -776,6 +814,17 @@ test "an old store keeps its log and its revisions, and takes new ones" with sce
     ]
     expect docket("log").lines().count(line => line.starts_with("commit ")) == 5
     expect docket("log").contains(`-- three\u{d}, (4, 'open', 40)`)
+  })
+}
+
+test "an old proposal can be handed over, and keeps its meaning and its sign-offs" with scenarios {
+  with_old_proposals(() => {
+    before = without_times(docket("show 1"))
+    expect hand_over(1, "Eve")
+      == "handed proposal 1 from Ann to Eve\nproposal 1, revision 2, ready to commit: Close"
+    expect without_times(docket("show 1"))
+      == before.replace("proposed by Ann", "proposed by Ann\n  handed to Eve by Dee")
+    expect docket("commit 1 --by Eve").starts_with("commit 5: 4 rows")
   })
 }
 

@@ -49,8 +49,13 @@ pub fn Proposal.new(take request: Request, take preview: Preview) -> Proposal {
   Proposal { request, preview }
 }
 
-// The sign-offs that count. Someone who signed and was then handed the proposal keeps theirs, but
-// it doesn't count while they're the author.
+// Someone who signed and was then handed the proposal keeps their sign-off, but it doesn't count
+// while they're the author.
+pub fn Proposal.counts(self, given: SignOff) -> Bool {
+  given.revision == @revision and not @is_by(given.stamp.by)
+}
+
+// The sign-offs that count.
 pub fn Proposal.approvals(self) -> List<SignOff> {
   claim every sign_off in result {
     sign_off.revision == @revision
@@ -73,7 +78,7 @@ pub fn Proposal.approvals(self) -> List<SignOff> {
     }
   }
 
-  @sign_offs.values().filter(given => given.revision == @revision and not @is_by(given.stamp.by))
+  @sign_offs.values().filter(given => @counts(given))
 }
 
 pub fn Proposal.author(self) -> read Person {

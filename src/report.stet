@@ -8,11 +8,12 @@ import ./events { Approval, Commit, Event, Origin }
 import ./needs { Need }
 import ./people { Person, Stamp }
 import ./preview { Failure, Preview }
-import ./proposal { Request, SignOff }
+import ./proposal { HandOver, Request, SignOff }
 import ./rules { Rule }
 import ./values { Row }
 
 pub type Lines = List<Text>
+pub type HandOvers = Map<Int, List<HandOver>>  // by the proposal's number
 
 pub fn tables(snapshot: Database) -> Lines {
   snapshot.schema.map((name, columns) => {
@@ -41,7 +42,12 @@ pub fn pending(state: Engine, approver: Person?) -> Lines {
 
 pub fn details(id: Int, state: Engine) -> Lines {
   parked = state.find(id)
-  about = request_lines(parked.request, parked.sign_offs.values(), parked.revision)
+  about = request_lines(
+    parked.request,
+    parked.hand_overs,
+    parked.sign_offs.values(),
+    given => parked.counts(given),
+  )
   shown = preview_lines(parked.preview, state.database.schema)
   headed(status_line(id, state), about + shown) + warnings([id], state)
 }
@@ -147,28 +153,34 @@ fn needs_text(unmet: [Need]) -> Text {
   parts.join(", ")
 }
 
-pub fn commit_lines(commit: Commit, schema: Schema) -> Lines {
+pub fn commit_lines(commit: Commit, schema: Schema, hand_overs: HandOvers) -> Lines {
   headed(
     "commit {commit.number} {byline(commit.stamp)}",
-    origin_lines(commit.origin) + effect_lines(commit.changes, schema),
+    origin_lines(commit.origin, hand_overs) + effect_lines(commit.changes, schema),
   )
 }
 
-fn origin_lines(origin: Origin) -> Lines {
+fn origin_lines(origin: Origin, hand_overs: HandOvers) -> Lines {
   match origin {
     :direct(source) => script_lines(source)
     :approved(Approval { id, request, revision, sign_offs }) => {
       heading: Lines = ["proposal {id}, revision {revision}: {request.title}"]
-      heading + request_lines(request, sign_offs, revision)
+      heading + request_lines(request, hand_overs.get(id) else [], sign_offs, _ => true)
     }
   }
 }
 
-fn request_lines(request: Request, sign_offs: [SignOff], revision: Int) -> Lines {
+fn request_lines(
+  request: Request,
+  hand_overs: [HandOver],
+  sign_offs: [SignOff],
+  counts: fn(SignOff) -> Bool,
+) -> Lines {
   var lines: Lines = ["proposed {byline(request.author)}"]
+  lines += hand_overs.map(transfer => "handed to {transfer.to.name} {byline(transfer.stamp)}")
   for sign_off in sign_offs {
     lines.push(
-      if sign_off.revision == revision {
+      if counts(sign_off) {
         "signed {byline(sign_off.stamp)}"
       } else {
         "no longer counts: revision {sign_off.revision} signed {byline(sign_off.stamp)}"
