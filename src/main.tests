@@ -859,6 +859,14 @@ test "nobody gets past a rule by committing just as it changes" with scenarios {
   })
 }
 
+test "a hand-over and another command on that proposal act as if one ran after the other"
+    with scenarios {
+  with_approved_move(() => {
+    other = each(Writer.commit, Writer.withdraw, Writer.hand_over)
+    check_concurrent(Writer.hand_over.arguments, other.arguments, reads: readers)
+  })
+}
+
 test "of two people who make a store at once, only one succeeds" with scenarios {
   scenarios.run(main, autostart: false, () => check_concurrent("db init", "db init --sign-offs 2"))
 }

@@ -79,13 +79,21 @@ fn Job.sketch(self) -> Sketch {
 
 type Name = ann | bob | cy | dee
 
-data Parked { sketch: Sketch, author: Name, revisions: List<Preview>, signers: Set<Text> = Set() }
+data Parked {
+  sketch: Sketch,
+  proposer: Name,
+  author: Name,
+  revisions: List<Preview>,
+  signers: Set<Text> = Set(),
+}
 
 fn Parked.shown(self) -> Preview { @revisions[@revisions.size - 1] }
 
 fn Parked.can_be_signed_by(self, name: Name) -> Bool {
-  name != @author and @shown() is :changes(_) and not @signers.has(name.name)
+  name != @author and name != @proposer and @shown() is :changes(_) and not @signers.has(name.name)
 }
+
+fn Parked.counted(self) -> List<Text> { @signers.keys().filter(name => name != @author.name) }
 
 // `nth` picks among the pending proposals.
 type Step =
@@ -94,6 +102,7 @@ type Step =
   | approve(nth: u8, Name, is_late: Bool)
   | commit(nth: u8, Name)
   | withdraw(nth: u8, Name)
+  | hand_over(nth: u8, to: Name)
 
 type Pair {
   real: Engine,
@@ -156,7 +165,7 @@ fn Pair.take_step(edit self, step: Step) {
       expect @accepts(real => real.propose(request)) == (shown is :changes(_))
       if shown is :blocked(_) { return }
       @last_id += 1
-      @parked[@last_id] = Parked { sketch, author, revisions: [shown] }
+      @parked[@last_id] = Parked { sketch, proposer: author, author, revisions: [shown] }
     }
     :approve(nth, name, is_late) => {
       id = @pick(nth)
@@ -176,6 +185,12 @@ fn Pair.take_step(edit self, step: Step) {
       is_allowed = @parked.get(id)?.author == name
       expect @accepts(real => real.withdraw(id, clerk(name.name))) == is_allowed
       if is_allowed { @parked.swap_remove(id) }
+    }
+    :hand_over(nth, to) => {
+      id = @pick(nth)
+      is_allowed = @parked.has(id) and @parked[id].author != to
+      expect @accepts(real => real.hand_over(id, clerk(to.name).by, clerk("dee"))) == is_allowed
+      if is_allowed { @parked[id].author = to }
     }
   }
 }
@@ -198,14 +213,14 @@ fn Pair.unmet_needs(self, shown: Preview, signers: [Text]) -> List<Text> {
 
 fn Pair.status_line(self, id: Int) -> Text {
   parked = @parked[id]
-  var status = @unmet_needs(parked.shown(), parked.signers.keys()).join(", ")
+  var status = @unmet_needs(parked.shown(), parked.counted()).join(", ")
   if status.is_empty() { status = "ready to commit" }
   if parked.shown() is :blocked(_) { status = "blocked" }
   "proposal {id}, revision {parked.revisions.size}, {status}: A change"
 }
 
 fn Pair.would_be_helped(self, parked: Parked, name: Name) -> Bool {
-  signers = parked.signers.keys()
+  signers = parked.counted()
   parked.can_be_signed_by(name)
     and @unmet_needs(parked.shown(), signers + [name.name]) != @unmet_needs(parked.shown(), signers)
 }
@@ -291,7 +306,8 @@ fn Pair.expect_agreement(self) {
 
 fn Parked.expect_agreement(self, real: Proposal) {
   expect (real.preview, real.revision) == (@shown(), @revisions.size)
-  expect real.approvals().map(given => given.stamp.by.name).sorted() == @signers.keys().sorted()
+  expect real.approvals().map(given => given.stamp.by.name).sorted() == @counted().sorted()
+  expect real.author().name == @author.name
 
   (now, now_blocked) = parts_of(@shown())
   for index, earlier in @revisions {
@@ -379,12 +395,13 @@ fn colliding_job(edit rng: random.Rng) -> Job {
 fn Pair.random_step(self, edit rng: random.Rng, job: Job) -> Step {
   nth = u8(rng.below(2))
   name = sketches.one_of(edit rng, Name.all)
-  match rng.below(21) {
+  match rng.below(23) {
     0..=3 => :exec(job)
     4..=6 => :propose(job, name)
     7..=15 => :approve(nth, name, rng.below(10) == 0)
     16..=18 => :commit(nth, name)
-    19 => :withdraw(nth, name)
+    19..=20 => :hand_over(nth, name)
+    21 => :withdraw(nth, name)
     else => :withdraw(nth, @parked.get(@pick(nth))?.author else name)
   }
 }

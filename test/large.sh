@@ -37,6 +37,8 @@ printed 1 '^  [-+] '
 docket show 1
 printed $((rows / 50 + 1)) 'committee 1 -> 2'
 
+docket hand-over 21 --to Cy --by Dee
+printed 1 'ready to commit'
 docket commit 21 --by Ann
 printed 20 'its effects are the same'
 docket withdraw 20 --by Ann
@@ -48,6 +50,7 @@ docket rows items
 printed "$rows" 'cost 1$'
 docket log
 printed 3 '^commit'
+printed 1 '^  handed to Cy by Dee'
 
 # A rule with a long list recounts every proposal, and then lets one through.
 { echo "protect items by 2 of 'Bob'"; seq "$rows" | sed "s/.*/, 'Clerk &'/"; } | docket exec --by Dee
