@@ -165,6 +165,16 @@ pub fn Engine.commit(self, id: Int, stamp: Stamp) -> Event {
       and signed.sign_offs.values().count(given => given.revision == signed.revision) >= @quorum
   }
 
+  // However it was handed around, neither its author nor whoever proposed it is one of them.
+  claim if succeeds {
+    @pending.get(id) is some(signed)
+      and signed.sign_offs.values().count(given => {
+        given.revision == signed.revision
+          and given.stamp.by.identity() != signed.author().identity()
+          and given.stamp.by.identity() != signed.request.author.by.identity()
+      }) >= @quorum
+  }
+
   // Enough of them are on the list of each protected table that it touches.
   claim if succeeds { @is_permitted(result) }
 
@@ -222,6 +232,12 @@ pub fn Engine.withdraw(self, id: Int, stamp: Stamp) -> Event {
 
 // Anyone may do this, since the author may be gone.
 pub fn Engine.hand_over(self, id: Int, to: Person, stamp: Stamp) -> Event {
+  claim succeeds
+    == (@pending.get(id) is some(parked) and parked.author().identity() != to.identity())
+  claim if succeeds {
+    result == :handed_over(id, HandOver { from: @pending[id].author(), to, stamp })
+  }
+
   parked = @find(id)
   if parked.is_by(to) { fail Refusal.already_theirs }
   :handed_over(id, HandOver { from: parked.author(), to, stamp })
@@ -354,7 +370,8 @@ pub fn Engine.record(edit self, event: Event) -> List<Event> {
   // Nothing else that's done with a proposal touches the tables.
   claim event is :committed(_) | :table_created(_, _) or identical(@database, old @database)
 
-  // Proposing, signing and withdrawing do just that, and leave the other proposals alone.
+  // Proposing, signing, withdrawing and handing over do just that, and leave the other proposals
+  // alone.
   claim if event is :proposed(id, request, changes) {
     not (old @pending).has(id)
       and identical(@pending.get(id), Proposal.new(request, :changes(changes)))
@@ -372,6 +389,14 @@ pub fn Engine.record(edit self, event: Event) -> List<Event> {
     not @pending.has(id) and @endings.get(id) == :withdrawn and @keeps_all_but(id, old self)
   }
 
+  claim if event is :handed_over(id, transfer) {
+    (old @pending).get(id) is some(was)
+      and @pending.get(id) is some(now)
+      and now.adds_hand_over(was, transfer)
+      and now.author() == transfer.to
+      and @keeps_all_but(id, old self)
+  }
+
   claim if event is :table_created(_, _) {
     identical((@pending, @database.rules), old (@pending, @database.rules))
       and every id: RowId { @database.row(id) == (old @database).row(id) }
@@ -381,8 +406,14 @@ pub fn Engine.record(edit self, event: Event) -> List<Event> {
   claim if event is :committed(_) {
     every id, now in @pending {
       (old @pending).get(id) is some(was)
-        and (identical(now, was)
-          or (was.rerun(@database) != was.preview and now.approvals().is_empty()))
+        and (identical(now, was) or (was.rerun(@database) != was.preview and now.is_unsigned()))
+    }
+  }
+
+  // Whatever its reruns find, it changes no proposal's author.
+  claim if event is :committed(_) {
+    every id, now in @pending {
+      (old @pending).get(id) is some(was) and now.author() == was.author()
     }
   }
 

@@ -44,6 +44,7 @@ pub Proposal is Equal
 pub fn Proposal.new(take request: Request, take preview: Preview) -> Proposal {
   claim result.request == request and identical(result.preview, preview)
   claim result.revision == 1 and result.sign_offs.is_empty() and result.hand_overs.is_empty()
+  claim result.author() == request.author.by
   claim result.showed(preview, 1)
 
   Proposal { request, preview }
@@ -93,7 +94,21 @@ pub fn Proposal.is_own(self, person: Person) -> Bool {
   @is_by(person) or person.identity() == @request.author.by.identity()
 }
 
-pub fn Proposal.hand_over(edit self, transfer: HandOver) { @hand_overs.push(transfer) }
+// Whether this is `earlier` with one more hand-over, and with nothing else changed.
+pub spec fn Proposal.adds_hand_over(self, earlier: Proposal, transfer: HandOver) -> Bool {
+  identical(self, Proposal { ..earlier, hand_overs: earlier.hand_overs + [transfer] })
+}
+
+pub fn Proposal.hand_over(edit self, transfer: HandOver) {
+  claim @adds_hand_over(old self, transfer) and @author() == transfer.to
+
+  // It never makes anyone else's sign-off stop counting.
+  claim every given in (old self).approvals() {
+    @approvals().has(given) == (given.stamp.by.identity() != transfer.to.identity())
+  }
+
+  @hand_overs.push(transfer)
+}
 
 pub fn Proposal.last_signed_by(self, person: Person) -> Int? {
   @sign_offs.get(person.identity())?.revision
@@ -102,6 +117,11 @@ pub fn Proposal.last_signed_by(self, person: Person) -> Int? {
 // Whether this person has signed the current revision.
 pub spec fn Proposal.is_signed_by(self, person: Person) -> Bool {
   @sign_offs.get(person.identity()) is some(given) and given.revision == @revision
+}
+
+// Whether no sign-off counts, and none would if the proposal were handed over.
+pub spec fn Proposal.is_unsigned(self) -> Bool {
+  @approvals().is_empty() and every _, given in @sign_offs { given.revision < @revision }
 }
 
 // Whether this is `earlier` with one sign-off for its revision, and with nothing else changed.
@@ -147,7 +167,7 @@ pub spec fn Proposal.is_revision_of(self, earlier: Proposal, outcome: Preview) -
     and @request == earlier.request
     and identical(@hand_overs, earlier.hand_overs)
     and @revision > earlier.revision
-    and @approvals().is_empty()
+    and @is_unsigned()
 }
 
 // Whether the history says that the proposal had this preview at that revision.
@@ -165,7 +185,7 @@ pub fn Proposal.revise(edit self, rerun: Preview) {
   claim if rerun == old @preview {
     identical(self, old self)
   } else {
-    rerun == @preview and @approvals().is_empty()
+    rerun == @preview and @is_unsigned()
   }
 
   // What each revision showed is never forgotten.
@@ -184,7 +204,7 @@ pub fn Proposal.add_revision(edit self, patch: Patch) {
     if patch.is_between(old @preview, rerun) { rerun == @preview }
   }
 
-  claim @revision == old @revision + 1 and @approvals().is_empty()
+  claim @revision == old @revision + 1 and @is_unsigned()
 
   // What each revision showed is never forgotten.
   claim @showed(@preview, @revision)
