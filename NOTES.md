@@ -1,12 +1,5 @@
 # Notes
 
-## Open questions
-- Should a sign-off count once its signer has been handed the proposal? A hand-over keeps sign-offs,
-  but rules 2 and 11 don't let an author's count. For now it's kept, and doesn't count while they're
-  the author. So that hand-over can leave a ready proposal short of a sign-off.
-- May the clerk who proposed a script sign it once it's been handed over? For now she can't, or she
-  could propose it, hand it to anyone, sign it and commit it, with no colleague having seen it.
-
 ## Rules that must always hold
 1. A proposal commits exactly the changes to rows and rules that I approved, on exactly the rows that
    I saw, or it doesn't commit.
@@ -50,6 +43,9 @@
   effects of a pending proposal that sets that table's rule.
 - `show` and `log` list every sign-off for the revision, whether or not a rule names its signer. But
   `show` lists the current author's as `no longer counts`, and `log` leaves it out.
+- A hand-over keeps the new author's sign-off, but it doesn't count while they're the author. So a
+  hand-over can leave a ready proposal short of a sign-off.
+- The clerk who proposed a script can never sign it, even once it's been handed over.
 - Someone who was handed a proposal, and didn't propose it, is a colleague again once it's handed on.
   They can sign it, and a sign-off that they gave for this revision counts again.
 - A hand-over's `from` name is spelled as it was when that person became the author.
