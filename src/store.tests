@@ -1,3 +1,4 @@
+import file_details
 import system { FakeDisk }
 import ./database { Column, Schema }
 import ./effects { Change, RowId }
@@ -131,6 +132,46 @@ test "if the head can't be saved, the change is reported as unconfirmed" {
   fill(1)
   Disk.publish.answer_next(:failed(:full))
   expect add_item(1) fails StoreError.unconfirmed(_)
+}
+
+fn back_up() {
+  io.make_folders("backup")
+  for name in io.list_names("db") { io.copy_file("db/{name}", "backup/{name}") }
+}
+
+// Deletes every item. `meanwhile` runs between the load and the save.
+fn clear_items<E>(path: Path, meanwhile: fn() fails E) {
+  _ = change(path, state => {
+    meanwhile() catch _ { panic("the other clerk's work succeeds") }
+    state.execute("delete from items", clerk("Dee"))
+  })
+}
+
+fn item_count(path: Path) -> Int { snapshot(path).database.rows["items"].size }
+
+test "a change stays in its store when the link is pointed at another" {
+  fill(2)
+  back_up()
+  _ = add_item(2)
+  file_details.make_symlink("backup", "current")
+  clear_items("current", () => {
+    io.remove("current")
+    file_details.make_symlink("db", "current")
+  })
+
+  expect (item_count("backup"), item_count("db")) == (0, 3)
+}
+
+test "a change doesn't erase a commit in a backup that has taken its store's place" {
+  fill(2)
+  back_up()
+  clear_items("db", () => {
+    io.rename("db", "old")
+    io.rename("backup", "db")
+    _ = add_item(2)
+  })
+
+  expect (item_count("old"), item_count("db")) == (0, 3)
 }
 
 // These are what the last version without rules read, as far as the test below needs them.
