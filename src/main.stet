@@ -67,6 +67,30 @@ fn main() -> u8 {
 }
 
 fn run(folder: Path, command: Command) -> Lines {
+  // A path may come to name another store at any moment. So it's only used once, to open a folder,
+  // and all else is done through that.
+  claim io.Folder.open_to_read.calls.size
+      + io.Folder.open_to_edit.calls.size
+      + io.Folder.open_or_create.calls.size
+    <= 1
+  claim never uses files except [
+    io.Folder.open_to_read,
+    io.Folder.open_to_edit,
+    io.Folder.open_or_create,
+    io.Folder.lock,
+    io.Folder.exists,
+    io.Folder.stat,
+    io.Folder.read,
+    io.Folder.open,
+    io.File.read_exact,
+    io.Folder.save,
+    io.Folder.sync,
+    io.Folder.open_appender,
+    io.Appender.cut_to,
+    io.Appender.add,
+    io.Appender.sync,
+  ]
+
   match command {
     :init(policy) => {
       store.create(folder, policy.sign_offs)

@@ -174,6 +174,28 @@ test "a change doesn't erase a commit in a backup that has taken its store's pla
   expect (item_count("old"), item_count("db")) == (0, 3)
 }
 
+fn restore_files(is_moved: Bool) {
+  for name in io.list_names("backup") {
+    if is_moved {
+      io.rename("backup/{name}", "db/{name}")
+    } else {
+      file = io.open_to_write("db/{name}")
+      file.resize(0)
+      file.write_at(0, io.read("backup/{name}"))
+    }
+  }
+}
+
+test "a change is refused if a backup's files have been put in place of its store's" {
+  fill(2)
+  back_up()
+  _ = change("backup", state => state.execute("protect items by 1 of 'Bob'", clerk("Eve")))
+  restored = snapshot("backup")
+  is_moved = each(false, true)
+  expect clear_items("db", () => restore_files(is_moved)) fails io.Error { reason: :changed, .. }
+  expect snapshot("db") == restored
+}
+
 // These are what the last version without rules read, as far as the test below needs them.
 data OldDatabase { schema: Schema, rows: Map<Text, Map<Value, Row>> }
 
