@@ -1,5 +1,10 @@
 # Notes
 
+## Open questions
+- Does rule 16 have to cover replacing the files *inside* a store's folder? A writer looks for that
+  before each write, and refuses. But whoever moves them takes no lock, so in the instant between
+  the look and the write, the newcomer's files can still be harmed. README.md says to move the folder.
+
 ## Rules that must always hold
 1. A proposal commits exactly the changes to rows and rules that I approved, on exactly the rows that
    I saw, or it doesn't commit.
@@ -25,6 +30,8 @@
 14. Handing a proposal over changes no rows, no rules and no other proposal, and never changes what
     it would do.
 15. A proposal can be withdrawn by its current author, and by nobody else.
+16. A change reported as done is in the store that the command read, and harms no other, whatever is
+    moved or relinked meanwhile.
 
 ## Other rules that a user would notice
 - An update's effect is the row's key and the old and new value of each cell that changes. So an edit
@@ -74,3 +81,4 @@
 - A comment that would hide a line is reported before any other mistake in its script.
 - Parentheses nest up to 200 deep.
 - If the disk fails as a change is being confirmed, the command says that it may have been saved.
+- STORE may be a symbolic link, but the three files in it may not.

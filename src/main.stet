@@ -27,7 +27,7 @@ type UnreadableScript { reason: Text }
 
 // Only these write a store or lock it, so a command that only reads holds nobody up. And only a
 // replay skips the reruns.
-claim never uses files except [files.read, io.sync, store.create, store.change]
+claim never uses files except [files.read, io.Folder.sync, store.create, store.change]
 claim never uses Engine.apply except [Engine.record, store.load]
 
 // Only a script that's already pending is read without checking its comments.
@@ -69,10 +69,7 @@ fn main() -> u8 {
 fn run(folder: Path, command: Command) -> Lines {
   // A path may come to name another store at any moment. So it's only used once, to open a folder,
   // and all else is done through that.
-  claim io.Folder.open_to_read.calls.size
-      + io.Folder.open_to_edit.calls.size
-      + io.Folder.open_or_create.calls.size
-    <= 1
+  claim io.Folder.open_to_read.calls.size + io.Folder.open_to_edit.calls.size <= 1
   claim never uses files except [
     io.Folder.open_to_read,
     io.Folder.open_to_edit,
@@ -83,6 +80,7 @@ fn run(folder: Path, command: Command) -> Lines {
     io.Folder.read,
     io.Folder.open,
     io.File.read_exact,
+    io.File.stat,
     io.Folder.save,
     io.Folder.sync,
     io.Folder.open_appender,

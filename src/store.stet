@@ -7,9 +7,11 @@
 //
 // Only writers take a lock. Readers need none, since the other two files are replaced whole, and
 // the part of the journal that a head covers never changes.
+//
+// A command opens the folder once, so it stays with that store wherever the path leads later.
 import bytes { Bytes }
 import crc
-import io
+import io { Folder, Stat }
 import ./engine { Engine, Quorum }
 import ./events { Event }
 
@@ -32,33 +34,29 @@ type Loaded { head: Head, state: Engine, checkpoint_offset: Size }
 // The engine after a change, and the events that were saved for it.
 pub data Changed { state: Engine, saved: List<Event> }
 
-pub fn create(folder: Path, quorum: Quorum) {
+pub fn create(path: Path, quorum: Quorum) {
   // It never replaces a store, even one that's empty or has lost its head.
   claim before save_head(_, _) { lock returned _ }
-  claim before save_head(_, _) {
-    io.exists(head_path(folder)) returned false and has_data(folder) returned false
+  claim before save_head(folder, _) {
+    Folder.exists(folder, "head") returned false and has_data(folder) returned false
   }
 
   claim if succeeds {
     any save_head(_, head) returned _ { head == Head { quorum } }
   }
 
-  io.make_folders(folder)
+  folder = Folder.open_or_create(path)
   _lock = lock(folder)
-  if io.exists(head_path(folder)) or has_data(folder) { fail StoreError.already_a_store }
-  save_head(folder, Head { quorum })
+  if folder.exists("head") or has_data(folder) { fail StoreError.already_a_store }
+  save_head(folder, Head { quorum }, none)
 }
 
-fn head_path(folder: Path) -> Path { "{folder}/head" }
+fn has_data(folder: Folder) -> Bool { folder.exists("journal") or folder.exists("checkpoint") }
 
-fn has_data(folder: Path) -> Bool {
-  io.exists("{folder}/journal") or io.exists("{folder}/checkpoint")
-}
-
-pub fn snapshot(folder: Path) -> Engine { load(folder).state }
+pub fn snapshot(path: Path) -> Engine { load(open_to_read(path)).state }
 
 // Every command that writes goes through here, one at a time.
-pub fn change<E>(folder: Path, decide: fn(Engine) -> Event fails E) -> Changed {
+pub fn change<E>(path: Path, decide: fn(Engine) -> Event fails E) -> Changed {
   // The head only ever points to what has been synced, and success means that it has been saved.
   claim before save_head(_, head) { last append returned synced and head.end == synced }
   claim if succeeds { save_head returned _ }
@@ -94,17 +92,22 @@ pub fn change<E>(folder: Path, decide: fn(Engine) -> Event fails E) -> Changed {
       and any Engine.record(state, _) returned _ { identical(checkpoint.state, state) }
   }
 
+  folder = Folder.open_to_edit(path) catch io.Error { reason: :missing, .. } {
+    fail StoreError.not_a_store
+  }
+
   _lock = lock(folder)
+  var journal = folder.stat("journal")
   var loaded = load(folder)
   event = decide(loaded.state)
   saved = loaded.state.record(event)
 
-  end = append(folder, loaded.head.end, saved)
-  save_head(folder, Head { ..loaded.head, end })
+  end = append(folder, loaded.head.end, saved, edit journal)
+  save_head(folder, Head { ..loaded.head, end }, journal)
 
   unsaved_bytes = end.offset - loaded.checkpoint_offset
   checkpoint = Checkpoint { position: end, state: take loaded.state }
-  save_checkpoint_if_due(folder, checkpoint, unsaved_bytes) catch e {
+  save_checkpoint_if_due(folder, checkpoint, unsaved_bytes, journal) catch e {
     Log.line("docket: the change is saved, but a checkpoint couldn't be: {e}")
   }
 
@@ -112,17 +115,28 @@ pub fn change<E>(folder: Path, decide: fn(Engine) -> Event fails E) -> Changed {
 }
 
 // Passes on every event that the store has saved, oldest first.
-pub fn each_event(folder: Path, visit: fn(Event)) {
+pub fn each_event(path: Path, visit: fn(Event)) {
+  folder = open_to_read(path)
   read_journal(folder, Position {}, read_head(folder).end, visit)
 }
 
-fn lock(folder: Path) -> io.Lock {
-  claim if succeeds { io.lock(shared: false) returned _ }
-
-  io.lock("{folder}/") catch io.Error { reason: :missing, .. } { fail StoreError.not_a_store }
+fn open_to_read(path: Path) -> Folder {
+  Folder.open_to_read(path) catch io.Error { reason: :missing, .. } { fail StoreError.not_a_store }
 }
 
-fn load(folder: Path) -> Loaded {
+fn lock(folder: Folder) -> io.Lock {
+  claim if succeeds { Folder.lock(folder, shared: false) returned _ }
+
+  folder.lock()
+}
+
+// Someone who restores a backup's files into the folder takes no lock. So before each write, this
+// makes sure that the journal is still the one that the command last saw.
+fn check_journal(folder: Folder, seen: Stat?) {
+  if folder.stat("journal") != seen { fail folder.error("journal", :changed) }
+}
+
+fn load(folder: Folder) -> Loaded {
   // A writer saves the head before the checkpoint, so in this order the checkpoint is never ahead.
   claim before read_head(_) { read_checkpoint returned _ }
 
@@ -134,46 +148,54 @@ fn load(folder: Path) -> Loaded {
   Loaded { head, state: take checkpoint.state, checkpoint_offset: start.offset }
 }
 
-fn read_head(folder: Path) -> Head {
-  claim if succeeds { io.sync(folder) returned _ }
+fn read_head(folder: Folder) -> Head {
+  claim if succeeds { Folder.sync(folder, "") returned _ }
 
-  contents = io.read(head_path(folder)) catch io.Error { reason: :missing, .. } {
+  contents = folder.read("head") catch io.Error { reason: :missing, .. } {
     // Someone may have made the store, and changed it, since the head was missed.
-    if has_data(folder) and not io.exists(head_path(folder)) { fail StoreError.damaged("head") }
+    if has_data(folder) and not folder.exists("head") { fail StoreError.damaged("head") }
     fail StoreError.not_a_store
   }
 
   // A writer may have been killed before its head was durable. Nobody should be shown a state that
   // a power cut could still take back.
-  io.sync(folder)
+  folder.sync()
   bytes.try_decode<Head>(unsealed(contents, "head")) else fail StoreError.damaged("head")
 }
 
-fn save_head(folder: Path, head: Head) {
-  claim if succeeds { io.save(head_path(folder), durable: true) returned _ }
+fn save_head(folder: Folder, head: Head, journal: Stat?) {
+  claim if succeeds { Folder.save(folder, "head", durable: true) returned _ }
 
-  io.save(head_path(folder), sealed(bytes.encode(head))) catch e { fail StoreError.unconfirmed(e) }
+  check_journal(folder, journal)
+  folder.save("head", sealed(bytes.encode(head))) catch e { fail StoreError.unconfirmed(e) }
+  check_journal(folder, journal) catch e { fail StoreError.unconfirmed(e) }
 }
 
 // A checkpoint that's intact but breaks the engine's rules is from another version, which may have
 // told names apart differently. It's passed over, so the journal is replayed under today's rules.
-fn read_checkpoint(folder: Path) -> Checkpoint? {
-  contents = io.read("{folder}/checkpoint") catch io.Error { reason: :missing, .. } { return none }
+fn read_checkpoint(folder: Folder) -> Checkpoint? {
+  contents = folder.read("checkpoint") catch io.Error { reason: :missing, .. } { return none }
   bytes.try_decode<Checkpoint>(unsealed(contents, "checkpoint"))
 }
 
 // Waiting until the journal has grown by half a checkpoint keeps the cost of checkpoints in
 // proportion to the changes, and the cost of replaying in proportion to the data.
-fn save_checkpoint_if_due(folder: Path, checkpoint: Checkpoint, unsaved_bytes: Int) {
-  path: Path = "{folder}/checkpoint"
-  if io.stat(path) is some(last) and unsaved_bytes < last.size / 2 { return }
-  io.save(path, sealed(bytes.encode(checkpoint)))
+fn save_checkpoint_if_due(
+  folder: Folder,
+  checkpoint: Checkpoint,
+  unsaved_bytes: Int,
+  journal: Stat?,
+) {
+  if folder.stat("checkpoint") is some(last) and unsaved_bytes < last.size / 2 { return }
+  contents = sealed(bytes.encode(checkpoint))
+  check_journal(folder, journal)
+  folder.save("checkpoint", contents)
 }
 
-fn read_journal(folder: Path, start: Position, end: Position, visit: fn(Event)) {
+fn read_journal(folder: Folder, start: Position, end: Position, visit: fn(Event)) {
   if start == end { return }
   if start.offset > end.offset { fail StoreError.damaged("head") }
-  records = io.open("{folder}/journal").read_exact(start.offset, end.offset - start.offset)
+  records = folder.open("journal").read_exact(start.offset, end.offset - start.offset)
     else fail StoreError.damaged("journal")
   if start.after(records) != end { fail StoreError.damaged("journal") }
 
@@ -185,7 +207,7 @@ fn read_journal(folder: Path, start: Position, end: Position, visit: fn(Event)) 
 
 spec fn encoded(new_events: [Event]) -> [u8] { new_events.flat_map(event => bytes.written(event)) }
 
-fn append(folder: Path, end: Position, new_events: [Event]) -> Position {
+fn append(folder: Folder, end: Position, new_events: [Event], edit seen: Stat?) -> Position {
   claim if succeeds { io.Appender.sync returned _ }
 
   // What's synced is each of the events, in order, starting at `end`, and the result covers them.
@@ -198,7 +220,8 @@ fn append(folder: Path, end: Position, new_events: [Event]) -> Position {
   var records = List<u8>()
   for event in new_events { bytes.encode_to(event, edit records) }
 
-  var journal = io.open_appender("{folder}/journal", none)
+  check_journal(folder, seen)
+  var journal = folder.open_appender("journal")
   if journal.size < end.offset { fail StoreError.damaged("journal") }
 
   // Writing over what's left of a failed change isn't enough: if its sync failed, a power cut could
@@ -206,6 +229,7 @@ fn append(folder: Path, end: Position, new_events: [Event]) -> Position {
   journal.cut_to(end.offset)
   journal.add(records)
   journal.sync()
+  seen = journal.file.stat()
   end.after(records)
 }
 

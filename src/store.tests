@@ -236,7 +236,8 @@ test "an earlier version can't load a store with a protected table, however fres
   stale = io.read("db/checkpoint")
   io.remove("db/checkpoint")
   _ = change("db", state => state.execute("protect items by 1 of 'Bob'", clerk("Ann")))
-  expect read_checkpoint("db")?.position == read_head("db").end
+  folder = open_to_read("db")
+  expect read_checkpoint(folder)?.position == read_head(folder).end
   if each(false, true) { io.save("db/checkpoint", stale) }
   expect not old_version_loads()
 }
