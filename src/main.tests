@@ -406,6 +406,39 @@ test "no spelling of a name lets its owner sign their own proposal, or sign twic
   })
 }
 
+test "punctuation doesn't make an author her own colleague" with scenarios {
+  scenarios.run(main, autostart: false, () => {
+    expect docket("init --sign-offs 2") == "created a store"
+    expect docket("create-table items id:int cost:int") == "created table items"
+    source = "insert into items values (1, 10), (2, 10), (3, 10), (4, 99); "
+      + "update items set cost = cost + 5 "
+      + "where (id = 3 or id = 1 or id = 3 or id = 4 or id = 9) and cost < 50"
+    expect docket("propose --by \"O'Brien\" --title 'Add and raise' '{source}'") == """
+      proposal 1, revision 1, 0 of 2 sign-offs: Add and raise
+        insert items 1: cost 15
+        insert items 2: cost 10
+        insert items 3: cost 15
+        insert items 4: cost 99
+      """
+    for name in ["O’Brien", "\u{ff2f}\u{2800}Bri\u{fff9}en."] {
+      expect refusal("approve 1 --revision 1 --by {name}")
+        == "1 you can't approve your own proposal"
+    }
+
+    expect refusal("approve 1 --revision 1 --by \u{2800}").starts_with("2 ")
+    expect approve(1, "Ann Smith-Lee") == "proposal 1, revision 1, 1 of 2 sign-offs: Add and raise"
+    expect refusal(`exec --by Dee "protect items by 2 of 'Ann Smith-Lee', 'Ann Smith–Lee'"`)
+      == "2 line 1, column 40: this person is listed twice"
+  })
+}
+
+test "nor does a blank, a format character or a wide letter" with scenarios {
+  with_approved_move(() => {
+    expect refusal("approve 1 --revision 1 --by {each("Ann\u{2800}", "Ann\u{fff9}", "\u{ff21}nn")}")
+      == "1 you can't approve your own proposal"
+  })
+}
+
 test "a Turkish name is the same person in capitals" with scenarios {
   with_council(() => {
     (author, signer) = each(("Işık", "IŞIK"), ("İpek", "ipek"), ("Çelik", "ÇELİK"))
