@@ -287,6 +287,28 @@ test "nobody can sign without a name that can be seen" with scenarios {
   })
 }
 
+test "no command takes a new name that has no letter or digit, but a title may" with scenarios {
+  with_approved_move(() => {
+    command = each(
+      "exec --by NAME 'delete from items'",
+      "propose --by NAME --title Clear 'delete from items'",
+      "list --for NAME",
+      "diff 1 --for NAME",
+      "approve 1 --revision 1 --by NAME",
+      "commit 1 --by NAME",
+      "withdraw 1 --by NAME",
+      "hand-over 1 --to NAME --by Dee",
+      "hand-over 1 --to Cy --by NAME",
+    )
+    for name in ["\u{2800}", "???", "\u{fff9}", "\u{301}", "\u{3164}.", "\u{e000}"] {
+      expect refusal(command.replace("NAME", name)).starts_with("2 ")
+    }
+
+    for name in ["7", "道", "\u{ff18}."] { approve(1, name) }
+    expect propose("???", "require 1 = 1").contains(": ???\n")
+  })
+}
+
 test "a store asks for the sign-offs that it was made with, and logs those that counted"
     with scenarios {
   scenarios.run(main, autostart: false, () => {
@@ -790,6 +812,66 @@ test "in an old store, an author's own sign-off doesn't count, and nor does a se
     expect docket("commit 4 --by Cy") == "commit 2: 1 row"
     expect docket("rows items") == "items 4\nitems 5"
     expect docket("withdraw 1 --by 'Ann{gap}Lee'") == "withdrew proposal 1"
+  })
+}
+
+// The version that made this store let punctuation and symbols tell names apart. It needs two
+// sign-offs. minutes needs 2 of Smith-Lee, Smith–Lee and Cy, and budget needs ★. Of its proposals:
+//   1. is O'Brien's, and O’Brien and Cy signed it.
+//   2. adds a minute, and Smith-Lee and Smith–Lee signed it.
+//   3. protects items by 1 of O'Brien, O’Brien and U+2800, and U+2800 and Cy signed it.
+//   4. adds to budget, and its author is ???.
+//   5. was handed to "Bob.", signed by Bob, and handed to Cy.
+const old_names = embed "../test/old_names/"
+
+fn with_old_names(scene: fn()) {
+  scenarios.run(main, autostart: false, () => {
+    for (name, contents) in old_names { scenarios.write_file("db/{name}", contents) }
+    if each(false, true) {
+      scenarios.remove_file("db/checkpoint")
+      _ = docket("create-table notes id:int")  // This saves a new one.
+    }
+
+    scene()
+  })
+}
+
+test "saved spellings of one name count once, and never for their own proposal" with scenarios {
+  with_old_names(() => {
+    expect docket("list") == """
+      proposal 1, revision 1, 1 of 2 sign-offs: Own
+      proposal 2, revision 1, 1 of 2 sign-offs, 1 of 2 for minutes: Twice
+      proposal 3, revision 1, ready to commit: Rule
+      proposal 4, revision 1, 0 of 2 sign-offs, 0 of 1 for budget: Symbols
+      proposal 5, revision 1, 1 of 2 sign-offs: Handed
+      """
+    expect hand_over(5, "Bob").ends_with("0 of 2 sign-offs: Handed")
+    approve(2, "Cy")
+    expect docket("commit 2 --by Ann") == "commit 2: 1 row"
+  })
+}
+
+test "a pending script may list names that a new one can't" with scenarios {
+  with_old_names(() => {
+    expect docket("commit 3 --by Ann") == """
+      commit 2: 0 rows
+      recounted proposal 1, revision 1, 1 of 2 sign-offs, 0 of 1 for items: Own
+      """
+    expect docket("tables").contains("protected by 1 of 'O''Brien', 'O’Brien', '\u{2800}'")
+  })
+}
+
+test "a saved name that has no letter or digit keeps its part, and gets no other" with scenarios {
+  with_old_names(() => {
+    expect docket("diff 3 --for \u{2800}").ends_with("no differences from revision 1")
+    expect refusal("approve 1 --revision 1 --by \u{2800}").starts_with("2 ")
+    expect refusal("withdraw 4 --by ★").starts_with("2 ")
+    expect docket("withdraw 4 --by ???") == "withdrew proposal 4"
+
+    propose("Raise", "insert into budget values (6)")
+    approve(6, "Cy")
+    expect titles_for("★").ends_with("Raise")
+    expect approve(6, "★") == "proposal 6, revision 1, ready to commit: Raise"
   })
 }
 

@@ -81,8 +81,13 @@ test "a rule needs a table, different people, and a number that they can meet" {
     == "1:23 a name must be one line of text"
 }
 
+test "a new rule can't list a name that has no letter or digit" {
+  expect mistake("protect items by 1 of '{each("\u{2800}", "-", "\u{301}", "\u{3164}.")}'")
+    == "1:23 a name must have a letter or a digit"
+}
+
 test "no spelling of a name lets a rule list its owner twice" {
-  again = each("Işık Ray", "IŞIK RAY", " Işık\u{a0} Ray", "Işık R\u{200b}ay")
+  again = each("Işık Ray", "IŞIK RAY", " Işık\u{a0} Ray", "Işık R\u{200b}ay", "Işık-\u{ff32}ay.")
   expect mistake("protect items by 2 of 'Işık Ray', 'Cy', '{again}'")
     == "1:41 this person is listed twice"
 }

@@ -1,0 +1,1 @@
+‚$©„‚‡«Ç>0<MŽ¢1J¤NE›¶¬¿ê
