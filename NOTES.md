@@ -1,6 +1,9 @@
 # Notes
 
 ## Open questions
+- What should happen to a saved rule such as `2 of 'O''Brien', 'O’Brien'`? It now lists one person, who
+  counts once, so it can never be met and nothing can change that table. For now it's left so, since
+  lowering the number would let one person do what needed two. A pending script can still set one.
 - Does rule 16 have to cover replacing the files *inside* a store's folder? A writer looks for that
   before each write, and refuses. But whoever moves them takes no lock, so in the instant between
   the look and the write, the newcomer's files can still be harmed. README.md says to move the folder.
@@ -9,7 +12,8 @@
 1. A proposal commits exactly the changes to rows and rules that I approved, on exactly the rows that
    I saw, or it doesn't commit.
 2. No proposal commits until enough different colleagues of its author have signed it. Neither its
-   current author nor the clerk who proposed it counts as one, here or in rule 11.
+   current author nor the clerk who proposed it counts as one, here or in rule 11. Spellings
+   that match are one person.
 3. When a proposal's effects change, no earlier sign-off counts again, even if they change back.
 4. A commit that leaves a proposal's effects alone never costs it a sign-off. If it changes a table's
    rule, the same sign-offs are counted against the new one.
@@ -19,7 +23,7 @@
 7. What a command has reported as done survives a crash, and no command is ever half done.
 8. A comment in a new script never silently hides a line that follows it.
 9. A proposal that an earlier version left pending means the same in this one, even if a comment
-   hides a line of it, and keeps its colleagues' sign-offs.
+   hides a line of it or a name in it would now be refused, and keeps its colleagues' sign-offs.
 10. The preview that I'm shown after the store is opened again is exactly what the last rerun gave,
     with or without a checkpoint.
 11. A protected table's rows and rule change only by a proposal whose current revision is signed by
@@ -61,10 +65,13 @@
 - Nobody is warned of letters that look alike. A Cyrillic "а" prints like a Latin "a", and "é" like
   "e" with an accent after it, but they're different text.
 - Names are taken on trust, and "Jo Anne" isn't "Joanne".
-- Names that differ only in case, in the kind or number of spaces around their words, or in invisible
-  characters are the same person. So are names that differ only in the dot of an i, as Turkish needs.
-- That goes for sign-offs that an earlier version saved too: the author's own is dropped from a
-  pending proposal, and one person's count once.
+- Names that differ only in the dot of an i are the same person, as Turkish needs. An accent or other
+  mark that's on a space or a symbol is ignored.
+- Sign-offs that an earlier version saved are matched in today's way: the proposer's own is dropped
+  from a pending proposal, and one person's count once. `log` keeps a commit's as they were.
+- Saved names with no letter or digit, such as `★`, match like any others, so those made only of
+  punctuation and symbols are all one person. Spelled as it was saved, such a name can still `approve`
+  and `list --for` while a rule lists it, `withdraw` its proposal, and `diff --for` one that it signed.
 - Anyone may commit an approved proposal. Nothing commits by itself, and nothing expires.
 - A sign-off can't be taken back, and a proposal can't be edited. Its author can withdraw it.
 - A script that fails can't be proposed, but one that matches no rows can.

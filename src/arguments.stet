@@ -2,6 +2,7 @@
 import cli
 import ./database { Column }
 import ./engine { Quorum }
+import ./people
 import ./values { Kind, is_label }
 
 // Keeps tables in the folder STORE, and commits a proposed change only as it was approved.
@@ -20,7 +21,7 @@ pub type Command =
   | conflicts  // list the pending proposals that would spoil each other
   | approve(proposal: Int, Signature)  // sign off on a proposal's effects
   | commit(proposal: Int, Actor)  // commit an approved proposal
-  | withdraw(proposal: Int, Actor)  // take back your proposal
+  | withdraw(proposal: Int, Author)  // take back your proposal
   | hand_over(proposal: Int, Succession)  // make someone else a proposal's author
   | log  // print every commit
 
@@ -28,8 +29,9 @@ pub data Policy {
   sign_offs: Quorum = 1,  // how many colleagues have to approve a proposal
 }
 
-pub data Actor { by: Label }
-pub data Pitch { by: Label, title: Label }
+pub data Actor { by: NewName }
+pub data Author { by: Label }
+pub data Pitch { by: NewName, title: Label }
 
 pub data Signature {
   by: Label,
@@ -37,8 +39,8 @@ pub data Signature {
 }
 
 pub data Succession {
-  to: Label,  // the new author
-  by: Label,
+  to: NewName,  // the new author
+  by: NewName,
 }
 
 pub data Audience {
@@ -66,6 +68,9 @@ pub ColumnArgument is Shown, FromText {
 type Columns = List<ColumnArgument> where it.size > 0
 type Label = Text where is_label(it), "must be one line of text"
 
+// A name that may be one from the store is just a Label here, and main.stet checks it.
+type NewName = Label where people.has_letter_or_digit(it), "must have a letter or a digit"
+
 pub Arguments is cli.Cli { store as "STORE", command as "COMMAND" }
 pub Pitch is cli.Cli { by as "--by NAME" }
 pub Signature is cli.Cli { by as "--by NAME" }
@@ -73,3 +78,4 @@ pub Succession is cli.Cli { to as "--to NAME", by as "--by NAME" }
 pub Audience is cli.Cli { approver as "--for NAME" }
 pub Baseline is cli.Cli { approver as "--for NAME", since as "--since REVISION" }
 pub Actor is cli.Cli { by as "--by NAME" }
+pub Author is cli.Cli { by as "--by NAME" }

@@ -381,7 +381,11 @@ pub fn Engine.record(edit self, event: Event) -> List<Event> {
   claim if event is :signed(id, stamp) {
     (old @pending).get(id) is some(was)
       and @pending.get(id) is some(now)
-      and (if was.is_own(stamp.by) { identical(now, was) } else { now.adds_sign_off(was, stamp) })
+      and (if was.was_proposed_by(stamp.by) {
+        identical(now, was)
+      } else {
+        now.adds_sign_off(was, stamp)
+      })
       and @keeps_all_but(id, old self)
   }
 
@@ -579,8 +583,9 @@ pub fn Engine.apply(edit self, event: Event) {
       if commit.origin is :approved(approval) { @close(approval.id, :committed(commit.number)) }
     }
     :proposed(id, request, changes) => @open(id, Proposal.new(request, :changes(changes)))
-    // A version that told names apart differently may have saved the author's own sign-off.
-    :signed(id, stamp) => if not @pending[id].is_own(stamp.by) { @pending[id].sign(stamp) }
+    // A version that told names apart differently may have saved an author's own sign-off. The
+    // proposer's is dropped. A later author's is kept, since it counts once they've handed it on.
+    :signed(id, stamp) => if not @pending[id].was_proposed_by(stamp.by) { @pending[id].sign(stamp) }
     :withdrawn(id, _) => @close(id, :withdrawn)
     :handed_over(id, transfer) => @pending[id].hand_over(transfer)
     :confirmed(_) => {}

@@ -24,14 +24,15 @@ table Exit     | code: u8 {
 }
 
 type UnreadableScript { reason: Text }
+type BlankName {}
 
 // Only these write a store or lock it, so a command that only reads holds nobody up. And only a
 // replay skips the reruns.
 claim never uses files except [files.read, io.Folder.sync, store.create, store.change]
 claim never uses Engine.apply except [Engine.record, store.load]
 
-// Only a script that's already pending is read without checking its comments.
-claim never uses parser.parse_pending except [parser.parse, proposal.Proposal.steps]
+// Only a script that's already pending is read without checking its comments and names.
+claim never uses parser.parse_pending except [proposal.Proposal.steps]
 
 // Whatever is recorded has passed the rule for its kind of command.
 claim before Engine.record(_, event) {
@@ -54,6 +55,7 @@ fn main() -> u8 {
       Refusal(refusal) => stop(:refused, report.refusal_line(refusal))
       scan.ParseError(e) => stop(:bad_input, "line {e.line}, column {e.column}: {e.message}")
       UnreadableScript(e) => stop(:bad_input, "can't read the script: {e.reason}")
+      BlankName(_) => stop(:bad_input, "a name must have a letter or a digit")
       StoreError(e) => stop(:store_failed, store_message(e))
       io.Error(e) => stop(:store_failed, "{e}")
     }
@@ -107,18 +109,26 @@ fn run(folder: Path, command: Command) -> Lines {
       request = Request { title: pitch.title, source, author: stamp(pitch.by) }
       change(folder, state => state.propose(request))
     }
-    :list(audience) =>
-      report.pending(store.snapshot(folder), audience.approver.map(name => people.named(name)))
+    :list(audience) => {
+      state = store.snapshot(folder)
+      if audience.approver is some(name) { check_name(name, given => is_listed(given, state)) }
+      report.pending(state, audience.approver.map(name => people.named(name)))
+    }
     :show(id) => report.details(id, store.snapshot(folder))
     :diff(id, baseline) => difference(id, baseline, store.snapshot(folder))
     :conflicts => {
       state = store.snapshot(folder)
       report.warnings(state.pending.keys(), state)
     }
-    :approve(id, signature) =>
-      change(folder, state => state.approve(id, signature.revision, stamp(signature.by)))
+    :approve(id, signature) => change(folder, state => {
+      check_name(signature.by, given => is_listed(given, state))
+      state.approve(id, signature.revision, stamp(signature.by))
+    })
     :commit(id, actor) => change(folder, state => state.commit(id, stamp(actor.by)))
-    :withdraw(id, actor) => change(folder, state => state.withdraw(id, stamp(actor.by)))
+    :withdraw(id, author) => change(folder, state => {
+      check_name(author.by, given => state.pending.get(id)?.author().name == given)
+      state.withdraw(id, stamp(author.by))
+    })
     :hand_over(id, succession) => change(
       folder,
       state => state.hand_over(id, people.named(succession.to), stamp(succession.by)),
@@ -133,6 +143,7 @@ fn change<E>(folder: Path, decide: fn(Engine) -> Event fails E) -> Lines {
 }
 
 fn difference(id: Int, baseline: Baseline, state: Engine) -> Lines {
+  if baseline.approver is some(name) { check_name(name, given => has_signed(given, id, state)) }
   parked = state.find(id)
   since = if baseline.approver is some(name) {
     parked.last_signed_by(people.named(name)) else fail Refusal.never_signed
@@ -165,6 +176,23 @@ fn read_script(argument: Text?) -> Text {
 
   text = input.utf8() else fail UnreadableScript { reason: "it isn't UTF-8" }
   text.trim_prefix("\u{feff}")  // Some editors start a file with a byte-order mark.
+}
+
+// An earlier version may have saved a name with no letter or digit. Its owner can still play the
+// part that it was saved for, or else a table or a proposal could be stuck.
+fn check_name(name: Str, is_saved: fn(Str) -> Bool) {
+  if not (people.has_letter_or_digit(name) or is_saved(people.named(name).name)) {
+    fail BlankName {}
+  }
+}
+
+fn is_listed(name: Str, state: Engine) -> Bool {
+  state.database.rules.any((_, rule) => rule.names.any(listed => people.named(listed).name == name))
+}
+
+fn has_signed(name: Str, id: Int, state: Engine) -> Bool {
+  state.pending.get(id) is some(parked)
+    and parked.sign_offs.any((_, given) => given.stamp.by.name == name)
 }
 
 fn stamp(name: Str) -> Stamp { Stamp { by: people.named(name), at: Clock.now() } }

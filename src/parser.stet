@@ -29,18 +29,18 @@ pub fn parse(source: Str, schema: Schema) -> Script {
   }
 
   check_comments(source)
-  parse_pending(source, schema)
+  var parser = Parser.new(source, schema)
+  parser.statements() catch later_mistake { fail parser.bad_name else later_mistake }
+  if parser.bad_name is some(mistake) { fail mistake }
+  take parser.steps
 }
 
-// An earlier version may have parked a script whose comment hides a line. It keeps that meaning,
-// since that's what was previewed and signed.
+// An earlier version may have parked a script whose comment hides a line, or whose rule has a name
+// that would now be refused. It keeps its meaning, since that's what was previewed and signed.
 pub fn parse_pending(source: Str, schema: Schema) -> Script {
   var parser = Parser.new(source, schema)
-  loop {
-    parser.statement()
-    if parser.input.skip_to_token() is not none { parser.input.expect_token(";") }
-    if parser.input.skip_to_token() is none { return parser.steps }
-  }
+  parser.statements()
+  take parser.steps
 }
 
 // Only a line feed ends a comment, so text after any other line break in one would look like part
@@ -75,11 +75,20 @@ type Parser {
   steps: Script = [],
   query_count: Size = 0,
   nesting: Int = 0,
+  bad_name: scan.ParseError? = none,  // the first that only a pending script may have
 }
 
 fn Parser.new(source: Str, schema: Schema) -> Parser {
   input = scan.new(source, scan.Comments { line: "--" })
   Parser { input, lines: scan.LineIndex.new(source), schema }
+}
+
+fn Parser.statements(edit self) {
+  loop {
+    @statement()
+    if @input.skip_to_token() is not none { @input.expect_token(";") }
+    if @input.skip_to_token() is none { return }
+  }
 }
 
 fn Parser.statement(edit self) {
@@ -168,13 +177,19 @@ fn Parser.approvers(edit self) -> List<Text> {
       fail @input.error_at(start, "a name must be one line of text")
     }
 
-    if not seen.add(people.named(name).identity()) {
-      fail @input.error_at(start, "this person is listed twice")
+    if not people.has_letter_or_digit(name) {
+      @note_bad_name(start, "a name must have a letter or a digit")
+    } else if not seen.add(people.named(name).identity()) {
+      @note_bad_name(start, "this person is listed twice")
     }
 
     names.push(name)
     if not @input.eat_token(",") { return names }
   }
+}
+
+fn Parser.note_bad_name(edit self, start: Size, message: Str) {
+  if @bad_name is none { @bad_name = @input.error_at(start, message) }
 }
 
 fn Parser.selection(edit self, table_name: Str) -> Selection {

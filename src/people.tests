@@ -24,7 +24,8 @@ fn read_as(character: Char) -> Text? {
   if category == "Cf" or unicode.is_default_ignorable(character) { return "" }
   if category[0] is 'P' | 'S' or character.is_space() { return " " }
   plain = unicode.nfkc("{character}")
-  if unicode.char_width(character) == 2 and plain.is_ascii() { plain } else { none }
+  is_width_form = character is '\u{ff00}'..='\u{ffef}'
+  if is_width_form and plain.is_ascii() { plain } else { none }
 }
 
 test "every character in a name counts as what a reader takes it for" {

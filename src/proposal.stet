@@ -88,11 +88,13 @@ pub fn Proposal.author(self) -> read Person {
 
 pub fn Proposal.is_by(self, person: Person) -> Bool { person.identity() == @author().identity() }
 
+pub fn Proposal.was_proposed_by(self, person: Person) -> Bool {
+  person.identity() == @request.author.by.identity()
+}
+
 // Whether it's this person's own, so that they can't sign it. It stays so for whoever proposed it,
 // or they could hand it to anyone and then approve their own script.
-pub fn Proposal.is_own(self, person: Person) -> Bool {
-  @is_by(person) or person.identity() == @request.author.by.identity()
-}
+pub fn Proposal.is_own(self, person: Person) -> Bool { @is_by(person) or @was_proposed_by(person) }
 
 // Whether this is `earlier` with one more hand-over, and with nothing else changed.
 pub spec fn Proposal.adds_hand_over(self, earlier: Proposal, transfer: HandOver) -> Bool {
@@ -137,12 +139,13 @@ pub spec fn Proposal.adds_sign_off(self, earlier: Proposal, stamp: Stamp) -> Boo
 }
 
 pub fn Proposal.sign(edit self, stamp: Stamp) {
-  require not @is_own(stamp.by)
+  require not @was_proposed_by(stamp.by)
   claim @adds_sign_off(old self, stamp)
 
-  // Signing counts once, however often it's done.
+  // Signing counts once, however often it's done, and not at all for the author.
   claim @approvals().size
-    == (old self).approvals().size + if (old self).is_signed_by(stamp.by) { 0 } else { 1 }
+    == (old self).approvals().size
+      + if (old self).is_signed_by(stamp.by) or @is_by(stamp.by) { 0 } else { 1 }
 
   @sign_offs[stamp.by.identity()] = SignOff { stamp, revision: @revision }
 }
