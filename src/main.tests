@@ -935,6 +935,19 @@ test "an old store keeps its log and its revisions, and takes new ones" with sce
   })
 }
 
+test "an old store's first change replaces its checkpoint, which has every revision"
+    with scenarios {
+  scenarios.run(main, autostart: false, () => {
+    for (name, contents) in each(old_store[..], old_proposals[..], old_names[..]) {
+      scenarios.write_file("db/{name}", contents)
+    }
+
+    before = scenarios.read_file_bytes("db/checkpoint")
+    _ = docket("create-table notes id:int")
+    expect scenarios.read_file_bytes("db/checkpoint") != before
+  })
+}
+
 test "an old proposal can be handed over, and keeps its meaning and its sign-offs" with scenarios {
   with_old_proposals(() => {
     before = without_times(docket("show 1"))

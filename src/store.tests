@@ -3,7 +3,7 @@ import system { FakeDisk }
 import ./database { Column, Schema }
 import ./effects { Change, RowId }
 import ./people { Stamp }
-import ./proposal { Proposal }
+import ./proposal { Proposal, Request }
 import ./samples { clerk }
 import ./values { Row, Value }
 
@@ -132,6 +132,43 @@ test "if the head can't be saved, the change is reported as unconfirmed" {
   fill(1)
   Disk.publish.answer_next(:failed(:full))
   expect add_item(1) fails StoreError.unconfirmed(_)
+}
+
+// As item 0's cost goes from 0 to 3, this sets every other cost to 0, sets them to 1, matches
+// nothing and is blocked.
+const restless_script = """
+  require (select cost from items where id = 0) < 3;
+  update items set cost = (select cost from items where id = 0)
+    where id > 0 and (select cost from items where id = 0) < 2
+  """
+
+type Cost = Int where 0 <= it <= 3
+type Costs = List<Cost> where it.size <= 30
+
+fn exec(source: Str) -> ignorable Engine {
+  change("db", state => state.execute(source, clerk("Dee"))).state
+}
+
+fn propose_restless_script() {
+  fill(0)
+  exec(List.filled_by(100, id => "insert into items values ({id}, '', '', 0)").join(";"))
+  request = Request { title: "Restless", source: restless_script, author: clerk("Ann") }
+  _ = change("db", state => state.propose(request))
+}
+
+fn fresh_checkpoint_size() -> Int {
+  io.remove("db/checkpoint")
+  exec("update items set cost = 0 where id = 0")
+  io.read("db/checkpoint").size
+}
+
+test "however a proposal's effects come and go, no command loads its earlier ones" (costs: Costs) {
+  propose_restless_script()
+  before = fresh_checkpoint_size()
+  for cost in costs { exec("update items set cost = {cost} where id = 0") }
+
+  // A revision may leave less than a byte for each of its rows.
+  expect fresh_checkpoint_size() <= before + 64 * (costs.size + 1)
 }
 
 fn back_up() {
