@@ -52,40 +52,6 @@ pub fn between(earlier: Preview, later: Preview) -> Difference {
   Difference { was_blocked: failure_of(earlier), now_blocked: failure_of(later), rows }
 }
 
-// Gets the earlier preview back from the later one.
-pub fn Difference.undo(self, take later: Preview) -> Preview {
-  claim every earlier: Preview {
-    if @is_between(earlier, later) { result == earlier }
-  }
-
-  if @was_blocked is some(failure) { return :blocked(failure) }
-
-  var changes = effects_of(later)
-  for target, row in @rows {
-    invariant every other: Target {
-      identical(
-        changes.get(other),
-        if @rows.has(other) and not _rest.has(other) {
-          @rows[other].was
-        } else {
-          change_of(old later, other)
-        },
-      )
-    }
-
-    if row.was is some(change) { changes[target] = change } else { changes.swap_remove(target) }
-  }
-
-  :changes(changes)
-}
-
-pub fn effects_of(take shown: Preview) -> Effects {
-  match take shown {
-    :changes(all) => all
-    :blocked(_) => Map()
-  }
-}
-
 fn targets_of(shown: Preview) -> List<Target> {
   claim every target: Target { result.has(target) or change_of(shown, target) is none }
 
@@ -105,26 +71,4 @@ pub fn failure_of(shown: Preview) -> Failure? {
   claim if result is some(failure) { shown == :blocked(failure) } else { shown is :changes(_) }
 
   if shown is :blocked(failure) { failure } else { none }
-}
-
-// Equal previews may list their rows, and their cells, in different orders.
-pub proof fn order_is_ignored(difference: Difference, one: Preview, same: Preview, other: Preview) {
-  require one == same
-  claim if difference.is_between(one, other) { difference.is_between(same, other) }
-  claim if difference.is_between(other, same) { difference.is_between(other, one) }
-
-  prove every target: Target { are_alike(change_of(one, target), change_of(same, target)) } by {
-    equal_changes_are_alike(change_of(one, target), change_of(same, target))
-  }
-}
-
-spec fn are_alike(one: Change?, same: Change?) -> Bool {
-  every other: Change? {
-    (one == other) == (same == other) and (other == one) == (other == same)
-  }
-}
-
-proof fn equal_changes_are_alike(one: Change?, same: Change?) {
-  require one == same
-  claim are_alike(one, same)
 }

@@ -333,7 +333,7 @@ spec fn Engine.after_replaying(self, saved: [Event]) -> Engine? {
 }
 
 // Only claims use this. To them, it's none if the event would panic.
-fn Engine.after_applying(self, event: Event) -> Engine? {
+pub fn Engine.after_applying(self, event: Event) -> Engine? {
   var next = copy self
   next.apply(event)
   next

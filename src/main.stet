@@ -115,7 +115,10 @@ fn run(folder: Path, command: Command) -> Lines {
       report.pending(state, audience.approver.map(name => people.named(name)))
     }
     :show(id) => report.details(id, store.snapshot(folder))
-    :diff(id, baseline) => difference(id, baseline, store.snapshot(folder))
+    :diff(id, baseline) => {
+      (state, since) = store.look_back(folder, id, state => chosen_revision(id, baseline, state))
+      report.difference(id, since, state)
+    }
     :conflicts => {
       state = store.snapshot(folder)
       report.warnings(state.pending.keys(), state)
@@ -142,7 +145,7 @@ fn change<E>(folder: Path, decide: fn(Engine) -> Event fails E) -> Lines {
   report.receipt(changed.saved, changed.state)
 }
 
-fn difference(id: Int, baseline: Baseline, state: Engine) -> Lines {
+fn chosen_revision(id: Int, baseline: Baseline, state: Engine) -> Int {
   if baseline.approver is some(name) { check_name(name, given => has_signed(given, id, state)) }
   parked = state.find(id)
   since = if baseline.approver is some(name) {
@@ -151,7 +154,8 @@ fn difference(id: Int, baseline: Baseline, state: Engine) -> Lines {
     baseline.since else max(parked.revision - 1, 1)
   }
 
-  report.difference(id, since, state)
+  if not (1 <= since <= parked.revision) { fail Refusal.no_such_revision }
+  since
 }
 
 // A commit doesn't repeat its proposal's hand-overs, since a new field there would keep earlier

@@ -7,6 +7,7 @@ import ./differences { RowDifference }
 import ./effects { Change, Effects, RowId, Target }
 import ./engine { Engine, Quorum }
 import ./events { Event }
+import ./history { Revision }
 import ./plain { Contents, Rows }
 import ./preview { Failure, Preview }
 import ./proposal { Proposal, Request }
@@ -110,6 +111,7 @@ type Pair {
   rerun_bytes: Int = 0,       // what the last change's reruns would have added to the journal
   recounts: List<Text> = [],  // those lines of the last commit's receipt
   quorum: Int,
+  journal: List<Event> = [],
   contents: Contents = Contents {},
   parked: Map<Int, Parked> = Map(),
   last_id: Int = 0,
@@ -141,6 +143,7 @@ fn Pair.accepts<E>(edit self, decide: fn(Engine) -> Event fails E) -> Bool {
     @replayed.apply(bytes.try_decode<Event>(bytes.encode(saved)) else panic("an event reads back"))
   }
 
+  @journal.append(happened)
   true
 }
 
@@ -295,7 +298,7 @@ fn Pair.expect_agreement(self) {
   expect @real_conflicts(@parked.keys()) == pairs
   for id, parked in @parked {
     expect @real_conflicts([id]) == pairs.filter(((first, second)) => id == first or id == second)
-    parked.expect_agreement(@real.pending[id])
+    parked.expect_agreement(@real.pending[id], @earlier_previews(id))
 
     // `==` ignores the order of rows and of cells, which mustn't show in what's printed.
     reopened = @replayed.pending[id]
@@ -304,7 +307,18 @@ fn Pair.expect_agreement(self) {
   }
 }
 
-fn Parked.expect_agreement(self, real: Proposal) {
+// What the journal says that each revision showed.
+fn Pair.earlier_previews(self, id: Int) -> List<Preview> {
+  var found = List<Preview>(), revision = Revision {}
+  for event in @journal {
+    revision.follow(id, event)
+    if revision.number > found.size { found.push(revision.preview) }
+  }
+
+  found
+}
+
+fn Parked.expect_agreement(self, real: Proposal, earlier_previews: [Preview]) {
   expect (real.preview, real.revision) == (@shown(), @revisions.size)
   expect real.approvals().map(given => given.stamp.by.name).sorted() == @counted().sorted()
   expect real.author().name == @author.name
@@ -314,7 +328,7 @@ fn Parked.expect_agreement(self, real: Proposal) {
     (was, was_blocked) = parts_of(earlier)
     ids = differing_rows(was, now)
     rows = Map.of(ids, id => (id, RowDifference { was: was.get(id), now: now.get(id) }))
-    expect real.difference_since(index + 1)
+    expect differences.between(earlier_previews[index], real.preview)
       == differences.Difference { was_blocked, now_blocked, rows }
   }
 }

@@ -1,7 +1,7 @@
 // What the journal keeps of a new revision: just enough to get its preview from the last one's.
 // Unlike a Difference, that has nothing of the earlier side, so becoming blocked costs no rows. As
 // there, a rule that a preview sets counts as one of its rows.
-import ./differences { Difference, RowDifference, change_of, failure_of }
+import ./differences { change_of }
 import ./effects { Change, Effects, Target }
 import ./preview { Failure, Preview }
 
@@ -62,58 +62,31 @@ pub fn between(earlier: Preview, later: Preview) -> Patch {
   }
 }
 
-// Returns the difference that it made. A load may replay thousands of patches, so this only visits
-// the rows that differ.
-pub fn Patch.apply(self, edit shown: Preview) -> Difference {
+// A load may replay thousands of patches, so this only visits the rows that differ.
+pub fn Patch.apply(self, edit shown: Preview) {
   claim every later: Preview {
     if @is_between(old shown, later) { later == shown }
   }
 
-  claim result.is_between(old shown, shown)
-
   match self {
-    :blocked(failure) => {
-      earlier = replace(edit shown, :blocked(failure))
-      differences.between(earlier, shown)
-    }
+    :blocked(failure) => shown = :blocked(failure)
     :rows(patched) => {
-      was_blocked = failure_of(shown)
-      var changes = differences.effects_of(replace(edit shown, :changes(Map())))
-      rows = set_rows(edit changes, patched)
-      shown = :changes(changes)
-      Difference { was_blocked, now_blocked: none, rows }
+      if shown is :blocked(_) { shown = :changes(Map()) }
+      if edit shown is :changes(changes) { set_rows(edit changes, patched) }
     }
   }
 }
 
-fn set_rows(edit changes: Effects, patched: Map<Target, Change?>) -> Map<Target, RowDifference> {
-  var rows = Map<Target, RowDifference>()
+fn set_rows(edit changes: Effects, patched: Map<Target, Change?>) {
   for target, now in patched {
     invariant every other: Target {
       if patched.has(other) and not _rest.has(other) {
         identical(changes.get(other), patched[other])
       } else {
-        identical(changes.get(other), (old changes).get(other)) and not rows.has(other)
+        identical(changes.get(other), (old changes).get(other))
       }
     }
 
-    invariant every other: Target {
-      (before, after) = ((old changes).get(other), changes.get(other))
-      if rows.get(other) is some(row) {
-        before != after and identical(row.was, before) and identical(row.now, after)
-      } else {
-        before == after
-      }
-    }
-
-    was = if now is some(change) {
-      changes.put(target, change)
-    } else {
-      changes.swap_remove(target)
-    }
-
-    if was != now { rows[target] = RowDifference { was, now } }
+    if now is some(change) { changes[target] = change } else { changes.swap_remove(target) }
   }
-
-  rows
 }

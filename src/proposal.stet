@@ -1,9 +1,6 @@
 // A pending proposal: its latest preview, and who has signed which revision of it.
-part proofs/history
-
 import bytes { Bytes }
 import ./database { Database, Schema }
-import ./differences { Difference }
 import ./parser
 import ./patches { Patch }
 import ./people { Person, Stamp }
@@ -21,10 +18,9 @@ pub type Proposal {
   pub readonly preview: Preview,
   pub readonly revision: Int = 1,                      // goes up each time that the preview changes
   pub readonly sign_offs: Map<Text, SignOff> = Map(),  // each person's latest, by identity
-  history: List<Difference> = [],                      // from each revision to the next
   pub readonly hand_overs: List<HandOver> = [],        // oldest first
 }
-  claim @revision == @history.size + 1
+  claim @revision >= 1
   // Nobody counts twice, and whoever proposed it has no sign-off at all.
   claim every key, sign_off in @sign_offs {
     key == sign_off.stamp.by.identity() and key != @request.author.by.identity()
@@ -38,14 +34,13 @@ pub type Proposal {
   // Its title, its script and who proposed it never change.
   claim every method { @request == old @request }
 
-pub Proposal is Bytes
+pub Proposal is Bytes { removed = ["history"] }
 pub Proposal is Equal
 
 pub fn Proposal.new(take request: Request, take preview: Preview) -> Proposal {
   claim result.request == request and identical(result.preview, preview)
   claim result.revision == 1 and result.sign_offs.is_empty() and result.hand_overs.is_empty()
   claim result.author() == request.author.by
-  claim result.showed(preview, 1)
 
   Proposal { request, preview }
 }
@@ -133,8 +128,8 @@ pub spec fn Proposal.adds_sign_off(self, earlier: Proposal, stamp: Stamp) -> Boo
       key == stamp.by.identity() or @sign_offs.get(key) == earlier.sign_offs.get(key)
     })
     and identical(
-      (@request, @preview, @history, @hand_overs),
-      (earlier.request, earlier.preview, earlier.history, earlier.hand_overs),
+      (@request, @preview, @hand_overs),
+      (earlier.request, earlier.preview, earlier.hand_overs),
     )
 }
 
@@ -173,30 +168,12 @@ pub spec fn Proposal.is_revision_of(self, earlier: Proposal, outcome: Preview) -
     and @is_unsigned()
 }
 
-// Whether the history says that the proposal had this preview at that revision.
-pub spec fn Proposal.showed(self, shown: Preview, revision: Int) -> Bool {
-  1 <= revision <= @revision and leads(@history[revision - 1..], shown, @preview)
-}
-
-spec fn leads(path: [Difference], from: Preview, to: Preview) -> Bool {
-  first = path.first() else return identical(from, to)
-  any next: Preview { first.is_between(from, next) and leads(path[1..], next, to) }
-}
-
 // Takes in the whole result of a rerun, as earlier versions saved it.
 pub fn Proposal.revise(edit self, rerun: Preview) {
   claim if rerun == old @preview {
     identical(self, old self)
   } else {
     rerun == @preview and @is_unsigned()
-  }
-
-  // What each revision showed is never forgotten.
-  claim @showed(@preview, @revision)
-  claim every revision in 1..=old @revision {
-    every shown: Preview {
-      if (old self).showed(shown, revision) { @showed(shown, revision) }
-    }
   }
 
   if rerun != @preview { @add_revision(patches.between(@preview, rerun)) }
@@ -209,64 +186,6 @@ pub fn Proposal.add_revision(edit self, patch: Patch) {
 
   claim @revision == old @revision + 1 and @is_unsigned()
 
-  // What each revision showed is never forgotten.
-  claim @showed(@preview, @revision)
-  claim every revision in 1..=old @revision {
-    every shown: Preview {
-      if (old self).showed(shown, revision) { @showed(shown, revision) }
-    }
-  }
-
-  difference = patch.apply(edit @preview)
-  prove every start in 0..=@history.size {
-    every shown: Preview {
-      if leads(@history[start..], shown, old @preview) {
-        leads((@history + [difference])[start..], shown, @preview)
-      }
-    }
-  } by {
-    leads_further(@history[start..], shown, old @preview, difference, @preview)
-  }
-
-  @history.push(difference)
+  patch.apply(edit @preview)
   @revision += 1
-}
-
-// Returns none if there's no such revision.
-pub fn Proposal.difference_since(self, revision: Int) -> Difference? {
-  // It's the difference between what that revision showed and what's shown now.
-  claim (result is not none) == (1 <= revision <= @revision)
-  claim every shown: Preview {
-    if @showed(shown, revision) and result is some(found) { found.is_between(shown, @preview) }
-  }
-
-  if not (1 <= revision <= @revision) { return none }
-  path = @history[revision - 1..]
-  var earlier = copy @preview
-  for at, difference in reverse path {
-    invariant every shown: Preview {
-      if leads(path[at..], shown, @preview) { earlier == shown }
-    }
-
-    prove every shown: Preview {
-      every next: Preview {
-        if difference.is_between(shown, next) and earlier == next {
-          difference.is_between(shown, earlier)
-        }
-      }
-    } by {
-      differences.order_is_ignored(difference, earlier, next, shown)
-    }
-
-    earlier = difference.undo(earlier)
-  }
-
-  whole = differences.between(earlier, @preview)
-  prove every shown: Preview {
-    if earlier == shown { whole.is_between(shown, @preview) }
-  } by {
-    differences.order_is_ignored(whole, earlier, shown, @preview)
-  }
-
-  whole
 }

@@ -1,4 +1,6 @@
+import ./differences
 import ./effects { Change, Target }
+import ./history { Revision }
 import ./samples { clerk }
 
 fn deleting(keys: [Int]) -> Preview {
@@ -44,15 +46,19 @@ test "the difference from any revision has just the rows that differ" (
   reruns: List<List<SmallKey>?>,
 ) {
   var parked = signed_by_bob()
-  var seen: List<(Int, List<Int>)> = [(1, [1, 2])]
+  var followed = Revision { number: 1, preview: parked.preview }
+  var seen: List<(Revision, List<Int>)> = [(followed, [1, 2])]
   for rerun in reruns {
     keys: List<Int> = if rerun is some(found) { found.map(key => Int(key)) } else { [] }
     failure = preview.Failure { line: 1, obstacle: :unmet_requirement }
-    parked.revise(if rerun is none { :blocked(failure) } else { deleting(keys) })
-    seen.push((parked.revision, keys))
+    outcome: Preview = if rerun is none { :blocked(failure) } else { deleting(keys) }
+    parked.revise(outcome)
+    followed.follow(1, :revised(1, outcome))
+    expect followed.number == parked.revision
+    seen.push((followed, keys))
 
     for (revision, earlier_keys) in seen {
-      difference = parked.difference_since(revision) else panic("the revision exists")
+      difference = differences.between(revision.preview, parked.preview)
       for key in 0..=3 {
         expect difference.rows.has(Target { table_name: "items", key: :int(key) })
           == (earlier_keys.has(key) != keys.has(key))

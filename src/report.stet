@@ -5,6 +5,7 @@ import ./differences { Difference, RowDifference }
 import ./effects { Change, Effects, Target }
 import ./engine { Engine, Refusal }
 import ./events { Approval, Commit, Event, Origin }
+import ./history { Revision }
 import ./needs { Need }
 import ./people { Person, Stamp }
 import ./preview { Failure, Preview }
@@ -58,11 +59,11 @@ pub fn warnings(ids: [Int], state: Engine) -> Lines {
   })
 }
 
-pub fn difference(id: Int, since: Int, state: Engine) -> Lines {
-  found = state.find(id).difference_since(since) else fail Refusal.no_such_revision
+pub fn difference(id: Int, since: Revision, state: Engine) -> Lines {
+  found = differences.between(since.preview, state.pending[id].preview)
   lines = difference_lines(found, state.database.schema)
   summary = if lines.is_empty() { "no differences" } else { "differences" }
-  [status_line(id, state)] + headed("{summary} from revision {since}", lines)
+  [status_line(id, state)] + headed("{summary} from revision {since.number}", lines)
 }
 
 fn difference_lines(found: Difference, schema: Schema) -> Lines {

@@ -3,7 +3,8 @@
 // - `head` says how much of the journal counts, and has its checksum. Replacing it is what commits
 //   a change. So whatever a crash leaves past that point is ignored, and anything that's wrong
 //   before it is reported as damage, and never mistaken for an unfinished write.
-// - `checkpoint` is the engine as of some point in the journal. It only saves time.
+// - `checkpoint` is the engine as of some point in the journal, and says where each pending
+//   proposal's revisions are. It only saves time.
 //
 // Only writers take a lock. Readers need none, since the other two files are replaced whole, and
 // the part of the journal that a head covers never changes.
@@ -14,6 +15,7 @@ import crc
 import io { Folder, Stat }
 import ./engine { Engine, Quorum }
 import ./events { Event }
+import ./history { Revision }
 
 pub type StoreError =
   | not_a_store
@@ -24,12 +26,29 @@ pub type StoreError =
 // A point in the journal, with the checksum of all that comes before it.
 data Position { offset: Size = 0, checksum: u64 = 0 }
 data Head { quorum: Quorum, end: Position = Position {} }
-data Checkpoint { position: Position, state: Engine }
+
+// A part of the journal that has revisions of a proposal.
+data Stretch {
+  start: Size,
+  end: Position,                // Its checksum only covers this part.
+  fresh_revision: Int? = none,  // the revision that it makes, if that needs no earlier stretch
+}
+
+// Each proposal's stretches, oldest first.
+type Index = Map<Int, List<Stretch>>
+
+// Earlier versions saved no index, and kept every revision in the engine.
+data Checkpoint { position: Position, state: Engine, index: Index? }
 
 Head is Bytes { is_saved = true }
 Checkpoint is Bytes { is_saved = true }
 
-type Loaded { head: Head, state: Engine, checkpoint_offset: Size }
+type Loaded {
+  head: Head,
+  state: Engine,
+  index: Index,
+  checkpoint_offset: Size?,  // none if there's no checkpoint that's worth keeping
+}
 
 // The engine after a change, and the events that were saved for it.
 pub data Changed { state: Engine, saved: List<Event> }
@@ -54,6 +73,48 @@ pub fn create(path: Path, quorum: Quorum) {
 fn has_data(folder: Folder) -> Bool { folder.exists("journal") or folder.exists("checkpoint") }
 
 pub fn snapshot(path: Path) -> Engine { load(open_to_read(path)).state }
+
+// Returns a snapshot, and the revision of a pending proposal that `choose` picks from it.
+pub fn look_back<E>(path: Path, id: Int, choose: fn(Engine) -> Int fails E) -> (Engine, Revision) {
+  folder = open_to_read(path)
+  loaded = load(folder)
+  number = choose(loaded.state)
+  parked = loaded.state.pending[id]
+  chosen = if number == parked.revision {
+    Revision { number, preview: parked.preview }
+  } else {
+    read_revision(folder, id, number, loaded.index[id])
+  }
+
+  (take loaded.state, chosen)
+}
+
+fn read_revision(folder: Folder, id: Int, number: Int, stretches: [Stretch]) -> Revision {
+  var first = 0, found = Revision {}
+  for at, stretch in stretches {
+    if stretch.fresh_revision is some(fresh) and fresh <= number {
+      (first, found.number) = (at, fresh - 1)
+    }
+  }
+
+  for stretch in stretches[first..] {
+    read_journal(folder, Position { offset: stretch.start }, stretch.end, (event, _, _) => {
+      if found.number < number { found.follow(id, event) }
+    })
+
+    if found.number == number { return found }
+  }
+
+  fail StoreError.damaged("checkpoint")
+}
+
+// Notes an event that `state` has taken in, and that's saved as `record` at `start`.
+fn add_to_index(edit index: Index, state: Engine, event: Event, start: Size, record: [u8]) {
+  id = history.revised_by(event) else return
+  var stretch = Stretch { start, end: Position { offset: start }.after(record) }
+  if history.is_fresh_start(event) { stretch.fresh_revision = state.pending[id].revision }
+  index.get_or_insert(id, []).push(stretch)
+}
 
 // Every command that writes goes through here, one at a time.
 pub fn change<E>(path: Path, decide: fn(Engine) -> Event fails E) -> Changed {
@@ -102,12 +163,15 @@ pub fn change<E>(path: Path, decide: fn(Engine) -> Event fails E) -> Changed {
   event = decide(loaded.state)
   saved = loaded.state.record(event)
 
-  end = append(folder, loaded.head.end, saved, edit journal)
+  end = append(folder, loaded.head.end, saved, edit journal, (written, start, record) => {
+    add_to_index(edit loaded.index, loaded.state, written, start, record)
+  })
+
   save_head(folder, Head { ..loaded.head, end }, journal)
 
-  unsaved_bytes = end.offset - loaded.checkpoint_offset
-  checkpoint = Checkpoint { position: end, state: take loaded.state }
-  save_checkpoint_if_due(folder, checkpoint, unsaved_bytes, journal) catch e {
+  loaded.index.retain((id, _) => loaded.state.pending.has(id))
+  checkpoint = Checkpoint { position: end, state: take loaded.state, index: take loaded.index }
+  save_checkpoint_if_due(folder, checkpoint, loaded.checkpoint_offset, journal) catch e {
     Log.line("docket: the change is saved, but a checkpoint couldn't be: {e}")
   }
 
@@ -117,7 +181,7 @@ pub fn change<E>(path: Path, decide: fn(Engine) -> Event fails E) -> Changed {
 // Passes on every event that the store has saved, oldest first.
 pub fn each_event(path: Path, visit: fn(Event)) {
   folder = open_to_read(path)
-  read_journal(folder, Position {}, read_head(folder).end, visit)
+  read_journal(folder, Position {}, read_head(folder).end, (event, _, _) => visit(event))
 }
 
 fn open_to_read(path: Path) -> Folder {
@@ -142,10 +206,21 @@ fn load(folder: Folder) -> Loaded {
 
   saved = read_checkpoint(folder)
   head = read_head(folder)
-  var checkpoint = saved else Checkpoint { position: Position {}, state: Engine.new(head.quorum) }
+  var checkpoint = saved
+    else Checkpoint { position: Position {}, state: Engine.new(head.quorum), index: none }
   start = copy checkpoint.position
-  read_journal(folder, start, head.end, event => checkpoint.state.apply(event))
-  Loaded { head, state: take checkpoint.state, checkpoint_offset: start.offset }
+  checkpoint_offset: Size? = if checkpoint.index is none { none } else { start.offset }
+
+  // With no index, a proposal's revisions so far could be anywhere before the checkpoint.
+  all_so_far: List<Stretch> = [Stretch { start: 0, end: start }]
+  var index =
+    checkpoint.index.take() else Map.of(checkpoint.state.pending.keys(), id => (id, all_so_far))
+  read_journal(folder, start, head.end, (event, offset, record) => {
+    checkpoint.state.apply(event)
+    add_to_index(edit index, checkpoint.state, event, offset, record)
+  })
+
+  Loaded { head, state: take checkpoint.state, index, checkpoint_offset }
 }
 
 fn read_head(folder: Folder) -> Head {
@@ -183,16 +258,22 @@ fn read_checkpoint(folder: Folder) -> Checkpoint? {
 fn save_checkpoint_if_due(
   folder: Folder,
   checkpoint: Checkpoint,
-  unsaved_bytes: Int,
+  last_offset: Size?,
   journal: Stat?,
 ) {
-  if folder.stat("checkpoint") is some(last) and unsaved_bytes < last.size / 2 { return }
+  if last_offset is some(offset)
+      and folder.stat("checkpoint") is some(last)
+      and checkpoint.position.offset - offset < last.size / 2 {
+    return
+  }
+
   contents = sealed(bytes.encode(checkpoint))
   check_journal(folder, journal)
   folder.save("checkpoint", contents)
 }
 
-fn read_journal(folder: Folder, start: Position, end: Position, visit: fn(Event)) {
+// Here and in `append`, `visit` is given each event, with its offset and its bytes.
+fn read_journal(folder: Folder, start: Position, end: Position, visit: fn(Event, Size, [u8])) {
   if start == end { return }
   if start.offset > end.offset { fail StoreError.damaged("head") }
   records = folder.open("journal").read_exact(start.offset, end.offset - start.offset)
@@ -201,13 +282,21 @@ fn read_journal(folder: Folder, start: Position, end: Position, visit: fn(Event)
 
   var at = 0
   while at < records.size {
-    visit(bytes.try_decode_at<Event>(records, edit at) else fail StoreError.damaged("journal"))
+    first = at
+    event = bytes.try_decode_at<Event>(records, edit at) else fail StoreError.damaged("journal")
+    visit(event, start.offset + first, records[first..at])
   }
 }
 
 spec fn encoded(new_events: [Event]) -> [u8] { new_events.flat_map(event => bytes.written(event)) }
 
-fn append(folder: Folder, end: Position, new_events: [Event], edit seen: Stat?) -> Position {
+fn append(
+  folder: Folder,
+  end: Position,
+  new_events: [Event],
+  edit seen: Stat?,
+  visit: fn(Event, Size, [u8]),
+) -> Position {
   claim if succeeds { io.Appender.sync returned _ }
 
   // What's synced is each of the events, in order, starting at `end`, and the result covers them.
@@ -218,7 +307,11 @@ fn append(folder: Folder, end: Position, new_events: [Event], edit seen: Stat?) 
   claim if succeeds { result.offset == end.offset + encoded(new_events).size }
 
   var records = List<u8>()
-  for event in new_events { bytes.encode_to(event, edit records) }
+  for event in new_events {
+    first = records.size
+    bytes.encode_to(event, edit records)
+    visit(event, end.offset + first, records[first..])
+  }
 
   check_journal(folder, seen)
   var journal = folder.open_appender("journal")

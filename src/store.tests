@@ -3,6 +3,7 @@ import system { FakeDisk }
 import ./database { Column, Schema }
 import ./effects { Change, RowId }
 import ./people { Stamp }
+import ./preview
 import ./proposal { Proposal, Request }
 import ./samples { clerk }
 import ./values { Row, Value }
@@ -169,6 +170,42 @@ test "however a proposal's effects come and go, no command loads its earlier one
 
   // A revision may leave less than a byte for each of its rows.
   expect fresh_checkpoint_size() <= before + 64 * (costs.size + 1)
+}
+
+type CheckpointFate = kept | deleted | left_by_an_earlier_version
+
+test "every revision is found as it was shown, whatever happens to the checkpoint" (
+  costs: Costs,
+  fates: List<CheckpointFate>,
+) {
+  propose_restless_script()
+  var shown: List<preview.Preview> = [snapshot("db").pending[1].preview]
+  for at, cost in costs {
+    left =
+      exec("update items set cost = {cost} where id = 0; delete from items where id = {at + 1}")
+    if left.pending[1].revision > shown.size { shown.push(left.pending[1].preview) }
+    match fates.get(at) else :kept {
+      :kept => {}
+      :deleted => io.remove("db/checkpoint")
+      :left_by_an_earlier_version => {
+        saved = read_checkpoint(open_to_read("db")) else panic("a change leaves a checkpoint")
+        io.save("db/checkpoint", sealed(bytes.encode(Checkpoint { ..saved, index: none })))
+      }
+    }
+  }
+
+  for at, earlier in shown {
+    expect look_back("db", 1, _ => at + 1).1 == Revision { number: at + 1, preview: earlier }
+  }
+}
+
+test "damage to an earlier revision is reported" {
+  propose_restless_script()
+  last_byte = io.read("db/journal").size - 1
+  io.remove("db/checkpoint")
+  exec("delete from items where id = 1")
+  io.open_to_write("db/journal").write_at(last_byte, "?")
+  expect look_back("db", 1, _ => 1) fails StoreError.damaged("journal")
 }
 
 fn back_up() {
