@@ -162,7 +162,21 @@ fn draw_clause(edit rng: Rng, scope: [Column], depth: Int) -> Filter {
   if rng.below(8) == 0 { :all_rows } else { draw_filter(edit rng, scope, depth) }
 }
 
+// Lists values with `or`, mostly for the key, since the engine has a shortcut for that.
+fn draw_list(edit rng: Rng, scope: [Column]) -> Filter {
+  column: Size = if rng.below(3) == 0 { rng.below(scope.size) } else { 0 }
+  value = Formula.literal(draw_value(edit rng, scope[column].kind))
+  first: Filter = if rng.below(3) == 0 {
+    :compare(value, "=", :column(column))
+  } else {
+    :compare(:column(column), "=", value)
+  }
+
+  if rng.below(3) == 0 { first } else { :either(first, draw_list(edit rng, scope)) }
+}
+
 fn draw_filter(edit rng: Rng, scope: [Column], depth: Int) -> Filter {
+  if not scope.is_empty() and rng.below(5) == 0 { return draw_list(edit rng, scope) }
   if depth == 0 or rng.below(3) > 0 { return draw_comparison(edit rng, scope, depth) }
   first = draw_filter(edit rng, scope, depth - 1)
   match rng.below(3) {

@@ -32,3 +32,12 @@ try() {
 
 make_store id:int "&, 'Item &', 10"
 try "$(any_of 'id = &')" 'id = 9'
+try "($(any_of 'id = &')) and cost = 10" 'id = 9'
+try "cost = 10 and ($(any_of '& = id'))" 'id = 9'
+try "$(any_of 'id = &') or cost > 10" 'id = 9'
+try "$(any_of '(id = & or id = -&)')" 'id = 9'
+try "$(any_of "title = 'Item 9&'")" 'id = 99'
+
+make_store id:text "'Key &', 'Item &', 10"
+try "$(any_of "id = 'Key &'")" "id = 'Key 9'"
+try "($(any_of "id = 'Key &'")) and cost = 10" "id = 'Key 9'"
