@@ -134,8 +134,10 @@ fn Footprint.may_have_key(self, table_name: Str, key: Expression) -> Bool {
 fn Footprint.may_be_in(self, selection: Selection) -> Bool {
   Selection { table_name, condition } = selection
   changed = @states.get(table_name) else return false
-  if condition.only_key() is some(key) {
-    return changed.get(key) is some(rows) and rows.any(row => may_be(true, condition, row))
+  if condition.only_keys() is some(keys) {
+    return keys.any(
+      key => changed.get(key) is some(rows) and rows.any(row => may_be(true, condition, row))
+    )
   }
 
   changed.any((_, rows) => rows.any(row => may_be(true, condition, row)))
@@ -150,6 +152,7 @@ fn may_be(verdict: Bool, condition: Condition, row: [Value]) -> Bool {
       left is :answer(_) or right is :answer(_) or condition.holds(row, []) == verdict
     :numbers(left, _, right) =>
       needs_answer(left) or needs_answer(right) or condition.holds(row, []) == verdict
+    :among(_, _) => condition.holds(row, []) == verdict
     :all_of(parts) if verdict => parts.all(part => may_be(true, part, row))
     :all_of(parts) => parts.any(part => may_be(false, part, row))
     :any_of(parts) if verdict => parts.any(part => may_be(true, part, row))

@@ -201,7 +201,7 @@ fn Parser.selection(edit self, table_name: Str) -> Selection {
 fn Parser.condition(edit self, scope: [Column]) -> Condition {
   var parts: List<Condition> = [@conjunction(scope)]
   while @eat_keyword("or") { parts.push(@conjunction(scope)) }
-  if parts.size == 1 { parts.remove(0) } else { :any_of(parts) }
+  if parts.size == 1 { parts.remove(0) } else { script.joined_by_or(parts) }
 }
 
 fn Parser.conjunction(edit self, scope: [Column]) -> Condition {

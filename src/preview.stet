@@ -197,10 +197,18 @@ fn Transaction.each_match(self, selection: Selection, edit seen: Visited, visit:
   claim @finds(selection, seen)
 
   Selection { table_name, condition } = selection
-  if condition.only_key() is some(key) {
-    if @row(table_name, key) is some(row) and condition.holds(row, @answers) {
-      visit(row)
-      seen = proof_only(seen + [row])
+  if condition.only_keys() is some(keys) {
+    for key in keys {
+      invariant every other in seen { @is_match(selection, other) }
+      invariant every other: Row {
+        seen.count_of(other)
+          == if @is_match(selection, other) and not _rest.has(other[0]) { 1 } else { 0 }
+      }
+
+      if @row(table_name, key) is some(row) and condition.holds(row, @answers) {
+        visit(row)
+        seen = proof_only(seen + [row])
+      }
     }
 
     return

@@ -1,7 +1,7 @@
 // A script, once its names and types have been checked, and what its expressions mean.
 import ./effects { RowId }
 import ./rules { Rule }
-import ./values { Row, Value }
+import ./values { Kind, Row, Value }
 
 // `answer(n)` is the result of the script's nth query, counted from 0.
 pub type Term = literal(Value) | column(Size) | answer(Size)
@@ -21,6 +21,7 @@ pub table Comparison | symbol: Str {
 pub type Condition =
   | texts(Term, Comparison, Term)
   | numbers(List<Addend>, Comparison, List<Addend>)
+  | among(column: Size, Set<Value>)  // COLUMN = a or COLUMN = b or …
   | all_of(List<Condition>)
   | any_of(List<Condition>)
   | negated(Condition)
@@ -97,6 +98,7 @@ pub spec fn Condition.is_met(self, row: [Value], answers: [Value]) -> Bool {
         and are_numbers(right, row, answers)
         and comparison.accepts(a < b, a == b)
     }
+    :among(column, listed) => row.get(column) is some(cell) and listed.has(cell)
     :all_of(parts) => every part in parts { part.is_met(row, answers) }
     :any_of(parts) => any part in parts { part.is_met(row, answers) }
     :negated(inner) => not inner.is_met(row, answers)
@@ -182,32 +184,102 @@ pub fn Condition.holds(self, row: [Value], answers: [Value]) -> Bool {
       compare(left.as_text(row, answers), comparison, right.as_text(row, answers))
     :numbers(left, comparison, right) =>
       compare(total(left, row, answers), comparison, total(right, row, answers))
+    :among(column, listed) => listed.has(row[column])
     :all_of(parts) => parts.all(part => part.holds(row, answers))
     :any_of(parts) => parts.any(part => part.holds(row, answers))
     :negated(inner) => not inner.holds(row, answers)
   }
 }
 
-// If the condition says `KEY = literal`, one lookup can replace a scan of the table.
-pub fn Condition.only_key(self) -> Value? {
-  // No row with another key meets the condition.
-  claim if result is some(key) {
+// Joins conditions by `or`. The values that they list for a column become one set, so that a long
+// list takes no longer to test than a short one.
+pub fn joined_by_or(parts: [Condition]) -> Condition {
+  claim every row: Row {
+    every answers: List<Value> {
+      result.is_met(row, answers) == any part in parts { part.is_met(row, answers) }
+    }
+  }
+
+  var lists = Map<Size, Set<Value>>(), others = List<Condition>()
+  for at, part in parts {
+    invariant every row: Row {
+      every answers: List<Value> {
+        (any done in parts[..at] { done.is_met(row, answers) })
+          == (is_listed(row, lists) or any other in others { other.is_met(row, answers) })
+      }
+    }
+
+    if part.as_list() is some((column, listed)) {
+      lists.get_or_insert(column, Set()).add_all(listed)
+    } else {
+      others.push(part)
+    }
+  }
+
+  var merged = lists.map((column, listed) => Condition.among(column, listed)) + others
+  if merged.size == 1 { merged.remove(0) } else { :any_of(merged) }
+}
+
+spec fn is_listed(row: [Value], lists: Map<Size, Set<Value>>) -> Bool {
+  any column, listed in lists { row.get(column) is some(cell) and listed.has(cell) }
+}
+
+// If the condition just says that a column has one of some values, returns that column and those.
+fn Condition.as_list(self) -> (Size, Set<Value>)? {
+  claim if result is some((column, listed)) {
     every row: Row {
       every answers: List<Value> {
-        if @is_met(row, answers) { row.first() == key }
+        @is_met(row, answers) == (row.get(column) is some(cell) and listed.has(cell))
       }
     }
   }
 
   match self {
-    :texts(left, :equal, right) => key_in(left, right)
+    :among(column, listed) => (column, listed)
+    :texts(left, :equal, right) => list_of_one(left, right, :text)
     :numbers([left], :equal, [right]) if not left.is_subtracted and not right.is_subtracted =>
-      key_in(left.term, right.term)
-    :all_of(parts) => parts.filter_map(part => part.only_key()).first()
+      list_of_one(left.term, right.term, :int)
     else => none
   }
 }
 
-fn key_in(left: Term, right: Term) -> Value? {
-  if left is :column(0) and right is :literal(key) { key } else { none }
+fn list_of_one(left: Term, right: Term, kind: Kind) -> (Size, Set<Value>)? {
+  match (left, right) {
+    (:column(column), :literal(value)) | (:literal(value), :column(column))
+      if value.kind() == kind => (column, Set.of([value]))
+    else => none
+  }
+}
+
+// If the condition names the keys that can meet it, lookups can replace a scan of the table.
+pub fn Condition.only_keys(self) -> Set<Value>? {
+  // No row with another key meets the condition.
+  claim if result is some(keys) {
+    every row: Row {
+      every answers: List<Value> {
+        if @is_met(row, answers) { row.first() is some(key) and keys.has(key) }
+      }
+    }
+  }
+
+  match self {
+    :all_of(parts) => parts.filter_map(part => part.only_keys()).first()
+    :any_of(parts) => {
+      var keys = Set<Value>()
+      for at, part in parts {
+        invariant every row: Row {
+          every answers: List<Value> {
+            if any done in parts[..at] { done.is_met(row, answers) } {
+              row.first() is some(key) and keys.has(key)
+            }
+          }
+        }
+
+        keys.add_all(try part.only_keys())
+      }
+
+      keys
+    }
+    else => if @as_list() is some((0, keys)) { keys } else { none }
+  }
 }
