@@ -7,6 +7,7 @@ import io
 import scan
 import system
 import ./arguments { Actor, Arguments, Baseline, Command }
+import ./conflicts
 import ./database { Schema }
 import ./engine { Engine, Refusal }
 import ./events { Event }
@@ -141,6 +142,9 @@ fn run(folder: Path, command: Command) -> Lines {
 }
 
 fn change<E>(folder: Path, decide: fn(Engine) -> Event fails E) -> Lines {
+  // Warnings can be slow to find, and a clerk who saw nothing might make the change again.
+  claim before conflicts.involving(_, _) { io.with_stdout returned _ }
+
   changed = store.change(folder, decide)
   report.receipt(changed.saved, changed.state)
 }
