@@ -26,6 +26,7 @@ table Exit     | code: u8 {
 
 type UnreadableScript { reason: Text }
 type BlankName {}
+type OutputLost { cause: io.Error }
 
 // Only these write a store or lock it, so a command that only reads holds nobody up. And only a
 // replay skips the reruns.
@@ -51,7 +52,7 @@ claim before Engine.record(state, event) { state.is_permitted(event) }
 
 fn main() -> u8 {
   given = cli.read<Arguments>("docket") catch e { return cli.report(e) }
-  lines = run(given.store.path(), given.command) catch failure {
+  print(run(given.store.path(), given.command)) catch failure {
     return match failure {
       Refusal(refusal) => stop(:refused, report.refusal_line(refusal))
       scan.ParseError(e) => stop(:bad_input, "line {e.line}, column {e.column}: {e.message}")
@@ -59,16 +60,21 @@ fn main() -> u8 {
       BlankName(_) => stop(:bad_input, "a name must have a letter or a digit")
       StoreError(e) => stop(:store_failed, store_message(e))
       io.Error(e) => stop(:store_failed, "{e}")
+      OutputLost(e) =>
+        stop(:output_lost, "the command was carried out, but its output was lost: {e.cause}")
     }
-  }
-
-  io.with_stdout(add => for line in lines { add("{line}\n") }) catch e {
-    return stop(:output_lost, "the command was carried out, but its output was lost: {e}")
   }
 
   0
 }
 
+fn print(lines: Lines) {
+  io.with_stdout(add => for line in lines { add("{line}\n") }) catch cause {
+    fail OutputLost { cause }
+  }
+}
+
+// Returns what's left to print.
 fn run(folder: Path, command: Command) -> Lines {
   // A path may come to name another store at any moment. So it's only used once, to open a folder,
   // and all else is done through that.
@@ -146,7 +152,8 @@ fn change<E>(folder: Path, decide: fn(Engine) -> Event fails E) -> Lines {
   claim before conflicts.involving(_, _) { io.with_stdout returned _ }
 
   changed = store.change(folder, decide)
-  report.receipt(changed.saved, changed.state)
+  print(report.receipt(changed.saved, changed.state))
+  report.warnings_after(changed.saved, changed.state)
 }
 
 fn chosen_revision(id: Int, baseline: Baseline, state: Engine) -> Int {

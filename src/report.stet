@@ -86,7 +86,10 @@ fn difference_lines(found: Difference, schema: Schema) -> Lines {
 pub fn receipt(saved: [Event], state: Engine) -> Lines {
   saved.flat_map(event => event_lines(event, state))
     + recounted(saved, state).map(id => "recounted {status_line(id, state)}")
-    + warnings(saved.filter_map(event => proposal_to_warn_about(event)), state)
+}
+
+pub fn warnings_after(saved: [Event], state: Engine) -> Lines {
+  warnings(saved.filter_map(event => proposal_to_warn_about(event)), state)
 }
 
 // The proposals whose status a commit has changed, by changing a rule, with no new revision.
