@@ -36,3 +36,6 @@ try() {
 
 raise='update items set cost = 20'
 try "$raise where id = &; require (select sum(cost) from items) <= 100000000"
+own_cost='(select cost from items where id = &)'
+try "$raise where id = &; require (select count(*) from items where cost >= $own_cost) < 500"
+try "require (select sum(cost) from items where id <> &) > 0; $raise where title = 'Item &'"
