@@ -36,6 +36,7 @@
 15. A proposal can be withdrawn by its current author, and by nobody else.
 16. A change reported as done is in the store that the command read, and harms no other, whatever is
     moved or relinked meanwhile.
+17. Nothing done for speed changes a preview, a difference or a warning.
 
 ## Other rules that a user would notice
 - An update's effect is the row's key and the old and new value of each cell that changes. So an edit

@@ -5,7 +5,7 @@ import ./database { Database }
 import ./effects { Effects, RowId }
 import ./engine { Engine }
 import ./marking { Footprint }
-import ./preview { Preview }
+import ./preview { Preview, Scans }
 import ./script { Script }
 
 // Committing `spoiler` now would change the effects of `spoiled`.
@@ -69,7 +69,9 @@ pub fn involving(ids: [Int], state: Engine) -> List<Conflict> {
 
   var found = List<Conflict>()
   var scratch: Database? = none  // The rows are copied once, and only if something needs a rerun.
+  var scans = Scans.new(state.database)
   for spoiler, parked in state.pending {
+    invariant identical(scans.committed, state.database)
     invariant if scratch is some(rows) { rows.has_contents_of(state.database) }
     invariant every pair in found {
       pair.is_asked_about(ids, state) and not _rest.has(pair.spoiler)
@@ -86,7 +88,7 @@ pub fn involving(ids: [Int], state: Engine) -> List<Conflict> {
 
     :changes(changes) = parked.preview else continue
     others = working.filter(id => id != spoiler and (wanted.has(id) or wanted.has(spoiler)))
-    spoiled = spoiled_by(changes, others, scripts, state, edit scratch)
+    spoiled = spoiled_by(changes, others, scripts, state, edit scratch, edit scans)
     prove every pair: Conflict {
       if pair.spoiler == spoiler { others.has(pair.spoiled) == pair.is_asked_about(ids, state) }
     }
@@ -131,7 +133,10 @@ fn spoiled_by(
   scripts: Map<Int, Script>,
   state: Engine,
   edit scratch: Database?,
+  edit scans: Scans,
 ) -> List<Int> {
+  proved require identical(scans.committed, state.database)
+  claim identical(scans.committed, state.database)
   proved require if scratch is some(rows) { rows.has_contents_of(state.database) }
   claim if scratch is some(rows) { rows.has_contents_of(state.database) }
   claim every id in result { ids.has(id) }
@@ -164,30 +169,23 @@ fn spoiled_by(
   var trial = scratch.take() else copy state.database
   trial.apply(changes)
   prove trial.differs_by(changes, state.database)
-  spoiled = marked.filter(id => is_spoiled_on(trial, scripts[id], state.pending[id].preview))
+  var spoiled = List<Int>()
+  for at, id in marked {
+    invariant identical(scans.committed, state.database)
+    invariant every done in spoiled { marked[..at].has(done) }
+    invariant every done in marked[..at] {
+      if scripts.get(done) is some(steps) and state.pending.get(done) is some(other) {
+        is_right(spoiled.has(done), changes, steps, other.preview, state.database)
+      }
+    }
+
+    shown = state.pending[id].preview
+    outcome = scans.run(id, scripts[id], trial, changes)
+    proof trial_is_right(outcome, trial, changes, scripts[id], shown, state.database)
+    if outcome != shown { spoiled.push(id) }
+  }
 
   trial.restore(changes.keys(), state.database)
   scratch = trial
   spoiled
-}
-
-fn is_spoiled_on(trial: Database, steps: Script, shown: Preview) -> Bool {
-  claim every changes: Effects {
-    every before: Database {
-      if trial.differs_by(changes, before) { is_right(result, changes, steps, shown, before) }
-    }
-  }
-
-  outcome = preview.run(steps, trial)
-  prove every changes: Effects {
-    every before: Database {
-      if trial.differs_by(changes, before) {
-        is_right(outcome != shown, changes, steps, shown, before)
-      }
-    }
-  } by {
-    trial_is_right(outcome, trial, changes, steps, shown, before)
-  }
-
-  outcome != shown
 }

@@ -283,3 +283,52 @@ pub fn Condition.only_keys(self) -> Set<Value>? {
     else => if @as_list() is some((0, keys)) { keys } else { none }
   }
 }
+
+pub fn Action.with_selection(self, take selection: Selection) -> Action {
+  match self {
+    :update(_, assignments) => :update(selection, assignments)
+    :delete(_) => :delete(selection)
+    :ask(_, query) => :ask(selection, query)
+    :insert(_, _) | :demand(_) | :set_rule(_, _) => self
+  }
+}
+
+// Replaces each query with its answer.
+pub fn Selection.with_answers(self, answers: [Value]) -> Selection {
+  Selection { table_name: @table_name, condition: @condition.with_answers(answers) }
+}
+
+fn Condition.with_answers(self, answers: [Value]) -> Condition {
+  claim every row: Row { result.is_met(row, []) == @is_met(row, answers) }
+
+  match self {
+    :texts(left, comparison, right) =>
+      :texts(left.with_answers(answers), comparison, right.with_answers(answers))
+    :numbers(left, comparison, right) =>
+      :numbers(sum_with_answers(left, answers), comparison, sum_with_answers(right, answers))
+    :among(_, _) => self
+    :all_of(parts) => :all_of(parts.map(part => part.with_answers(answers)))
+    :any_of(parts) => :any_of(parts.map(part => part.with_answers(answers)))
+    :negated(inner) => :negated(inner.with_answers(answers))
+  }
+}
+
+fn sum_with_answers(addends: [Addend], answers: [Value]) -> List<Addend> {
+  claim every row: Row {
+    are_numbers(result, row, []) == are_numbers(addends, row, answers)
+      and exact_total(result, row, []) == exact_total(addends, row, answers)
+  }
+
+  addends.map(addend => Addend { ..addend, term: addend.term.with_answers(answers) })
+}
+
+fn Term.with_answers(self, answers: [Value]) -> Term {
+  if self is :answer(query) { :literal(answers[query]) } else { self }
+}
+
+// Equal conditions may list their values in different orders.
+pub proof fn equal_conditions_agree(one: Condition, other: Condition) {
+  claim if one == other {
+    every row: Row { one.is_met(row, []) == other.is_met(row, []) }
+  }
+}
