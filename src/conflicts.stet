@@ -171,7 +171,6 @@ fn spoiled_by(
   prove trial.differs_by(changes, state.database)
   var spoiled = List<Int>()
   for at, id in marked {
-    invariant identical(scans.committed, state.database)
     invariant every done in spoiled { marked[..at].has(done) }
     invariant every done in marked[..at] {
       if scripts.get(done) is some(steps) and state.pending.get(done) is some(other) {

@@ -67,10 +67,8 @@ proof fn answer_is_total(
       transaction.gets(script.cell_for(amount), selection, query)
     }
   } by {
-    found = Found { rows: rows_meeting(settled.condition, listed(rows)) }
     shares_add_up(listed(rows), settled.condition, column)
     each_is_found_once(transaction, selection, settled.condition, rows)
-    gets_from(transaction, selection, query, found)
   }
 }
 
@@ -132,10 +130,6 @@ proof fn selection_is_replaceable(
     if transaction.is_stopped_by(obstacle, action.with_selection(other)) {
       transaction.is_stopped_by(obstacle, action)
     }
-  }
-
-  prove every row: Row {
-    transaction.is_match(own, row) == transaction.is_match(other, row)
   }
 
   prove every found: Found {
