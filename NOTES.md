@@ -4,6 +4,8 @@
 - What should happen to a saved rule such as `2 of 'O''Brien', 'O’Brien'`? It now lists one person, who
   counts once, so it can never be met and nothing can change that table. For now it's left so, since
   lowering the number would let one person do what needed two. A pending script can still set one.
+- Should a saved sign-off from a blank name, such as U+2800, still count? It may be the author's, but
+  nothing says whose it is. For now it counts, once, since saved sign-offs have to keep working.
 - Does rule 16 have to cover replacing the files *inside* a store's folder? A writer looks for that
   before each write, and refuses. But whoever moves them takes no lock, so in the instant between
   the look and the write, the newcomer's files can still be harmed. README.md says to move the folder.
