@@ -16,6 +16,7 @@ import io { Folder, Stat }
 import ./engine { Engine, Quorum }
 import ./events { Event }
 import ./history { Revision }
+import ./journal { Batch, Entry, Position }
 
 pub type StoreError =
   | not_a_store
@@ -23,8 +24,6 @@ pub type StoreError =
   | damaged(file_name: Text)
   | unconfirmed(io.Error)  // Saving the head failed, perhaps after it had been replaced.
 
-// A point in the journal, with the checksum of all that comes before it.
-data Position { offset: Size = 0, checksum: u64 = 0 }
 data Head { quorum: Quorum, end: Position = Position {} }
 
 // A part of the journal that has revisions of a proposal.
@@ -98,8 +97,8 @@ fn read_revision(folder: Folder, id: Int, number: Int, stretches: [Stretch]) -> 
   }
 
   for stretch in stretches[first..] {
-    read_journal(folder, Position { offset: stretch.start }, stretch.end, (event, _, _) => {
-      if found.number < number { found.follow(id, event) }
+    read_journal(folder, Position { offset: stretch.start }, stretch.end, entry => {
+      if found.number < number { found.follow(id, entry.event) }
     })
 
     if found.number == number { return found }
@@ -108,11 +107,12 @@ fn read_revision(folder: Folder, id: Int, number: Int, stretches: [Stretch]) -> 
   fail StoreError.damaged("checkpoint")
 }
 
-// Notes an event that `state` has taken in, and that's saved as `record` at `start`.
-fn add_to_index(edit index: Index, state: Engine, event: Event, start: Size, record: [u8]) {
-  id = history.revised_by(event) else return
-  var stretch = Stretch { start, end: Position { offset: start }.after(record) }
-  if history.is_fresh_start(event) { stretch.fresh_revision = state.pending[id].revision }
+// Notes an entry whose event `state` has taken in.
+fn add_to_index(edit index: Index, state: Engine, entry: Entry) {
+  id = history.revised_by(entry.event) else return
+  start = entry.offset
+  var stretch = Stretch { start, end: Position { offset: start }.after(entry.record) }
+  if history.is_fresh_start(entry.event) { stretch.fresh_revision = state.pending[id].revision }
   index.get_or_insert(id, []).push(stretch)
 }
 
@@ -131,8 +131,8 @@ pub fn change<E>(path: Path, decide: fn(Engine) -> Event fails E) -> Changed {
     last load returned loaded and identical(state, loaded.state)
   }
 
-  claim before append(_, _, appended) {
-    last Engine.record returned happened and identical(appended, happened)
+  claim before append(_, _, records) {
+    last Engine.record returned happened and records == journal.encoded(happened)
   }
 
   claim before append(_, start, _) { last load returned loaded and start == loaded.head.end }
@@ -153,25 +153,24 @@ pub fn change<E>(path: Path, decide: fn(Engine) -> Event fails E) -> Changed {
       and any Engine.record(state, _) returned _ { identical(checkpoint.state, state) }
   }
 
-  folder = Folder.open_to_edit(path) catch io.Error { reason: :missing, .. } {
-    fail StoreError.not_a_store
-  }
-
+  folder = open_to_edit(path)
   _lock = lock(folder)
-  var journal = folder.stat("journal")
+  var journal_stat = folder.stat("journal")
   var loaded = load(folder)
   event = decide(loaded.state)
   saved = loaded.state.record(event)
 
-  end = append(folder, loaded.head.end, saved, edit journal, (written, start, record) => {
-    add_to_index(edit loaded.index, loaded.state, written, start, record)
-  })
+  batch = Batch.new(saved)
+  end = append(folder, loaded.head.end, batch.records, edit journal_stat)
+  save_head(folder, Head { ..loaded.head, end }, journal_stat)  // This commits the change.
 
-  save_head(folder, Head { ..loaded.head, end }, journal)
-
+  batch.each_entry(
+    loaded.head.end.offset,
+    entry => add_to_index(edit loaded.index, loaded.state, entry),
+  )
   loaded.index.retain((id, _) => loaded.state.pending.has(id))
   checkpoint = Checkpoint { position: end, state: take loaded.state, index: take loaded.index }
-  save_checkpoint_if_due(folder, checkpoint, loaded.checkpoint_offset, journal) catch e {
+  save_checkpoint_if_due(folder, checkpoint, loaded.checkpoint_offset, journal_stat) catch e {
     Log.line("docket: the change is saved, but a checkpoint couldn't be: {e}")
   }
 
@@ -181,11 +180,15 @@ pub fn change<E>(path: Path, decide: fn(Engine) -> Event fails E) -> Changed {
 // Passes on every event that the store has saved, oldest first.
 pub fn each_event(path: Path, visit: fn(Event)) {
   folder = open_to_read(path)
-  read_journal(folder, Position {}, read_head(folder).end, (event, _, _) => visit(event))
+  read_journal(folder, Position {}, read_head(folder).end, entry => visit(entry.event))
 }
 
 fn open_to_read(path: Path) -> Folder {
   Folder.open_to_read(path) catch io.Error { reason: :missing, .. } { fail StoreError.not_a_store }
+}
+
+fn open_to_edit(path: Path) -> Folder {
+  Folder.open_to_edit(path) catch io.Error { reason: :missing, .. } { fail StoreError.not_a_store }
 }
 
 fn lock(folder: Folder) -> io.Lock {
@@ -196,8 +199,8 @@ fn lock(folder: Folder) -> io.Lock {
 
 // Someone who restores a backup's files into the folder takes no lock. So before each write, this
 // makes sure that the journal is still the one that the command last saw.
-fn check_journal(folder: Folder, seen: Stat?) {
-  if folder.stat("journal") != seen { fail folder.error("journal", :changed) }
+fn check_journal(folder: Folder, journal_stat: Stat?) {
+  if folder.stat("journal") != journal_stat { fail folder.error("journal", :changed) }
 }
 
 fn load(folder: Folder) -> Loaded {
@@ -215,9 +218,9 @@ fn load(folder: Folder) -> Loaded {
   all_so_far: List<Stretch> = [Stretch { start: 0, end: start }]
   var index =
     checkpoint.index.take() else Map.of(checkpoint.state.pending.keys(), id => (id, all_so_far))
-  read_journal(folder, start, head.end, (event, offset, record) => {
-    checkpoint.state.apply(event)
-    add_to_index(edit index, checkpoint.state, event, offset, record)
+  read_journal(folder, start, head.end, entry => {
+    checkpoint.state.apply(entry.event)
+    add_to_index(edit index, checkpoint.state, entry)
   })
 
   Loaded { head, state: take checkpoint.state, index, checkpoint_offset }
@@ -238,12 +241,12 @@ fn read_head(folder: Folder) -> Head {
   bytes.try_decode<Head>(unsealed(contents, "head")) else fail StoreError.damaged("head")
 }
 
-fn save_head(folder: Folder, head: Head, journal: Stat?) {
+fn save_head(folder: Folder, head: Head, journal_stat: Stat?) {
   claim if succeeds { Folder.save(folder, "head", durable: true) returned _ }
 
-  check_journal(folder, journal)
+  check_journal(folder, journal_stat)
   folder.save("head", sealed(bytes.encode(head))) catch e { fail StoreError.unconfirmed(e) }
-  check_journal(folder, journal) catch e { fail StoreError.unconfirmed(e) }
+  check_journal(folder, journal_stat) catch e { fail StoreError.unconfirmed(e) }
 }
 
 // A checkpoint that's intact but breaks the engine's rules is from another version, which may have
@@ -259,7 +262,7 @@ fn save_checkpoint_if_due(
   folder: Folder,
   checkpoint: Checkpoint,
   last_offset: Size?,
-  journal: Stat?,
+  journal_stat: Stat?,
 ) {
   if last_offset is some(offset)
       and folder.stat("checkpoint") is some(last)
@@ -268,12 +271,11 @@ fn save_checkpoint_if_due(
   }
 
   contents = sealed(bytes.encode(checkpoint))
-  check_journal(folder, journal)
+  check_journal(folder, journal_stat)
   folder.save("checkpoint", contents)
 }
 
-// Here and in `append`, `visit` is given each event, with its offset and its bytes.
-fn read_journal(folder: Folder, start: Position, end: Position, visit: fn(Event, Size, [u8])) {
+fn read_journal(folder: Folder, start: Position, end: Position, visit: fn(Entry)) {
   if start == end { return }
   if start.offset > end.offset { fail StoreError.damaged("head") }
   records = folder.open("journal").read_exact(start.offset, end.offset - start.offset)
@@ -284,50 +286,32 @@ fn read_journal(folder: Folder, start: Position, end: Position, visit: fn(Event,
   while at < records.size {
     first = at
     event = bytes.try_decode_at<Event>(records, edit at) else fail StoreError.damaged("journal")
-    visit(event, start.offset + first, records[first..at])
+    visit(Entry { event, offset: start.offset + first, record: records[first..at] })
   }
 }
 
-spec fn encoded(new_events: [Event]) -> [u8] { new_events.flat_map(event => bytes.written(event)) }
-
-fn append(
-  folder: Folder,
-  end: Position,
-  new_events: [Event],
-  edit seen: Stat?,
-  visit: fn(Event, Size, [u8]),
-) -> Position {
+// Adds the records to the part of the journal that counts, and returns its new end.
+fn append(folder: Folder, end: Position, records: [u8], edit journal_stat: Stat?) -> Position {
   claim if succeeds { io.Appender.sync returned _ }
 
-  // What's synced is each of the events, in order, starting at `end`, and the result covers them.
-  claim every io.Appender.sync(journal) returned _ {
-    journal.added == encoded(new_events) and journal.size == end.offset + journal.added.size
+  // What's synced is the records, starting at `end`, and the result covers them.
+  claim every io.Appender.sync(appender) returned _ {
+    appender.added == records and appender.size == end.offset + appender.added.size
   }
 
-  claim if succeeds { result.offset == end.offset + encoded(new_events).size }
+  claim if succeeds { result.offset == end.offset + records.size }
 
-  var records = List<u8>()
-  for event in new_events {
-    first = records.size
-    bytes.encode_to(event, edit records)
-    visit(event, end.offset + first, records[first..])
-  }
-
-  check_journal(folder, seen)
-  var journal = folder.open_appender("journal")
-  if journal.size < end.offset { fail StoreError.damaged("journal") }
+  check_journal(folder, journal_stat)
+  var appender = folder.open_appender("journal")
+  if appender.size < end.offset { fail StoreError.damaged("journal") }
 
   // Writing over what's left of a failed change isn't enough: if its sync failed, a power cut could
   // lose the new bytes too.
-  journal.cut_to(end.offset)
-  journal.add(records)
-  journal.sync()
-  seen = journal.file.stat()
+  appender.cut_to(end.offset)
+  appender.add(records)
+  appender.sync()
+  journal_stat = appender.file.stat()
   end.after(records)
-}
-
-fn Position.after(self, records: [u8]) -> Position {
-  Position { offset: @offset + records.size, checksum: crc.crc64(@checksum, records) }
 }
 
 fn sealed(take contents: List<u8>) -> List<u8> {

@@ -115,13 +115,13 @@ test "nothing is added to a journal that has lost its end" {
 
 test "a checkpoint from another history is reported, even if it's of the same length" {
   fill(0)
-  (head, journal) = (io.read("db/head"), io.read("db/journal"))
+  (head, records) = (io.read("db/head"), io.read("db/journal"))
   io.remove("db/checkpoint")
   _ = add_item(1)
   foreign = io.read("db/checkpoint")
 
   io.save("db/head", head)
-  io.save("db/journal", journal)
+  io.save("db/journal", records)
   expect snapshot("db") fails StoreError.damaged("head")
   io.remove("db/checkpoint")
   _ = add_item(2)
@@ -291,10 +291,10 @@ OldEvent is Bytes
 // That version passed over a checkpoint that it couldn't read, but stopped at such an event.
 fn old_version_loads() -> Bool {
   checkpoint = bytes.try_decode<OldCheckpoint>(unsealed(io.read("db/checkpoint"), "checkpoint"))
-  journal = io.read("db/journal")
+  records = io.read("db/journal")
   var at: Int = checkpoint?.position.offset else 0
-  while at < journal.size {
-    if bytes.try_decode_at<OldEvent>(journal, edit at) is none { return false }
+  while at < records.size {
+    if bytes.try_decode_at<OldEvent>(records, edit at) is none { return false }
   }
 
   true
