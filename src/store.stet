@@ -10,6 +10,8 @@
 // the part of the journal that a head covers never changes.
 //
 // A command opens the folder once, so it stays with that store wherever the path leads later.
+part checkpoints
+
 import bytes { Bytes }
 import crc
 import io { Folder, Stat }
@@ -17,6 +19,7 @@ import ./engine { Engine, Quorum }
 import ./events { Event }
 import ./history { Revision }
 import ./journal { Batch, Entry, Position }
+import ./revision_index { Index, Stretch }
 
 pub type StoreError =
   | not_a_store
@@ -26,28 +29,7 @@ pub type StoreError =
 
 data Head { quorum: Quorum, end: Position = Position {} }
 
-// A part of the journal that has revisions of a proposal.
-data Stretch {
-  start: Size,
-  end: Position,                // Its checksum only covers this part.
-  fresh_revision: Int? = none,  // the revision that it makes, if that needs no earlier stretch
-}
-
-// Each proposal's stretches, oldest first.
-type Index = Map<Int, List<Stretch>>
-
-// Earlier versions saved no index, and kept every revision in the engine.
-data Checkpoint { position: Position, state: Engine, index: Index? }
-
 Head is Bytes { is_saved = true }
-Checkpoint is Bytes { is_saved = true }
-
-type Loaded {
-  head: Head,
-  state: Engine,
-  index: Index,
-  checkpoint_offset: Size?,  // none if there's no checkpoint that's worth keeping
-}
 
 // The engine after a change, and the events that were saved for it.
 pub data Changed { state: Engine, saved: List<Event> }
@@ -89,14 +71,11 @@ pub fn look_back<E>(path: Path, id: Int, choose: fn(Engine) -> Int fails E) -> (
 }
 
 fn read_revision(folder: Folder, id: Int, number: Int, stretches: [Stretch]) -> Revision {
-  var first = 0, found = Revision {}
-  for at, stretch in stretches {
-    if stretch.fresh_revision is some(fresh) and fresh <= number {
-      (first, found.number) = (at, fresh - 1)
-    }
-  }
+  route = revision_index.route_to(number, stretches)
 
-  for stretch in stretches[first..] {
+  // The route's first event replaces the whole preview, and counts on from the revision before it.
+  var found = Revision { number: route.first_revision - 1 }
+  for stretch in route.stretches {
     read_journal(folder, Position { offset: stretch.start }, stretch.end, entry => {
       if found.number < number { found.follow(id, entry.event) }
     })
@@ -105,15 +84,6 @@ fn read_revision(folder: Folder, id: Int, number: Int, stretches: [Stretch]) -> 
   }
 
   fail StoreError.damaged("checkpoint")
-}
-
-// Notes an entry whose event `state` has taken in.
-fn add_to_index(edit index: Index, state: Engine, entry: Entry) {
-  id = history.revised_by(entry.event) else return
-  start = entry.offset
-  var stretch = Stretch { start, end: Position { offset: start }.after(entry.record) }
-  if history.is_fresh_start(entry.event) { stretch.fresh_revision = state.pending[id].revision }
-  index.get_or_insert(id, []).push(stretch)
 }
 
 // Every command that writes goes through here, one at a time.
@@ -164,13 +134,9 @@ pub fn change<E>(path: Path, decide: fn(Engine) -> Event fails E) -> Changed {
   end = append(folder, loaded.head.end, batch.records, edit journal_stat)
   save_head(folder, Head { ..loaded.head, end }, journal_stat)  // This commits the change.
 
-  batch.each_entry(
-    loaded.head.end.offset,
-    entry => add_to_index(edit loaded.index, loaded.state, entry),
-  )
-  loaded.index.retain((id, _) => loaded.state.pending.has(id))
-  checkpoint = Checkpoint { position: end, state: take loaded.state, index: take loaded.index }
-  save_checkpoint_if_due(folder, checkpoint, loaded.checkpoint_offset, journal_stat) catch e {
+  last_offset = loaded.checkpoint_offset
+  checkpoint = loaded.into_checkpoint(batch, end)
+  save_checkpoint_if_due(folder, checkpoint, last_offset, journal_stat) catch e {
     Log.line("docket: the change is saved, but a checkpoint couldn't be: {e}")
   }
 
@@ -209,21 +175,11 @@ fn load(folder: Folder) -> Loaded {
 
   saved = read_checkpoint(folder)
   head = read_head(folder)
-  var checkpoint = saved
-    else Checkpoint { position: Position {}, state: Engine.new(head.quorum), index: none }
-  start = copy checkpoint.position
-  checkpoint_offset: Size? = if checkpoint.index is none { none } else { start.offset }
-
-  // With no index, a proposal's revisions so far could be anywhere before the checkpoint.
-  all_so_far: List<Stretch> = [Stretch { start: 0, end: start }]
-  var index =
-    checkpoint.index.take() else Map.of(checkpoint.state.pending.keys(), id => (id, all_so_far))
-  read_journal(folder, start, head.end, entry => {
-    checkpoint.state.apply(entry.event)
-    add_to_index(edit index, checkpoint.state, entry)
-  })
-
-  Loaded { head, state: take checkpoint.state, index, checkpoint_offset }
+  checkpoint = saved else Checkpoint.of_new_store(head.quorum)
+  start = checkpoint.position
+  var loaded = Loaded.new(head, checkpoint)
+  read_journal(folder, start, head.end, entry => loaded.replay(entry))
+  loaded
 }
 
 fn read_head(folder: Folder) -> Head {
@@ -247,32 +203,6 @@ fn save_head(folder: Folder, head: Head, journal_stat: Stat?) {
   check_journal(folder, journal_stat)
   folder.save("head", sealed(bytes.encode(head))) catch e { fail StoreError.unconfirmed(e) }
   check_journal(folder, journal_stat) catch e { fail StoreError.unconfirmed(e) }
-}
-
-// A checkpoint that's intact but breaks the engine's rules is from another version, which may have
-// told names apart differently. It's passed over, so the journal is replayed under today's rules.
-fn read_checkpoint(folder: Folder) -> Checkpoint? {
-  contents = folder.read("checkpoint") catch io.Error { reason: :missing, .. } { return none }
-  bytes.try_decode<Checkpoint>(unsealed(contents, "checkpoint"))
-}
-
-// Waiting until the journal has grown by half a checkpoint keeps the cost of checkpoints in
-// proportion to the changes, and the cost of replaying in proportion to the data.
-fn save_checkpoint_if_due(
-  folder: Folder,
-  checkpoint: Checkpoint,
-  last_offset: Size?,
-  journal_stat: Stat?,
-) {
-  if last_offset is some(offset)
-      and folder.stat("checkpoint") is some(last)
-      and checkpoint.position.offset - offset < last.size / 2 {
-    return
-  }
-
-  contents = sealed(bytes.encode(checkpoint))
-  check_journal(folder, journal_stat)
-  folder.save("checkpoint", contents)
 }
 
 fn read_journal(folder: Folder, start: Position, end: Position, visit: fn(Entry)) {
