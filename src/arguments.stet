@@ -2,8 +2,8 @@
 import cli
 import ./database { Column }
 import ./engine { Quorum }
-import ./people
-import ./values { Kind, is_label }
+import ./names { Label, NewName }
+import ./values { Kind }
 
 // Keeps tables in the folder STORE, and commits a proposed change only as it was approved.
 pub data Arguments { store: cli.File, command: Command }
@@ -66,10 +66,6 @@ pub ColumnArgument is Shown, FromText {
 }
 
 type Columns = List<ColumnArgument> where it.size > 0
-type Label = Text where is_label(it), "must be one line of text"
-
-// A name that may be one from the store is just a Label here, and main.stet checks it.
-type NewName = Label where people.has_letter_or_digit(it), "must have a letter or a digit"
 
 pub Arguments is cli.Cli { store as "STORE", command as "COMMAND" }
 pub Pitch is cli.Cli { by as "--by NAME" }

@@ -11,8 +11,9 @@ import ./conflicts
 import ./database { Schema }
 import ./engine { Engine, Refusal }
 import ./events { Event }
+import ./names
 import ./parser
-import ./people { Stamp }
+import ./people { Person, Stamp }
 import ./proposal { Request }
 import ./report { HandOvers, Lines }
 import ./store { StoreError }
@@ -25,7 +26,6 @@ table Exit     | code: u8 {
 }
 
 type UnreadableScript { reason: Text }
-type BlankName {}
 type OutputLost { cause: io.Error }
 
 // Only these write a store or lock it, so a command that only reads holds nobody up. And only a
@@ -57,7 +57,7 @@ fn main() -> u8 {
       Refusal(refusal) => stop(:refused, report.refusal_line(refusal))
       scan.ParseError(e) => stop(:bad_input, "line {e.line}, column {e.column}: {e.message}")
       UnreadableScript(e) => stop(:bad_input, "can't read the script: {e.reason}")
-      BlankName(_) => stop(:bad_input, "a name must have a letter or a digit")
+      names.Flaw(flaw) => stop(:bad_input, flaw.message)
       StoreError(e) => stop(:store_failed, store_message(e))
       io.Error(e) => stop(:store_failed, "{e}")
       OutputLost(e) =>
@@ -109,17 +109,17 @@ fn run(folder: Path, command: Command) -> Lines {
     :rows(name) => report.rows(store.snapshot(folder).database, name)
     :exec(script, actor) => {
       source = read_script(script)
-      change(folder, state => state.execute(source, stamp(actor.by)))
+      change(folder, state => state.execute(source, stamp(people.named(actor.by))))
     }
     :propose(script, pitch) => {
       source = read_script(script)
-      request = Request { title: pitch.title, source, author: stamp(pitch.by) }
+      request = Request { title: pitch.title, source, author: stamp(people.named(pitch.by)) }
       change(folder, state => state.propose(request))
     }
     :list(audience) => {
       state = store.snapshot(folder)
-      if audience.approver is some(name) { check_name(name, given => is_listed(given, state)) }
-      report.pending(state, audience.approver.map(name => people.named(name)))
+      approver = audience.approver.map(name => names.admit(name, :listed_in_a_rule, state))
+      report.pending(state, approver)
     }
     :show(id) => report.details(id, store.snapshot(folder))
     :diff(id, baseline) => {
@@ -131,17 +131,16 @@ fn run(folder: Path, command: Command) -> Lines {
       report.warnings(state.pending.keys(), state)
     }
     :approve(id, signature) => change(folder, state => {
-      check_name(signature.by, given => is_listed(given, state))
-      state.approve(id, signature.revision, stamp(signature.by))
+      signer = names.admit(signature.by, :listed_in_a_rule, state)
+      state.approve(id, signature.revision, stamp(signer))
     })
-    :commit(id, actor) => change(folder, state => state.commit(id, stamp(actor.by)))
+    :commit(id, actor) => change(folder, state => state.commit(id, stamp(people.named(actor.by))))
     :withdraw(id, author) => change(folder, state => {
-      check_name(author.by, given => state.pending.get(id)?.author().name == given)
-      state.withdraw(id, stamp(author.by))
+      state.withdraw(id, stamp(names.admit(author.by, :author_of(id), state)))
     })
     :hand_over(id, succession) => change(
       folder,
-      state => state.hand_over(id, people.named(succession.to), stamp(succession.by)),
+      state => state.hand_over(id, people.named(succession.to), stamp(people.named(succession.by))),
     )
     :log => commit_log(folder)
   }
@@ -157,10 +156,10 @@ fn change<E>(folder: Path, decide: fn(Engine) -> Event fails E) -> Lines {
 }
 
 fn chosen_revision(id: Int, baseline: Baseline, state: Engine) -> Int {
-  if baseline.approver is some(name) { check_name(name, given => has_signed(given, id, state)) }
+  approver = baseline.approver.map(name => names.admit(name, :signer_of(id), state))
   parked = state.find(id)
-  since = if baseline.approver is some(name) {
-    parked.last_signed_by(people.named(name)) else fail Refusal.never_signed
+  since = if approver is some(person) {
+    parked.last_signed_by(person) else fail Refusal.never_signed
   } else {
     baseline.since else max(parked.revision - 1, 1)
   }
@@ -193,24 +192,7 @@ fn read_script(argument: Text?) -> Text {
   text.trim_prefix("\u{feff}")  // Some editors start a file with a byte-order mark.
 }
 
-// An earlier version may have saved a name with no letter or digit. Its owner can still play the
-// part that it was saved for, or else a table or a proposal could be stuck.
-fn check_name(name: Str, is_saved: fn(Str) -> Bool) {
-  if not (people.has_letter_or_digit(name) or is_saved(people.named(name).name)) {
-    fail BlankName {}
-  }
-}
-
-fn is_listed(name: Str, state: Engine) -> Bool {
-  state.database.rules.any((_, rule) => rule.names.any(listed => people.named(listed).name == name))
-}
-
-fn has_signed(name: Str, id: Int, state: Engine) -> Bool {
-  state.pending.get(id) is some(parked)
-    and parked.sign_offs.any((_, given) => given.stamp.by.name == name)
-}
-
-fn stamp(name: Str) -> Stamp { Stamp { by: people.named(name), at: Clock.now() } }
+fn stamp(take by: Person) -> Stamp { Stamp { by, at: Clock.now() } }
 
 fn store_message(problem: StoreError) -> Text {
   match problem {

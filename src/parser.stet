@@ -1,11 +1,11 @@
 // Reads a script, and checks its names and types against the schema. README.md has the grammar.
 import scan
 import ./database { Column, Schema }
-import ./people
+import ./names
 import ./rules { Rule }
 import ./script { Action, Addend, Comparison, Condition, Expression, Query, Script, Selection }
 import ./script { Step, Term }
-import ./values { Kind, is_label }
+import ./values { Kind }
 
 const digits = ascii_set_where(c => c is '0'..='9')
 const word_characters = ascii_set_where(c => c is 'a'..='z' | 'A'..='Z' | '0'..='9' | '_')
@@ -30,8 +30,11 @@ pub fn parse(source: Str, schema: Schema) -> Script {
 
   check_comments(source)
   var parser = Parser.new(source, schema)
-  parser.statements() catch later_mistake { fail parser.bad_name else later_mistake }
-  if parser.bad_name is some(mistake) { fail mistake }
+
+  // The parser reads on past a name that only a pending script may have, so that both kinds are
+  // read by the same code. A new script's first mistake is still that name, whatever came after it.
+  parser.statements() catch later_mistake { fail parser.tolerated_mistake else later_mistake }
+  if parser.tolerated_mistake is some(mistake) { fail mistake }
   take parser.steps
 }
 
@@ -75,7 +78,7 @@ type Parser {
   steps: Script = [],
   query_count: Size = 0,
   nesting: Int = 0,
-  bad_name: scan.ParseError? = none,  // the first that only a pending script may have
+  tolerated_mistake: scan.ParseError? = none,  // the first that only a pending script may have
 }
 
 fn Parser.new(source: Str, schema: Schema) -> Parser {
@@ -159,37 +162,29 @@ fn Parser.rule(edit self) -> Rule {
   start = @next_offset()
   needed = @number()
   @expect_keyword("of")
-  names = @approvers()
-  if not (1 <= needed <= names.size) {
-    fail @input.error_at(start, "expected a number from 1 to {names.size}, the number of names")
+  listed = @approvers()
+  if not (1 <= needed <= listed.size) {
+    fail @input.error_at(start, "expected a number from 1 to {listed.size}, the number of names")
   }
 
-  Rule { needed, names }
+  Rule { needed, names: listed }
 }
 
 fn Parser.approvers(edit self) -> List<Text> {
-  var names = List<Text>(), seen = Set<Text>()
+  var listed = List<Text>(), identities = Set<Text>()
   loop {
     start = @next_offset()
     if @input.skip_to_token() is not some('\'') { fail @input.error("expected a name in quotes") }
     name = @quoted_text()
-    if not is_label(name) {
-      fail @input.error_at(start, "a name must be one line of text")
-    }
-
-    if not people.has_letter_or_digit(name) {
-      @note_bad_name(start, "a name must have a letter or a digit")
-    } else if not seen.add(people.named(name).identity()) {
-      @note_bad_name(start, "this person is listed twice")
-    }
-
-    names.push(name)
-    if not @input.eat_token(",") { return names }
+    if names.flaw_in_rule(name, edit identities) is some(flaw) { @note_flaw(start, flaw) }
+    listed.push(name)
+    if not @input.eat_token(",") { return listed }
   }
 }
 
-fn Parser.note_bad_name(edit self, start: Size, message: Str) {
-  if @bad_name is none { @bad_name = @input.error_at(start, message) }
+fn Parser.note_flaw(edit self, start: Size, flaw: names.Flaw) {
+  if not flaw.may_be_saved { fail @input.error_at(start, flaw.message) }
+  if @tolerated_mistake is none { @tolerated_mistake = @input.error_at(start, flaw.message) }
 }
 
 fn Parser.selection(edit self, table_name: Str) -> Selection {

@@ -92,6 +92,11 @@ test "no spelling of a name lets a rule list its owner twice" {
     == "1:41 this person is listed twice"
 }
 
+test "a name that only a pending script may list is reported before a later mistake" {
+  source = "protect items by 1 of '-'" + each(", 'Cy', 'cy'", ", ''", "; delete items")
+  expect mistake(source) == "1:23 a name must have a letter or a digit"
+}
+
 test "the words of a rule aren't reserved, and may be in any case" {
   name = each("protect", "unprotect", "by", "of")
   expect is_name(name)

@@ -17,11 +17,6 @@ pub fn named(name: Str) -> Person { Person { name: evenly_spaced(name), key: key
 // Two spellings of a name have the same identity, so that "Ann" can't approve what "ann" proposed.
 pub fn Person.identity(self) -> Text { key_of(@name) }
 
-// A new name needs this. Earlier versions saved names without it.
-pub fn has_letter_or_digit(name: Str) -> Bool {
-  name.chars.any(c => (unicode.is_letter(c) or unicode.is_digit(c)) and not is_invisible(c))
-}
-
 fn key_of(name: Str) -> Text {
   var plain = ""
   for c in name.chars {

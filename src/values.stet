@@ -51,12 +51,6 @@ pub fn escaped(text: Str) -> Text {
   shown
 }
 
-// Whether this will do as a person's name or a title: one line, with something that can be seen.
-pub fn is_label(text: Str) -> Bool {
-  text.chars.any(c => not (c.is_space() or unicode.is_default_ignorable(c)))
-    and not text.chars.any(c => c.is_unsafe_to_print())
-}
-
 expect Value.int(-3).literal() == "-3"
 expect Value.text("mayor's café").literal() == "'mayor''s café'"
 expect Value.text("a\nb").literal() == `'a\u{a}b'`

@@ -1,5 +1,3 @@
-import unicode
-
 test "a title has to be visible and safe to print, and a new name has to name somebody too" {
   set_time_limit(120s)
   for code in 0..=0x10ffff {
