@@ -589,8 +589,7 @@ pub fn Engine.apply(edit self, event: Event) {
     :withdrawn(id, _) => @close(id, :withdrawn)
     :handed_over(id, transfer) => @pending[id].hand_over(transfer)
     :confirmed(_) => {}
-    :patched(id, patch) => @pending[id].add_revision(patch)
-    :revised(id, outcome) => @pending[id].revise(outcome)
+    :patched(id, _) | :revised(id, _) => @pending[id].revise(event)
   }
 }
 

@@ -7,11 +7,11 @@ import ./differences { RowDifference }
 import ./effects { Change, Effects, RowId, Target }
 import ./engine { Engine, Quorum }
 import ./events { Event }
-import ./history { Revision }
 import ./plain { Contents, Rows }
 import ./preview { Failure, Preview }
 import ./proposal { Proposal, Request }
 import ./report
+import ./revisions { Revision }
 import ./samples { clerk }
 import ./sketches { Filter, Formula, Sketch }
 

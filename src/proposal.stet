@@ -1,10 +1,11 @@
 // A pending proposal: its latest preview, and who has signed which revision of it.
 import bytes { Bytes }
 import ./database { Database, Schema }
+import ./events { Event }
 import ./parser
-import ./patches { Patch }
 import ./people { Person, Stamp }
 import ./preview { Preview }
+import ./revisions
 import ./script { Script }
 
 // Its `author` is whoever proposed it, even after a hand-over.
@@ -168,24 +169,20 @@ pub spec fn Proposal.is_revision_of(self, earlier: Proposal, outcome: Preview) -
     and @is_unsigned()
 }
 
-// Takes in the whole result of a rerun, as earlier versions saved it.
-pub fn Proposal.revise(edit self, rerun: Preview) {
-  claim if rerun == old @preview {
-    identical(self, old self)
-  } else {
-    rerun == @preview and @is_unsigned()
-  }
-
-  if rerun != @preview { @add_revision(patches.between(@preview, rerun)) }
-}
-
-pub fn Proposal.add_revision(edit self, patch: Patch) {
+// Takes in what a rerun found.
+pub fn Proposal.revise(edit self, finding: Event) {
   claim every rerun: Preview {
-    if patch.is_between(old @preview, rerun) { rerun == @preview }
+    if finding is :patched(_, patch) and patch.is_between(old @preview, rerun) { rerun == @preview }
   }
 
-  claim @revision == old @revision + 1 and @is_unsigned()
+  claim if finding is :patched(_, _) { @revision == old @revision + 1 and @is_unsigned() }
+  claim if finding is :revised(_, rerun) {
+    if rerun == old @preview {
+      identical(self, old self)
+    } else {
+      rerun == @preview and @is_unsigned()
+    }
+  }
 
-  patch.apply(edit @preview)
-  @revision += 1
+  revisions.advance(edit @revision, edit @preview, finding)
 }

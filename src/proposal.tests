@@ -1,6 +1,6 @@
 import ./differences
 import ./effects { Change, Target }
-import ./history { Revision }
+import ./revisions { Revision }
 import ./samples { clerk }
 
 fn deleting(keys: [Int]) -> Preview {
@@ -27,14 +27,14 @@ test "signing twice counts once" {
 
 test "the same effects in another order keep their sign-offs" {
   var signed = signed_by_bob()
-  signed.revise(deleting([2, 1]))
+  signed.revise(:revised(1, deleting([2, 1])))
   expect (signed.revision, signed.approvals().size) == (1, 1)
 }
 
 test "a sign-off doesn't come back when the effects do" {
   var signed = signed_by_bob()
-  signed.revise(deleting([1]))
-  signed.revise(deleting([1, 2]))
+  signed.revise(:revised(1, deleting([1])))
+  signed.revise(:revised(1, deleting([1, 2])))
   expect (signed.revision, signed.approvals().size) == (3, 0)
   signed.sign(clerk("Bob"))
   expect signed.approvals().size == 1
@@ -52,7 +52,7 @@ test "the difference from any revision has just the rows that differ" (
     keys: List<Int> = if rerun is some(found) { found.map(key => Int(key)) } else { [] }
     failure = preview.Failure { line: 1, obstacle: :unmet_requirement }
     outcome: Preview = if rerun is none { :blocked(failure) } else { deleting(keys) }
-    parked.revise(outcome)
+    parked.revise(:revised(1, outcome))
     followed.follow(1, :revised(1, outcome))
     expect followed.number == parked.revision
     seen.push((followed, keys))

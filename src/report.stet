@@ -5,11 +5,11 @@ import ./differences { Difference, RowDifference }
 import ./effects { Change, Effects, Target }
 import ./engine { Engine, Refusal }
 import ./events { Approval, Commit, Event, Origin }
-import ./history { Revision }
 import ./needs { Need }
 import ./people { Person, Stamp }
 import ./preview { Failure, Preview }
 import ./proposal { HandOver, Request, SignOff }
+import ./revisions { Revision }
 import ./rules { Rule }
 import ./values { Row }
 

@@ -1,8 +1,8 @@
 // Says where in the journal each pending proposal's revisions are, so that `diff` can read just
 // those. It's saved in the checkpoint.
 import ./engine { Engine }
-import ./history
 import ./journal { Entry, Position }
+import ./revisions
 
 // A part of the journal that has revisions of a proposal.
 pub data Stretch {
@@ -22,10 +22,10 @@ pub fn covering(state: Engine, position: Position) -> Index {
 
 // Notes an entry whose event `state` has taken in.
 pub fn add(edit index: Index, entry: Entry, state: Engine) {
-  id = history.revised_by(entry.event) else return
+  id = revisions.revised_by(entry.event) else return
   start = entry.offset
   var stretch = Stretch { start, end: Position { offset: start }.after(entry.record) }
-  if history.is_fresh_start(entry.event) { stretch.fresh_revision = state.pending[id].revision }
+  if revisions.is_fresh_start(entry.event) { stretch.fresh_revision = state.pending[id].revision }
   index.get_or_insert(id, []).push(stretch)
 }
 

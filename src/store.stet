@@ -17,9 +17,9 @@ import crc
 import io { Folder, Stat }
 import ./engine { Engine, Quorum }
 import ./events { Event }
-import ./history { Revision }
 import ./journal { Batch, Entry, Position }
 import ./revision_index { Index, Stretch }
+import ./revisions { Revision }
 
 pub type StoreError =
   | not_a_store

@@ -1,5 +1,4 @@
-// Works out what an earlier revision of a proposal showed, from the events that made it. The engine
-// only keeps the latest, so that nothing but `diff` pays for the others.
+// How events make a proposal's revisions.
 import ./engine { Engine }
 import ./events { Event }
 import ./patches
@@ -18,6 +17,19 @@ pub fn revised_by(event: Event) -> Int? {
 // Whether the preview that the event gives owes nothing to the one before.
 pub fn is_fresh_start(event: Event) -> Bool {
   event is :proposed(_, _, _) | :patched(_, :blocked(_))
+}
+
+// Moves on to the next revision, if the event is a rerun that found another preview. The engine and
+// `diff` both count revisions by this.
+pub fn advance(edit number: Int, edit shown: Preview, event: Event) {
+  match event {
+    :patched(_, patch) => patch.apply(edit shown)
+    // Earlier versions saved a rerun's whole preview.
+    :revised(_, outcome) if outcome != shown => patches.between(shown, outcome).apply(edit shown)
+    else => return
+  }
+
+  number += 1
 }
 
 // Whether this is the revision that the engine shows of that proposal, if it's pending.
@@ -46,15 +58,9 @@ pub fn Revision.follow(edit self, id: Int, event: Event) {
   }
 
   if revised_by(event) != id { return }
-  match event {
-    :proposed(_, _, changes) => self = Revision { number: 1, preview: :changes(changes) }
-    :patched(_, patch) => @advance(patch)
-    :revised(_, outcome) if outcome != @preview => @advance(patches.between(@preview, outcome))
-    else => {}
+  if event is :proposed(_, _, changes) {
+    self = Revision { number: 1, preview: :changes(changes) }
+  } else {
+    advance(edit @number, edit @preview, event)
   }
-}
-
-fn Revision.advance(edit self, patch: patches.Patch) {
-  patch.apply(edit @preview)
-  @number += 1
 }
