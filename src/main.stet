@@ -6,9 +6,10 @@ import cli
 import io
 import scan
 import system
-import ./arguments { Actor, Arguments, Baseline, Command }
+import ./arguments { Arguments, Command }
 import ./conflicts
 import ./database { Schema }
+import ./diff
 import ./engine { Engine, Refusal }
 import ./events { Event }
 import ./names
@@ -123,8 +124,8 @@ fn run(folder: Path, command: Command) -> Lines {
     }
     :show(id) => report.details(id, store.snapshot(folder))
     :diff(id, baseline) => {
-      (state, since) = store.look_back(folder, id, state => chosen_revision(id, baseline, state))
-      report.difference(id, since, state)
+      reader = store.Reader.open(folder)
+      report.difference(id, diff.compare(id, baseline, reader), reader.state)
     }
     :conflicts => {
       state = store.snapshot(folder)
@@ -153,19 +154,6 @@ fn change<E>(folder: Path, decide: fn(Engine) -> Event fails E) -> Lines {
   changed = store.change(folder, decide)
   print(report.receipt(changed.saved, changed.state))
   report.warnings_after(changed.saved, changed.state)
-}
-
-fn chosen_revision(id: Int, baseline: Baseline, state: Engine) -> Int {
-  approver = baseline.approver.map(name => names.admit(name, :signer_of(id), state))
-  parked = state.find(id)
-  since = if approver is some(person) {
-    parked.last_signed_by(person) else fail Refusal.never_signed
-  } else {
-    baseline.since else max(parked.revision - 1, 1)
-  }
-
-  if not (1 <= since <= parked.revision) { fail Refusal.no_such_revision }
-  since
 }
 
 // A commit doesn't repeat its proposal's hand-overs, since a new field there would keep earlier

@@ -3,6 +3,7 @@
 import bytes
 import random
 import ./conflicts
+import ./diff { Revision }
 import ./differences { RowDifference }
 import ./effects { Change, Effects, RowId, Target }
 import ./engine { Engine, Quorum }
@@ -11,7 +12,6 @@ import ./plain { Contents, Rows }
 import ./preview { Failure, Preview }
 import ./proposal { Proposal, Request }
 import ./report
-import ./revisions { Revision }
 import ./samples { clerk }
 import ./sketches { Filter, Formula, Sketch }
 

@@ -1,6 +1,6 @@
+import ./diff { Revision }
 import ./differences
 import ./effects { Change, Target }
-import ./revisions { Revision }
 import ./samples { clerk }
 
 fn deleting(keys: [Int]) -> Preview {

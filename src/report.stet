@@ -1,6 +1,7 @@
 // Words what the engine knows, for people to read.
 import ./conflicts
 import ./database { Column, Database, Schema }
+import ./diff { Diff }
 import ./differences { Difference, RowDifference }
 import ./effects { Change, Effects, Target }
 import ./engine { Engine, Refusal }
@@ -9,7 +10,6 @@ import ./needs { Need }
 import ./people { Person, Stamp }
 import ./preview { Failure, Preview }
 import ./proposal { HandOver, Request, SignOff }
-import ./revisions { Revision }
 import ./rules { Rule }
 import ./values { Row }
 
@@ -59,11 +59,10 @@ pub fn warnings(ids: [Int], state: Engine) -> Lines {
   })
 }
 
-pub fn difference(id: Int, since: Revision, state: Engine) -> Lines {
-  found = differences.between(since.preview, state.pending[id].preview)
-  lines = difference_lines(found, state.database.schema)
+pub fn difference(id: Int, found: Diff, state: Engine) -> Lines {
+  lines = difference_lines(found.difference, state.database.schema)
   summary = if lines.is_empty() { "no differences" } else { "differences" }
-  [status_line(id, state)] + headed("{summary} from revision {since.number}", lines)
+  [status_line(id, state)] + headed("{summary} from revision {found.since}", lines)
 }
 
 fn difference_lines(found: Difference, schema: Schema) -> Lines {

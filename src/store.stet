@@ -19,7 +19,6 @@ import ./engine { Engine, Quorum }
 import ./events { Event }
 import ./journal { Batch, Entry, Position }
 import ./revision_index { Index, Stretch }
-import ./revisions { Revision }
 
 pub type StoreError =
   | not_a_store
@@ -33,6 +32,9 @@ Head is Bytes { is_saved = true }
 
 // The engine after a change, and the events that were saved for it.
 pub data Changed { state: Engine, saved: List<Event> }
+
+// A snapshot whose folder is still open, so that earlier events can be read from the same store.
+pub type Reader { folder: Folder, pub readonly state: Engine, pub readonly index: Index }
 
 pub fn create(path: Path, quorum: Quorum) {
   // It never replaces a store, even one that's empty or has lost its head.
@@ -55,35 +57,15 @@ fn has_data(folder: Folder) -> Bool { folder.exists("journal") or folder.exists(
 
 pub fn snapshot(path: Path) -> Engine { load(open_to_read(path)).state }
 
-// Returns a snapshot, and the revision of a pending proposal that `choose` picks from it.
-pub fn look_back<E>(path: Path, id: Int, choose: fn(Engine) -> Int fails E) -> (Engine, Revision) {
+pub fn Reader.open(path: Path) -> Reader {
   folder = open_to_read(path)
   loaded = load(folder)
-  number = choose(loaded.state)
-  parked = loaded.state.pending[id]
-  chosen = if number == parked.revision {
-    Revision { number, preview: parked.preview }
-  } else {
-    read_revision(folder, id, number, loaded.index[id])
-  }
-
-  (take loaded.state, chosen)
+  Reader { folder, state: take loaded.state, index: take loaded.index }
 }
 
-fn read_revision(folder: Folder, id: Int, number: Int, stretches: [Stretch]) -> Revision {
-  route = revision_index.route_to(number, stretches)
-
-  // The route's first event replaces the whole preview, and counts on from the revision before it.
-  var found = Revision { number: route.first_revision - 1 }
-  for stretch in route.stretches {
-    read_journal(folder, Position { offset: stretch.start }, stretch.end, entry => {
-      if found.number < number { found.follow(id, entry.event) }
-    })
-
-    if found.number == number { return found }
-  }
-
-  fail StoreError.damaged("checkpoint")
+pub fn Reader.each_event_in(self, stretch: Stretch, visit: fn(Event)) {
+  start = Position { offset: stretch.start }
+  read_journal(@folder, start, stretch.end, entry => visit(entry.event))
 }
 
 // Every command that writes goes through here, one at a time.

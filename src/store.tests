@@ -1,6 +1,9 @@
 import file_details
 import system { FakeDisk }
+import ./arguments { Baseline }
 import ./database { Column, Schema }
+import ./diff
+import ./differences
 import ./effects { Change, RowId }
 import ./people { Stamp }
 import ./preview
@@ -172,6 +175,10 @@ test "however a proposal's effects come and go, no command loads its earlier one
   expect fresh_checkpoint_size() <= before + 64 * (costs.size + 1)
 }
 
+fn diff_since(revision: Int) -> diff.Diff {
+  diff.compare(1, Baseline { approver: none, since: revision }, Reader.open("db"))
+}
+
 type CheckpointFate = kept | deleted | left_by_an_earlier_version
 
 test "every revision is found as it was shown, whatever happens to the checkpoint" (
@@ -194,8 +201,10 @@ test "every revision is found as it was shown, whatever happens to the checkpoin
     }
   }
 
+  current = shown[shown.size - 1]
   for at, earlier in shown {
-    expect look_back("db", 1, _ => at + 1).1 == Revision { number: at + 1, preview: earlier }
+    expect diff_since(at + 1)
+      == diff.Diff { since: at + 1, difference: differences.between(earlier, current) }
   }
 }
 
@@ -205,7 +214,7 @@ test "damage to an earlier revision is reported" {
   io.remove("db/checkpoint")
   exec("delete from items where id = 1")
   io.open_to_write("db/journal").write_at(last_byte, "?")
-  expect look_back("db", 1, _ => 1) fails StoreError.damaged("journal")
+  expect diff_since(1) fails StoreError.damaged("journal")
 }
 
 fn back_up() {
