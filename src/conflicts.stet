@@ -2,11 +2,12 @@
 part proofs/verdicts
 
 import ./database { Database }
-import ./effects { Effects, RowId }
+import ./effects { Effects }
 import ./engine { Engine }
 import ./marking { Footprint }
-import ./preview { Preview, Scans }
+import ./preview { Preview }
 import ./script { Script }
+import ./trials { Trials }
 
 // Committing `spoiler` now would change the effects of `spoiled`.
 pub data Conflict { spoiler: Int, spoiled: Int }
@@ -67,12 +68,9 @@ pub fn involving(ids: [Int], state: Engine) -> List<Conflict> {
   scripts = working_scripts(state)
   working = scripts.keys()
 
-  var found = List<Conflict>()
-  var scratch: Database? = none  // The rows are copied once, and only if something needs a rerun.
-  var scans = Scans.new(state.database)
+  var found = List<Conflict>(), trials = Trials.new(state.database)
   for spoiler, parked in state.pending {
-    invariant identical(scans.committed, state.database)
-    invariant if scratch is some(rows) { rows.has_contents_of(state.database) }
+    invariant identical(trials.committed(), state.database)
     invariant every pair in found {
       pair.is_asked_about(ids, state) and not _rest.has(pair.spoiler)
     }
@@ -88,7 +86,8 @@ pub fn involving(ids: [Int], state: Engine) -> List<Conflict> {
 
     :changes(changes) = parked.preview else continue
     others = working.filter(id => id != spoiler and (wanted.has(id) or wanted.has(spoiler)))
-    spoiled = spoiled_by(changes, others, scripts, state, edit scratch, edit scans)
+    marked = marked_by(changes, others, scripts, state)
+    spoiled = spoiled_by(changes, marked, scripts, state, edit trials)
     prove every pair: Conflict {
       if pair.spoiler == spoiler { others.has(pair.spoiled) == pair.is_asked_about(ids, state) }
     }
@@ -126,23 +125,14 @@ fn add_conflicts(edit found: List<Conflict>, spoiler: Int, ids: [Int]) {
   found.append(ids.map(spoiled => Conflict { spoiler, spoiled }))
 }
 
-// Returns those of the proposals whose effects would differ after these changes.
-fn spoiled_by(
-  changes: Effects,
-  ids: [Int],
-  scripts: Map<Int, Script>,
-  state: Engine,
-  edit scratch: Database?,
-  edit scans: Scans,
-) -> List<Int> {
-  proved require identical(scans.committed, state.database)
-  claim identical(scans.committed, state.database)
-  proved require if scratch is some(rows) { rows.has_contents_of(state.database) }
-  claim if scratch is some(rows) { rows.has_contents_of(state.database) }
+// Returns those of the proposals that these changes may affect. The others need no trial.
+fn marked_by(changes: Effects, ids: [Int], scripts: Map<Int, Script>, state: Engine) -> List<Int> {
   claim every id in result { ids.has(id) }
   claim every id in ids {
-    if scripts.get(id) is some(steps) and state.pending.get(id) is some(other) {
-      is_right(result.has(id), changes, steps, other.preview, state.database)
+    if not result.has(id)
+        and scripts.get(id) is some(steps)
+        and state.pending.get(id) is some(other) {
+      is_right(false, changes, steps, other.preview, state.database)
     }
   }
 
@@ -164,27 +154,45 @@ fn spoiled_by(
     )
   }
 
-  if marked.is_empty() { return [] }
+  marked
+}
 
-  var trial = scratch.take() else copy state.database
-  trial.apply(changes)
-  prove trial.differs_by(changes, state.database)
+// Returns those of the proposals whose effects would differ after these changes.
+fn spoiled_by(
+  changes: Effects,
+  ids: [Int],
+  scripts: Map<Int, Script>,
+  state: Engine,
+  edit trials: Trials,
+) -> List<Int> {
+  from changes
+
+  proved require identical(trials.committed(), state.database)
+  claim identical(trials.committed(), state.database)
+  claim every id in result { ids.has(id) }
+  claim every id in ids {
+    if scripts.get(id) is some(steps) and state.pending.get(id) is some(other) {
+      is_right(result.has(id), changes, steps, other.preview, state.database)
+    }
+  }
+
+  if ids.is_empty() { return [] }
+  trial = trials.start(changes)
   var spoiled = List<Int>()
-  for at, id in marked {
-    invariant every done in spoiled { marked[..at].has(done) }
-    invariant every done in marked[..at] {
+  for at, id in ids {
+    invariant every done in spoiled { ids[..at].has(done) }
+    invariant every done in ids[..at] {
       if scripts.get(done) is some(steps) and state.pending.get(done) is some(other) {
         is_right(spoiled.has(done), changes, steps, other.preview, state.database)
       }
     }
 
     shown = state.pending[id].preview
-    outcome = scans.run(id, scripts[id], trial, changes)
-    proof trial_is_right(outcome, trial, changes, scripts[id], shown, state.database)
+    outcome = trials.run(trial, id, scripts[id])
+    proof trial_is_right(outcome, trial.rows, changes, scripts[id], shown, state.database)
     if outcome != shown { spoiled.push(id) }
   }
 
-  trial.restore(changes.keys(), state.database)
-  scratch = trial
+  trials.finish(trial)
   spoiled
 }

@@ -1,5 +1,5 @@
 // Runs a script on a snapshot, to find out what it would do. The snapshot is only read.
-part trials, proofs/matches, proofs/steps, proofs/scripts, proofs/reruns, proofs/scans
+part scans, proofs/matches, proofs/steps, proofs/scripts, proofs/reruns, proofs/scans
 
 import ./database { Database }
 import ./effects { Change, Effects, RowId, RuleChange, rule_target }
