@@ -13,9 +13,12 @@ pub type Scans {
 
 data StepId { proposal: Int, at: Size }
 
+// A query to which each row adds its own share.
+type Aggregate = Query where it is not :single(_)
+
 // These selections have their queries' answers filled in, since those may differ in the next trial.
-data Total { selection: Selection, column: Size?, amount: i128 }  // With no column, it's a count.
-data Matches { selection: Selection, keys: Set<Value>? }          // none if there are many
+data Total { selection: Selection, query: Aggregate, amount: i128 }
+data Matches { selection: Selection, keys: Set<Value>? }  // none if there are many
 
 pub fn Scans.new(committed: Database) -> Scans { Scans { committed } }
 
@@ -109,10 +112,9 @@ fn Scans.answer(
   transaction: Transaction,
   id: StepId,
   selection: Selection,
-  query: Query,
+  query: Aggregate,
   differing: Set<Value>,
 ) -> Value {
-  proved require query is not :single(_)
   proved require transaction.differs_only_at(differing, selection.table_name, @committed)
   claim if succeeds { transaction.gets(result, selection, query) }
   claim if fails obstacle {
@@ -122,28 +124,27 @@ fn Scans.answer(
   claim identical(@committed, old @committed)
 
   settled = selection.with_answers(transaction.answers)
-  column: Size? = if query is :sum(summed) { summed } else { none }
-  if not (@totals.get(id) is some(kept) and kept.selection == settled and kept.column == column) {
-    @totals[id] = Total.scan(settled, column, @committed)
+  if not (@totals.get(id) is some(kept) and kept.selection == settled and kept.query == query) {
+    @totals[id] = Total.scan(settled, query, @committed)
   }
 
   total = @totals[id]
   proof script.equal_conditions_agree(total.selection.condition, settled.condition)
   amount = total.corrected(transaction, differing, @committed)
-  proof answer_is_total(transaction, selection, query, total.selection, column, amount)
+  proof answer_is_total(transaction, selection, query, total.selection, amount)
   :int(Int.of(amount) else fail Obstacle.number_too_large)
 }
 
-fn Total.scan(selection: Selection, column: Size?, committed: Database) -> Total {
-  claim identical(result.selection, selection) and result.column == column
+fn Total.scan(selection: Selection, query: Aggregate, committed: Database) -> Total {
+  claim identical(result.selection, selection) and result.query == query
   claim result.is_true_of(committed)
 
   var amount: i128 = 0
   for _, row in committed.rows[selection.table_name] {
-    amount += share(row, selection.condition, column)
+    amount += share(row, selection.condition, query)
   }
 
-  Total { selection, column, amount }
+  Total { selection, query, amount }
 }
 
 fn Total.corrected(
@@ -154,14 +155,14 @@ fn Total.corrected(
 ) -> i128 {
   proved require @is_true_of(committed)
   proved require transaction.differs_only_at(differing, @selection.table_name, committed)
-  claim transaction.adds_up_to(result, @selection, @column)
+  claim transaction.adds_up_to(result, @selection, @query)
 
   Selection { table_name, condition } = @selection
   rows = committed.rows[table_name]
   var amount = @amount
   spec var seen = SpecMap.of(rows)
   for key in differing {
-    invariant amount == table_total(seen, condition, @column)
+    invariant amount == table_total(seen, condition, @query)
     invariant every other: Value {
       seen.get(other)
         == if _rest.has(other) {
@@ -171,10 +172,10 @@ fn Total.corrected(
         }
     }
 
-    if rows.get(key) is some(was) { amount -= share(was, condition, @column) }
+    if rows.get(key) is some(was) { amount -= share(was, condition, @query) }
     spec seen = seen.without(key)
     if transaction.row(table_name, key) is some(now) {
-      amount += share(now, condition, @column)
+      amount += share(now, condition, @query)
       spec seen = seen.with_entry(key, now)
     }
   }
@@ -183,11 +184,11 @@ fn Total.corrected(
 }
 
 // What a row adds to a total.
-fn share(row: Row, condition: Condition, column: Size?) -> Int {
-  claim result == share_of(row, condition, column)
+fn share(row: Row, condition: Condition, query: Aggregate) -> Int {
+  claim result == share_of(row, condition, query)
 
   if not condition.holds(row, []) { return 0 }
-  if column is some(summed) { script.as_number(row[summed]) } else { 1 }
+  if query is :sum(column) { script.as_number(row[column]) } else { 1 }
 }
 
 // Returns a selection that finds the same rows, and names their keys unless there are many.

@@ -12,18 +12,18 @@ spec fn Transaction.differs_only_at(
   }
 }
 
-spec fn share_of(row: Row, condition: Condition, column: Size?) -> Int {
+spec fn share_of(row: Row, condition: Condition, query: Aggregate) -> Int {
   if not condition.is_met(row, []) { return 0 }
-  if column is some(summed) { script.number_in(row.get(summed)) } else { 1 }
+  if query is :sum(column) { script.number_in(row.get(column)) } else { 1 }
 }
 
-spec fn table_total(rows: SpecMap<Value, Row>, condition: Condition, column: Size?) -> Int {
-  rows.entry_list().sum(entry => share_of(entry.value, condition, column))
+spec fn table_total(rows: SpecMap<Value, Row>, condition: Condition, query: Aggregate) -> Int {
+  rows.entry_list().sum(entry => share_of(entry.value, condition, query))
 }
 
 spec fn Total.is_true_of(self, committed: Database) -> Bool {
   committed.rows.get(@selection.table_name) is some(rows)
-    and @amount == table_total(SpecMap.of(rows), @selection.condition, @column)
+    and @amount == table_total(SpecMap.of(rows), @selection.condition, @query)
 }
 
 spec fn Matches.is_true_of(self, committed: Database) -> Bool {
@@ -38,36 +38,34 @@ spec fn Transaction.sees(self, table_name: Str, rows: SpecMap<Value, Row>) -> Bo
   every key: Value { rows.get(key) == @state_of(RowId { table_name, key }) }
 }
 
-spec fn Transaction.adds_up_to(self, amount: Int, selection: Selection, column: Size?) -> Bool {
+spec fn Transaction.adds_up_to(self, amount: Int, selection: Selection, query: Aggregate) -> Bool {
   any rows: SpecMap<Value, Row> {
-    @sees(selection.table_name, rows) and amount == table_total(rows, selection.condition, column)
+    @sees(selection.table_name, rows) and amount == table_total(rows, selection.condition, query)
   }
 }
 
 proof fn answer_is_total(
   transaction: Transaction,
   selection: Selection,
-  query: Query,
+  query: Aggregate,
   settled: Selection,
-  column: Size?,
   amount: Int,
 ) {
-  require transaction.adds_up_to(amount, settled, column)
+  require transaction.adds_up_to(amount, settled, query)
   require settled.table_name == selection.table_name
   require every row: Row {
     settled.condition.is_met(row, []) == selection.condition.is_met(row, transaction.answers)
   }
 
-  require query == if column is some(summed) { Query.sum(summed) } else { Query.count }
   claim transaction.gets(script.cell_for(amount), selection, query)
 
   prove every rows: SpecMap<Value, Row> {
     if transaction.sees(selection.table_name, rows)
-        and amount == table_total(rows, settled.condition, column) {
+        and amount == table_total(rows, settled.condition, query) {
       transaction.gets(script.cell_for(amount), selection, query)
     }
   } by {
-    shares_add_up(listed(rows), settled.condition, column)
+    shares_add_up(listed(rows), settled.condition, query)
     each_is_found_once(transaction, selection, settled.condition, rows)
   }
 }
@@ -78,10 +76,10 @@ spec fn rows_meeting(condition: Condition, rows: [Row]) -> [Row] {
   rows.filter(row => condition.is_met(row, []))
 }
 
-proof fn shares_add_up(rows: [Row], condition: Condition, column: Size?) {
-  claim rows.sum(row => share_of(row, condition, column))
-    == if column is some(summed) {
-      column_total(rows_meeting(condition, rows), summed)
+proof fn shares_add_up(rows: [Row], condition: Condition, query: Aggregate) {
+  claim rows.sum(row => share_of(row, condition, query))
+    == if query is :sum(column) {
+      column_total(rows_meeting(condition, rows), column)
     } else {
       rows_meeting(condition, rows).size
     }
