@@ -3,34 +3,14 @@ import file_details
 import io
 import shlex
 import sim
+import system
 import tasks
 import server/scenarios { CommandResult, check_all_or_nothing, check_concurrent, run_command }
 import ./samples
-
-// Runs a command that has to succeed, and returns what it prints.
-fn docket(command: Str) -> Text {
-  ran = run_command("db {command}")
-  expect (ran.exit_code, ran.stderr) == (0, "")
-  ran.stdout.trim_end()
-}
-
-// Runs a command that has to print nothing, and returns its exit code and its message.
-fn refusal(command: Str) -> Text {
-  ran = run_command("db {command}")
-  expect ran.stdout == ""
-  "{ran.exit_code} {ran.stderr.trim_prefix("docket: ").trim_end()}"
-}
-
-fn with_council(scene: fn()) {
-  scenarios.run(main, autostart: false, () => {
-    _ = docket("init")
-    _ = docket("create-table items id:int committee:text status:text cost:int")
-    _ = docket("create-table committees name:text budget:int")
-    expect run_command("db exec --by Dee", input: samples.first_rows)
-      == CommandResult { stdout: "commit 1: 6 rows\n" }
-    scene()
-  })
-}
+import ./commands/helpers { Writer, approve, docket, exec, hand_over, journal_bytes }
+import ./commands/helpers { maybe_remove_checkpoint, propose, readers, refusal, refused_approval }
+import ./commands/helpers { remove_checkpoint, titles_for, with_approved_move, with_council }
+import ./commands/helpers { with_empty_disk, with_two_proposals, without_times }
 
 test "commits are kept and logged" with scenarios {
   with_council(() => {
@@ -64,32 +44,6 @@ test "each kind of failure has its exit code" with scenarios {
     expect refusal("init") == "3 there's already a store there"
     expect run_command("elsewhere tables").exit_code == 3
   })
-}
-
-fn propose(title: Str, source: Str) -> ignorable Text {
-  docket("propose --by Ann --title {title} \"{source}\"")
-}
-
-fn exec(source: Str) -> ignorable Text { docket("exec --by Dee \"{source}\"") }
-
-// Proposal 1 moves items 1 and 2, and Bob has approved it.
-fn with_approved_move(scene: fn()) {
-  with_council(() => {
-    expect propose("Move", samples.move_open_items) == """
-      proposal 1, revision 1, 0 of 1 sign-offs: Move
-        update items 1: committee 'parks' -> 'roads'
-        update items 2: committee 'parks' -> 'roads'
-      """
-    expect docket("approve 1 --revision 1 --by Bob")
-      == "proposal 1, revision 1, ready to commit: Move"
-    scene()
-  })
-}
-
-fn without_times(text: Str) -> Text {
-  text.lines()
-    .map(line => if line.ends_with("Z") { line.cut_text(" at ").0 } else { line })
-    .join("\n")
 }
 
 test "an approval outlasts weeks of unrelated work, and the log says who gave it" with scenarios {
@@ -128,8 +82,7 @@ test "a new matching row sends a proposal back for approval" with scenarios {
         update items 5: committee 'parks' -> 'roads'
       """
     expect refusal("commit 1 --by Ann") == "1 the proposal has 0 of 1 sign-offs"
-    expect refusal("approve 1 --revision 1 --by Cy")
-      == "1 the proposal is at revision 2, so review that one"
+    expect refused_approval(1, "Cy") == "1 the proposal is at revision 2, so review that one"
     expect docket("withdraw 1 --by Ann") == "withdrew proposal 1"
   })
 }
@@ -178,7 +131,7 @@ test "a conflict is mentioned from when it arises until it's gone" with scenario
       .contains("warning")
     expect exec("update items set cost = 99 where id = 1").ends_with(warning)
     expect docket("show {each(1, 2)}").ends_with(warning)
-    expect docket("approve 2 --revision 2 --by Bob").ends_with(warning)
+    expect approve(2, "Bob", revision: 2).ends_with(warning)
     expect docket("conflicts") == warning
     _ = docket("withdraw 2 --by Ann")
     expect docket("conflicts") == ""
@@ -221,7 +174,7 @@ test "a script does the same as an argument as it does on standard input" (
     "')",
   ])
 
-  scenarios.run(main, autostart: false, () => {
+  with_empty_disk(() => {
     for folder in ["one", "other"] {
       _ = run_command("{folder} init")
       _ = run_command("{folder} create-table notes topic:text")
@@ -234,7 +187,7 @@ test "a script does the same as an argument as it does on standard input" (
 }
 
 test "a comment that would hide a line is refused, but Windows line ends work" with scenarios {
-  scenarios.run(main, autostart: false, () => {
+  with_empty_disk(() => {
     expect docket("init") == "created a store"
     expect docket("create-table items id:int committee:text status:text") == "created table items"
     inserts = "-- three items\r\ninsert into items values (1, 'parks', 'open'), -- first\r\n"
@@ -242,7 +195,7 @@ test "a comment that would hide a line is refused, but Windows line ends work" w
     expect run_command("db exec --by Dee", input: inserts)
       == CommandResult { stdout: "commit 1: 3 rows\n" }
 
-    journal = scenarios.read_file_bytes("db/journal")
+    journal = journal_bytes()
     close = "update items set status = 'closed' -- only item 1"
     expect refusal("exec --by Dee \"{close}\rwhere id = 1\"")
       == "2 line 1, column 50: end a comment with a line feed"
@@ -250,11 +203,11 @@ test "a comment that would hide a line is refused, but Windows line ends work" w
     stderr = "docket: line 1, column 39: end a comment with a line feed\n"
     expect run_command("db propose --by Ann --title 'Clear closed items'", input: clear)
       == CommandResult { exit_code: 2, stderr }
-    expect scenarios.read_file_bytes("db/journal") == journal
+    expect journal_bytes() == journal
 
     move = "update items set committee = 'roads'\r"
       + "where committee = 'parks' and status = 'open' -- as agreed\r"
-    expect propose("'Move to roads'", move) == """
+    expect propose("Move to roads", move) == """
       proposal 1, revision 1, 0 of 1 sign-offs: Move to roads
         update items 1: committee 'parks' -> 'roads'
         update items 2: committee 'parks' -> 'roads'
@@ -282,8 +235,7 @@ test "an approver is shown a character that can't be seen" with scenarios {
 
 test "nobody can sign without a name that can be seen" with scenarios {
   with_approved_move(() => {
-    expect refusal("approve 1 --revision 1 --by '{each("\u{200b}", "\u{ad} \u{3164}")}'")
-      .starts_with("2 ")
+    expect refused_approval(1, each("\u{200b}", "\u{ad} \u{3164}")).starts_with("2 ")
   })
 }
 
@@ -311,19 +263,17 @@ test "no command takes a new name that has no letter or digit, but a title may" 
 
 test "a store asks for the sign-offs that it was made with, and logs those that counted"
     with scenarios {
-  scenarios.run(main, autostart: false, () => {
+  with_empty_disk(() => {
     _ = docket("init --sign-offs 2")
     _ = docket("create-table items id:int")
     propose("Clear", "delete from items")
-    _ = docket("approve 1 --revision 1 --by Eve")
+    approve(1, "Eve")
     exec("insert into items values (1)")
-    expect docket("approve 1 --revision 2 --by Bob")
-      == "proposal 1, revision 2, 1 of 2 sign-offs: Clear"
-    if each(false, true) { scenarios.remove_file("db/checkpoint") }
+    expect approve(1, "Bob", revision: 2) == "proposal 1, revision 2, 1 of 2 sign-offs: Clear"
+    maybe_remove_checkpoint()
     expect refusal("commit 1 --by Ann") == "1 the proposal has 1 of 2 sign-offs"
     for name in ["Cy", "Dee"] {
-      expect docket("approve 1 --revision 2 --by {name}")
-        == "proposal 1, revision 2, ready to commit: Clear"
+      expect approve(1, name, revision: 2) == "proposal 1, revision 2, ready to commit: Clear"
     }
 
     _ = tasks.sleep(48h)
@@ -347,7 +297,7 @@ test "sign-offs stay void when the effects change and then change back" with sce
   with_approved_move(() => {
     exec("update committees set budget = 0; update items set status = 'closed' where id = 1")
     exec("update items set status = 'open' where id = 1")
-    if each(false, true) { scenarios.remove_file("db/checkpoint") }
+    maybe_remove_checkpoint()
     expect docket("diff 1 --for Bob").ends_with("\nno differences from revision 1")
     expect refusal("commit 1 --by Ann") == "1 the proposal has 0 of 1 sign-offs"
   })
@@ -415,13 +365,11 @@ test "a name or a title can't forge a line of a preview" with scenarios {
 
 test "no spelling of a name lets its owner sign their own proposal, or sign twice" with scenarios {
   with_council(() => {
-    _ = docket("propose --by 'Ann Lee' --title Clear 'delete from items'")
-    _ = docket("approve 1 --revision 1 --by 'Bob Ray'")
+    propose("Clear", "delete from items", author: "Ann Lee")
+    approve(1, "Bob Ray")
     gap = each("  ", "\u{a0}", "\u{3000}", " \u{200b}")
-    expect refusal("approve 1 --revision 1 --by 'ann{gap}LEE'")
-      == "1 you can't approve your own proposal"
-    expect refusal("approve 1 --revision 1 --by 'BOB{gap}Ray'")
-      == "1 you've already signed this revision"
+    expect refused_approval(1, "ann{gap}LEE") == "1 you can't approve your own proposal"
+    expect refused_approval(1, "BOB{gap}Ray") == "1 you've already signed this revision"
     expect docket("diff 1 --for 'BOB{gap}Ray'").ends_with("no differences from revision 1")
     expect refusal("withdraw 1 --by 'Bob{gap}Ray'") == "1 only its author can withdraw a proposal"
     expect docket("withdraw 1 --by 'ann{gap}LEE'") == "withdrew proposal 1"
@@ -429,7 +377,7 @@ test "no spelling of a name lets its owner sign their own proposal, or sign twic
 }
 
 test "punctuation doesn't make an author her own colleague" with scenarios {
-  scenarios.run(main, autostart: false, () => {
+  with_empty_disk(() => {
     expect docket("init --sign-offs 2") == "created a store"
     expect docket("create-table items id:int cost:int") == "created table items"
     source = "insert into items values (1, 10), (2, 10), (3, 10), (4, 99); "
@@ -443,20 +391,20 @@ test "punctuation doesn't make an author her own colleague" with scenarios {
         insert items 4: cost 99
       """
     for name in ["O’Brien", "\u{ff2f}\u{2800}Bri\u{fff9}en."] {
-      expect refusal("approve 1 --revision 1 --by {name}")
-        == "1 you can't approve your own proposal"
+      expect refused_approval(1, name) == "1 you can't approve your own proposal"
     }
 
-    expect refusal("approve 1 --revision 1 --by \u{2800}").starts_with("2 ")
+    expect refused_approval(1, "\u{2800}").starts_with("2 ")
     expect approve(1, "Ann Smith-Lee") == "proposal 1, revision 1, 1 of 2 sign-offs: Add and raise"
     expect refusal(`exec --by Dee "protect items by 2 of 'Ann Smith-Lee', 'Ann Smith–Lee'"`)
       == "2 line 1, column 40: this person is listed twice"
   })
 }
 
-test "nor does a blank, a format character or a wide letter" with scenarios {
+test "a blank, a format character or a wide letter doesn't make an author her own colleague"
+    with scenarios {
   with_approved_move(() => {
-    expect refusal("approve 1 --revision 1 --by {each("Ann\u{2800}", "Ann\u{fff9}", "\u{ff21}nn")}")
+    expect refused_approval(1, each("Ann\u{2800}", "Ann\u{fff9}", "\u{ff21}nn"))
       == "1 you can't approve your own proposal"
   })
 }
@@ -464,9 +412,8 @@ test "nor does a blank, a format character or a wide letter" with scenarios {
 test "a Turkish name is the same person in capitals" with scenarios {
   with_council(() => {
     (author, signer) = each(("Işık", "IŞIK"), ("İpek", "ipek"), ("Çelik", "ÇELİK"))
-    _ = docket("propose --by {author} --title Clear 'delete from items'")
-    expect refusal("approve 1 --revision 1 --by {signer}")
-      == "1 you can't approve your own proposal"
+    propose("Clear", "delete from items", author)
+    expect refused_approval(1, signer) == "1 you can't approve your own proposal"
   })
 }
 
@@ -478,11 +425,11 @@ test "setting a rule is an effect like any other, but isn't counted as a row" wi
         rule items: unprotected -> unprotected
       warning: committing proposal 1 would change the effects of proposal 2
       """
-    _ = docket("approve 1 --revision 1 --by Bob")
+    approve(1, "Bob")
     expect docket("commit 1 --by Ann")
       .starts_with("commit 2: 0 rows\nreran proposal 2: its effects changed")
 
-    if each(false, true) { scenarios.remove_file("db/checkpoint") }
+    maybe_remove_checkpoint()
     expect docket("diff 2").lines()[2..] == [
       "  - rule items: unprotected -> unprotected",
       "  + rule items: 2 of 'Bob', 'Cy', 'Di' -> unprotected",
@@ -498,7 +445,7 @@ test "setting a rule is an effect like any other, but isn't counted as a row" wi
 test "exec refuses a script that touches a protected table, and saves nothing" with scenarios {
   with_council(() => {
     exec("protect items by 1 of 'Dee'")
-    journal = scenarios.read_file_bytes("db/journal")
+    journal = journal_bytes()
     source = each(
       "insert into items values (5, 'parks', 'open', 0)",
       "delete from committees; delete from items where id = 1",
@@ -507,7 +454,7 @@ test "exec refuses a script that touches a protected table, and saves nothing" w
       "protect items by 1 of 'Dee'",
     )
     expect refusal("exec --by Dee \"{source}\"") == "1 items is protected, so propose the change"
-    expect scenarios.read_file_bytes("db/journal") == journal
+    expect journal_bytes() == journal
   })
 }
 
@@ -532,12 +479,8 @@ test "exec names the first protected table, unless the script fails" with scenar
   })
 }
 
-fn approve(id: Int, name: Str) -> ignorable Text {
-  docket("approve {id} --revision 1 --by '{name}'")
-}
-
 test "a proposal is judged by the rule in force, and not by the one that it sets" with scenarios {
-  scenarios.run(main, autostart: false, () => {
+  with_empty_disk(() => {
     expect docket("init") == "created a store"
     expect docket("create-table items id:int committee:text status:text") == "created table items"
     inserts =
@@ -548,14 +491,14 @@ test "a proposal is judged by the rule in force, and not by the one that it sets
 
     transfer = "update items set committee = 'roads' where status = 'open'; unprotect items; "
       + "protect items by 2 of 'Eve', 'Di O''Hara', 'Cy'"
-    expect propose("'Hand over to roads'", transfer) == """
+    expect propose("Hand over to roads", transfer) == """
       proposal 1, revision 1, 0 of 1 sign-offs, 0 of 1 for items: Hand over to roads
         rule items: 1 of 'Bob', 'Ann' -> 2 of 'Eve', 'Di O''Hara', 'Cy'
         update items 1: committee 'parks' -> 'roads'
         match items 2: no change
       """
     expect approve(1, "Eve") == "proposal 1, revision 1, 0 of 1 for items: Hand over to roads"
-    expect refusal("approve 1 --revision 1 --by Ann") == "1 you can't approve your own proposal"
+    expect refused_approval(1, "Ann") == "1 you can't approve your own proposal"
     expect refusal("commit 1 --by Bob") == "1 the proposal has 0 of 1 for items"
     expect approve(1, "BOB") == "proposal 1, revision 1, ready to commit: Hand over to roads"
     expect docket("commit 1 --by Ann") == "commit 2: 2 rows"
@@ -584,10 +527,9 @@ test "a proposal needs a table's approvers only while its preview touches that t
     expect approve(1, "Eve") == "proposal 1, revision 1, ready to commit: Trim"
     expect exec("update committees set budget = 15")
       .ends_with("\n  proposal 1, revision 2, 0 of 1 sign-offs, 0 of 1 for items: Trim")
-    _ = docket("approve 1 --revision 2 --by Bob")
+    approve(1, "Bob", revision: 2)
     exec("update committees set budget = 0")
-    expect docket("approve 1 --revision 3 --by Eve")
-      == "proposal 1, revision 3, 0 of 1 for items: Trim"
+    expect approve(1, "Eve", revision: 3) == "proposal 1, revision 3, 0 of 1 for items: Trim"
   })
 }
 
@@ -605,7 +547,7 @@ test "a new rule recounts the sign-offs that a proposal has, and loses none" wit
       recounted proposal 1, revision 1, 0 of 1 for items: Drop1
       recounted proposal 2, revision 1, ready to commit: Drop2
       """
-    if each(false, true) { scenarios.remove_file("db/checkpoint") }
+    maybe_remove_checkpoint()
     expect refusal("commit 1 --by Ann") == "1 the proposal has 0 of 1 for items"
 
     propose("Free", "unprotect items")
@@ -634,10 +576,6 @@ test "recounts come between reruns and warnings, and leave out a new revision" w
   })
 }
 
-fn titles_for(name: Str) -> Text {
-  docket("list --for '{name}'").lines().filter_map(line => line.words().last()).join(" ")
-}
-
 test "list --for shows just the proposals that a person's sign-off would help" with scenarios {
   with_council(() => {
     exec("protect items by 2 of 'Ann', 'Bob', 'Cy', 'Di'")
@@ -657,15 +595,11 @@ test "list --for shows just the proposals that a person's sign-off would help" w
   })
 }
 
-fn hand_over(id: Int, name: Str) -> ignorable Text {
-  docket("hand-over {id} --to '{name}' --by Dee")
-}
-
 test "a proposal that's handed over can be withdrawn by its new author alone" with scenarios {
-  scenarios.run(main, autostart: false, () => {
+  with_empty_disk(() => {
     expect docket("init --sign-offs 2") == "created a store"
     expect docket("create-table items id:int committee:text status:text") == "created table items"
-    expect propose("'Add the pond'", "insert into items values (1, 'parks', 'open')") == """
+    expect propose("Add the pond", "insert into items values (1, 'parks', 'open')") == """
       proposal 1, revision 1, 0 of 2 sign-offs: Add the pond
         insert items 1: committee 'parks', status 'open'
       """
@@ -674,7 +608,7 @@ test "a proposal that's handed over can be withdrawn by its new author alone" wi
       handed proposal 1 from Ann to Cy Lee
       proposal 1, revision 1, 1 of 2 sign-offs: Add the pond
       """
-    if each(false, true) { scenarios.remove_file("db/checkpoint") }
+    maybe_remove_checkpoint()
     expect refusal("hand-over 1 --to 'CY LEE' --by Dee") == "1 the proposal is already theirs"
     expect refusal("withdraw 1 --by {each("Ann", "Dee")}")
       == "1 only its author can withdraw a proposal"
@@ -687,7 +621,7 @@ test "a hand-over that's refused saves nothing" with scenarios {
     _ = docket("commit 1 --by Ann")
     _ = docket("withdraw 2 --by Ann")
     propose("Clear", "delete from items")
-    journal = scenarios.read_file_bytes("db/journal")
+    journal = journal_bytes()
     for id in [0, 1, 2, 4] {
       expect refusal("hand-over {id} --to Ann --by Dee") == refusal("withdraw {id} --by Ann")
     }
@@ -699,7 +633,7 @@ test "a hand-over that's refused saves nothing" with scenarios {
     }
 
     for half in ["--to Cy", "--by Dee"] { expect refusal("hand-over 3 {half}").starts_with("2 ") }
-    expect scenarios.read_file_bytes("db/journal") == journal
+    expect journal_bytes() == journal
   })
 }
 
@@ -721,7 +655,7 @@ test "a sign-off doesn't count while its signer is the author" with scenarios {
     exec("protect items by 1 of 'Bob'")
     unmet = "0 of 1 sign-offs, 0 of 1 for items"
     expect hand_over(1, "BOB").ends_with("\nproposal 1, revision 1, {unmet}: Move")
-    if each(false, true) { scenarios.remove_file("db/checkpoint") }
+    maybe_remove_checkpoint()
     expect refusal("commit 1 --by Bob") == "1 the proposal has {unmet}"
     expect hand_over(1, "Cy").ends_with("\nproposal 1, revision 1, ready to commit: Move")
     expect docket("commit 1 --by Cy") == "commit 3: 2 rows"
@@ -736,8 +670,7 @@ test "neither the author nor the clerk who proposed it can sign, but one in betw
     hand_over(1, "Cy")
     for name in ["Ann", "Cy"] {
       expect titles_for(name) == ""
-      expect refusal("approve 1 --revision 1 --by {name}")
-        == "1 you can't approve your own proposal"
+      expect refused_approval(1, name) == "1 you can't approve your own proposal"
     }
 
     expect titles_for("Bob") == "Clear"
@@ -753,7 +686,7 @@ test "show and log give each of a proposal's own hand-overs, oldest first" with 
     hand_over(2, "Fay")
     _ = tasks.sleep(24h)
     hand_over(1, "Bob")
-    if each(false, true) { scenarios.remove_file("db/checkpoint") }
+    maybe_remove_checkpoint()
     shown = docket("show 1")
     expect without_times(shown).starts_with("""
       proposal 1, revision 1, ready to commit: Move
@@ -794,21 +727,18 @@ const old_store = embed "../test/old_store/"
 
 test "in an old store, an author's own sign-off doesn't count, and nor does a second one"
     with scenarios {
-  scenarios.run(main, autostart: false, () => {
+  with_empty_disk(() => {
     for (name, contents) in old_store { scenarios.write_file("db/{name}", contents) }
-    if each(false, true) { scenarios.remove_file("db/checkpoint") }
-    expect refusal("approve 3 --revision 2 --by 'Bob Ray'")
-      == "1 you've already signed this revision"
+    maybe_remove_checkpoint()
+    expect refused_approval(3, "Bob Ray", revision: 2) == "1 you've already signed this revision"
     expect docket("diff 3 --for 'Bob Ray'").ends_with("no differences from revision 2")
     for id in 1..=3 {
       expect refusal("commit {id} --by Cy") == "1 the proposal has 1 of 2 sign-offs"
     }
 
     gap = each(" ", "\u{a0}")
-    expect refusal("approve 4 --revision 1 --by 'Ann{gap}Lee'")
-      == "1 you can't approve your own proposal"
-    expect refusal("approve 4 --revision 1 --by 'Bob{gap}Ray'")
-      == "1 you've already signed this revision"
+    expect refused_approval(4, "Ann{gap}Lee") == "1 you can't approve your own proposal"
+    expect refused_approval(4, "Bob{gap}Ray") == "1 you've already signed this revision"
     expect docket("commit 4 --by Cy") == "commit 2: 1 row"
     expect docket("rows items") == "items 4\nitems 5"
     expect docket("withdraw 1 --by 'Ann{gap}Lee'") == "withdrew proposal 1"
@@ -825,10 +755,10 @@ test "in an old store, an author's own sign-off doesn't count, and nor does a se
 const old_names = embed "../test/old_names/"
 
 fn with_old_names(scene: fn()) {
-  scenarios.run(main, autostart: false, () => {
+  with_empty_disk(() => {
     for (name, contents) in old_names { scenarios.write_file("db/{name}", contents) }
     if each(false, true) {
-      scenarios.remove_file("db/checkpoint")
+      remove_checkpoint()
       _ = docket("create-table notes id:int")  // This saves a new one.
     }
 
@@ -864,7 +794,7 @@ test "a pending script may list names that a new one can't" with scenarios {
 test "a saved name that has no letter or digit keeps its part, and gets no other" with scenarios {
   with_old_names(() => {
     expect docket("diff 3 --for \u{2800}").ends_with("no differences from revision 1")
-    expect refusal("approve 1 --revision 1 --by \u{2800}").starts_with("2 ")
+    expect refused_approval(1, "\u{2800}").starts_with("2 ")
     expect refusal("withdraw 4 --by ★").starts_with("2 ")
     expect docket("withdraw 4 --by ???") == "withdrew proposal 4"
 
@@ -882,9 +812,9 @@ test "a saved name that has no letter or digit keeps its part, and gets no other
 const old_proposals = embed "../test/old_proposals/"
 
 fn with_old_proposals(scene: fn()) {
-  scenarios.run(main, autostart: false, () => {
+  with_empty_disk(() => {
     for (name, contents) in old_proposals { scenarios.write_file("db/{name}", contents) }
-    if each(false, true) { scenarios.remove_file("db/checkpoint") }
+    maybe_remove_checkpoint()
     scene()
   })
 }
@@ -904,8 +834,7 @@ test "an old proposal whose comment hides a line keeps its meaning and its sign-
         update items 3: status 'open' -> 'closed'
         update items 5: status 'open' -> 'closed'
       """
-    expect docket("approve 2 --revision 4 --by Cy")
-      == "proposal 2, revision 4, ready to commit: Raise"
+    expect approve(2, "Cy", revision: 4) == "proposal 2, revision 4, ready to commit: Raise"
     expect docket("commit 1 --by Ann")
       == "commit 5: 4 rows\nreran proposal 2: its effects are the same"
     expect docket("withdraw 2 --by Ann") == "withdrew proposal 2"
@@ -915,7 +844,7 @@ test "an old proposal whose comment hides a line keeps its meaning and its sign-
 test "an old store keeps its log and its revisions, and takes new ones" with scenarios {
   with_old_proposals(() => {
     exec("delete from items where id = 2")
-    if each(false, true) { scenarios.remove_file("db/checkpoint") }
+    maybe_remove_checkpoint()
     expect docket("diff 2 --for Eve") == """
       proposal 2, revision 5, 0 of 2 sign-offs: Raise
       differences from revision 1
@@ -937,7 +866,7 @@ test "an old store keeps its log and its revisions, and takes new ones" with sce
 
 test "an old store's first change replaces its checkpoint, which has every revision"
     with scenarios {
-  scenarios.run(main, autostart: false, () => {
+  with_empty_disk(() => {
     for (name, contents) in each(old_store[..], old_proposals[..], old_names[..]) {
       scenarios.write_file("db/{name}", contents)
     }
@@ -956,25 +885,6 @@ test "an old proposal can be handed over, and keeps its meaning and its sign-off
     expect without_times(docket("show 1"))
       == before.replace("proposed by Ann", "proposed by Ann\n  handed to Eve by Dee")
     expect docket("commit 1 --by Eve").starts_with("commit 5: 4 rows")
-  })
-}
-
-table Writer   | arguments: Str {
-  create_table | "db create-table minutes id:int"
-  exec         | "db exec --by Dee 'delete from items where id = 1'"
-  propose      | "db propose --by Cy --title Clear 'delete from items'"
-  approve      | "db approve 2 --revision 1 --by Cy"
-  commit       | "db commit 1 --by Ann"
-  withdraw     | "db withdraw 1 --by Ann"
-  hand_over    | "db hand-over 1 --to Bob --by Dee"
-}
-
-const readers: List<Text> = ["db tables", "db rows items", "db list"]
-
-fn with_two_proposals(scene: fn()) {
-  with_approved_move(() => {
-    propose("Drop", "delete from items where id = 1")
-    scene()
   })
 }
 
@@ -999,7 +909,7 @@ test "a hand-over and another command on that proposal act as if one ran after t
 }
 
 test "of two people who make a store at once, only one succeeds" with scenarios {
-  scenarios.run(main, autostart: false, () => check_concurrent("db init", "db init --sign-offs 2"))
+  with_empty_disk(() => check_concurrent("db init", "db init --sign-offs 2"))
 }
 
 test "a command whose output pipe is closed ends quietly, and is still carried out" with scenarios {
@@ -1020,7 +930,7 @@ test "a reader sees all of a change or none of it" (writer: Writer) with scenari
 
 test "a reader isn't confused by a checkpoint that's saved as it reads" with scenarios {
   with_two_proposals(() => {
-    scenarios.remove_file("db/checkpoint")
+    remove_checkpoint()
     check_concurrent("db {each("list", "log")}", Writer.commit.arguments, reads: readers)
   })
 }
@@ -1136,12 +1046,12 @@ test "whatever fails, a command is done completely or not at all" with scenarios
 }
 
 test "whatever fails, a store is made completely or not at all" with scenarios {
-  scenarios.run(main, autostart: false, () => check_all_or_nothing("db init", reads: ["db tables"]))
+  with_empty_disk(() => check_all_or_nothing("db init", reads: ["db tables"]))
 }
 
 test "the first change, which starts the journal and the checkpoint, is all or nothing"
     with scenarios {
-  scenarios.run(main, autostart: false, () => {
+  with_empty_disk(() => {
     _ = docket("init")
     check_faults(:create_table, ["db tables"])
   })
