@@ -309,7 +309,7 @@ fn old_version_loads() -> Bool {
   true
 }
 
-const old_checkpoint: [u8] = embed "../test/old_proposals/checkpoint"
+const old_checkpoint: [u8] = embed "../test/old_stores/hidden_lines/checkpoint"
 
 expect bytes.try_decode<OldCheckpoint>(unsealed(old_checkpoint, "checkpoint")) is not none
 
