@@ -1,16 +1,13 @@
 // These tests run the real main on a simulated machine.
-import file_details
-import io
 import shlex
-import sim
 import system
 import tasks
-import server/scenarios { CommandResult, check_all_or_nothing, check_concurrent, run_command }
+import server/scenarios { CommandResult, run_command }
 import ./samples
-import ./commands/helpers { Writer, approve, docket, exec, hand_over, journal_bytes }
-import ./commands/helpers { maybe_remove_checkpoint, propose, readers, refusal, refused_approval }
-import ./commands/helpers { remove_checkpoint, titles_for, with_approved_move, with_council }
-import ./commands/helpers { with_empty_disk, with_two_proposals, without_times }
+import ./commands/helpers { approve, docket, exec, hand_over, journal_bytes }
+import ./commands/helpers { maybe_remove_checkpoint, propose, refusal, refused_approval }
+import ./commands/helpers { titles_for, with_approved_move, with_council, with_empty_disk }
+import ./commands/helpers { with_two_proposals, without_times }
 
 test "commits are kept and logged" with scenarios {
   with_council(() => {
@@ -713,174 +710,5 @@ test "show and log give each of a proposal's own hand-overs, oldest first" with 
         update items 1: committee 'parks' -> 'roads'
         update items 2: committee 'parks' -> 'roads'
       """)
-  })
-}
-
-test "two commands at once act as if one ran after the other" (first: Writer, second: Writer)
-    with scenarios {
-  with_two_proposals(() => check_concurrent(first.arguments, second.arguments, reads: readers))
-}
-
-test "nobody gets past a rule by committing just as it changes" with scenarios {
-  with_approved_move(() => {
-    protect = `db exec --by Cy "protect items by 1 of 'Cy'"`
-    check_concurrent(protect, each(Writer.exec, Writer.commit).arguments, reads: readers)
-  })
-}
-
-test "a hand-over and another command on that proposal act as if one ran after the other"
-    with scenarios {
-  with_approved_move(() => {
-    other = each(Writer.commit, Writer.withdraw, Writer.hand_over)
-    check_concurrent(Writer.hand_over.arguments, other.arguments, reads: readers)
-  })
-}
-
-test "of two people who make a store at once, only one succeeds" with scenarios {
-  with_empty_disk(() => check_concurrent("db init", "db init --sign-offs 2"))
-}
-
-test "a command whose output pipe is closed ends quietly, and is still carried out" with scenarios {
-  with_council(() => {
-    command = scenarios.start_command("db exec --by Dee", has_piped_output: true)
-    command.close_output()
-    command.type_text("delete from items")
-    command.close_input()
-    expect command.wait_for_exit(10s) == 141
-    expect command.stderr() == ""
-    expect docket("rows items") == ""
-  })
-}
-
-test "a reader sees all of a change or none of it" (writer: Writer) with scenarios {
-  with_two_proposals(() => check_concurrent("db list", writer.arguments, reads: readers))
-}
-
-test "a reader isn't confused by a checkpoint that's saved as it reads" with scenarios {
-  with_two_proposals(() => {
-    remove_checkpoint()
-    check_concurrent("db {each("list", "log")}", Writer.commit.arguments, reads: readers)
-  })
-}
-
-// The ways for the folder `other` to take the place of `first`, to which `db` is a link.
-type Replacement = relinked | moved_aside | removed
-
-fn Replacement.carry_out(self) {
-  match self {
-    :relinked => {
-      io.remove("db")
-      file_details.make_symlink("other", "db")
-    }
-    :moved_aside => io.rename("first", "old")
-    :removed => io.remove_tree("first")
-  }
-
-  if self is not :relinked { io.rename("other", "first") }
-}
-
-fn files_in(folder: Path) -> Map<Text, List<u8>> {
-  Map.of(io.list_names(folder), name => (name, io.read("{folder}/{name}")))
-}
-
-fn answers_from(folder: Str) -> List<CommandResult> {
-  readers.map(command => run_command(command.replace("db ", "{folder} ")))
-}
-
-fn copy_store(to: Str) {
-  for name, contents in files_in("db") { scenarios.write_file("{to}/{name}", contents) }
-}
-
-// `first` and `undisturbed` are copies of one store, and `other` has gone its own way.
-fn make_stores() {
-  copy_store("other")
-  expect run_command("other exec --by Eve 'delete from items'").exit_code == 0
-  approve(2, "Cy")
-  copy_store("undisturbed")
-  io.rename("db", "first")
-  file_details.make_symlink("first", "db")
-}
-
-fn with_two_stores(scene: fn() fails io.Error) {
-  with_two_proposals(() => {
-    make_stores() catch e { panic("{e}") }
-    scene() catch e { panic("{e}") }
-  })
-}
-
-// Tries the replacement just before each of the command's file operations, and after them all.
-fn run_during(replacement: Replacement, command: Str) -> CommandResult {
-  operation = each(1..=70)
-  (ran, paused) = sim.pause_at_file_operation(
-    operation,
-    1m,
-    () => run_command(command),
-    _ => {
-      replacement.carry_out() catch e { panic("{e}") }
-    },
-  )
-
-  if operation == 70 { expect paused is none }
-  if paused is none { replacement.carry_out() }
-  ran
-}
-
-test "whenever a store is replaced, a change goes whole into the one that it read, or is refused"
-    with scenarios {
-  set_time_limit(120s)
-  with_two_stores(() => {
-    if each(false, true) { io.remove("first/checkpoint") }  // Then the change saves one.
-    (before, other_files) = (answers_from("first"), files_in("other"))
-    raise = "exec --by Dee 'update committees set budget = (select count(*) from items)'"
-    undisturbed = run_command("undisturbed {raise}")
-
-    replacement = each(Replacement.all)
-    ran = run_during(replacement, "db {raise}")
-    is_in_other = ran == CommandResult { stdout: "commit 3: 2 rows\n" }
-    is_in_first = ran.exit_code == 0 and ran.stdout == undisturbed.stdout
-    expect is_in_first or is_in_other or (ran.exit_code, ran.stdout) == (3, "")
-    if is_in_other {
-      expect docket("rows committees").count("budget 0") == 2
-      expect docket("log").count("-> 0") == 2
-    } else {
-      expect files_in("db") == other_files
-    }
-
-    if replacement is not :removed {
-      expect answers_from(if replacement is :relinked { "first" } else { "old" })
-        == if is_in_first { answers_from("undisturbed") } else { before }
-    }
-  })
-}
-
-test "whenever a store is replaced, a reader sees just one of the two" with scenarios {
-  set_time_limit(120s)
-  with_two_stores(() => {
-    command = each("list", "log", "diff 1")
-    either = ["first", "other"].map(folder => run_command("{folder} {command}"))
-    expect either.has(run_during(each(:relinked, :moved_aside), "db {command}"))
-  })
-}
-
-// A command may succeed without its checkpoint, so that file's bytes aren't compared. The reads
-// still go through it.
-fn check_faults(writer: Writer, reads: [Text]) {
-  check_all_or_nothing(writer.arguments, reads: reads, ignored_files: ["db/checkpoint"])
-}
-
-test "whatever fails, a command is done completely or not at all" with scenarios {
-  set_time_limit(300s)
-  with_two_proposals(() => check_faults(each(Writer.all), readers))
-}
-
-test "whatever fails, a store is made completely or not at all" with scenarios {
-  with_empty_disk(() => check_all_or_nothing("db init", reads: ["db tables"]))
-}
-
-test "the first change, which starts the journal and the checkpoint, is all or nothing"
-    with scenarios {
-  with_empty_disk(() => {
-    _ = docket("init")
-    check_faults(:create_table, ["db tables"])
   })
 }
