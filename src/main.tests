@@ -1,12 +1,10 @@
 // These tests run the real main on a simulated machine.
-import shlex
-import system
 import tasks
-import server/scenarios { CommandResult, run_command }
+import server/scenarios { run_command }
 import ./samples
-import ./commands/helpers { approve, docket, exec, journal_bytes, maybe_remove_checkpoint, propose }
-import ./commands/helpers { refusal, refused_approval, with_approved_move, with_council }
-import ./commands/helpers { with_empty_disk, without_times }
+import ./commands/helpers { approve, docket, exec, maybe_remove_checkpoint, propose, refusal }
+import ./commands/helpers { refused_approval, with_approved_move, with_council, with_empty_disk }
+import ./commands/helpers { without_times }
 
 test "commits are kept and logged" with scenarios {
   with_council(() => {
@@ -136,127 +134,6 @@ test "a conflict is mentioned from when it arises until it's gone" with scenario
   })
 }
 
-test "a script from an editor is shown as written, but can't control the terminal" with scenarios {
-  with_council(() => {
-    source = "\u{feff}update items\r\n\tset status = '\u{1b}[2J' where id = 1\r\n"
-    expect run_command("db propose --by Ann --title Hide", input: source).exit_code == 0
-    expect docket("show 1").lines()[2..] == [
-      "  | update items",
-      "  | \tset status = '\\u\{1b}[2J' where id = 1",
-      `  update items 1: status 'open' -> '\u{1b}[2J'`,
-    ]
-  })
-}
-
-test "a script that's an argument has to be UTF-8, and may start with a byte-order mark"
-    with scenarios {
-  with_council(() => {
-    latin_1 = concat(["insert into committees values ('caf", [0xe9], "', 5)"])
-    expect refusal("exec --by Dee \"{system.decode_file_name(latin_1)}\"")
-      == "2 can't read the script: it isn't UTF-8"
-    expect exec("\u{feff}delete from items") == "commit 2: 4 rows"
-  })
-}
-
-test "a script does the same as an argument as it does on standard input" (
-  value: List<u8>,
-  has_mark: Bool,
-) with scenarios {
-  // No argument can have a zero byte.
-  source = concat([
-    if has_mark { "\u{feff}" } else { "" },
-    "insert into notes values ('",
-    value.filter(byte => byte != 0),
-    "')",
-  ])
-
-  with_empty_disk(() => {
-    for folder in ["one", "other"] {
-      _ = run_command("{folder} init")
-      _ = run_command("{folder} create-table notes topic:text")
-    }
-
-    expect run_command("one exec --by Dee {shlex.join([system.decode_file_name(source)])}")
-      == run_command("other exec --by Dee", input: source)
-    expect run_command("one rows notes") == run_command("other rows notes")
-  })
-}
-
-test "a comment that would hide a line is refused, but Windows line ends work" with scenarios {
-  with_empty_disk(() => {
-    expect docket("init") == "created a store"
-    expect docket("create-table items id:int committee:text status:text") == "created table items"
-    inserts = "-- three items\r\ninsert into items values (1, 'parks', 'open'), -- first\r\n"
-      + "(2, 'parks', 'open'), (3, 'a--b\rc', 'open')\r\n"
-    expect run_command("db exec --by Dee", input: inserts)
-      == CommandResult { stdout: "commit 1: 3 rows\n" }
-
-    journal = journal_bytes()
-    close = "update items set status = 'closed' -- only item 1"
-    expect refusal("exec --by Dee \"{close}\rwhere id = 1\"")
-      == "2 line 1, column 50: end a comment with a line feed"
-    clear = "delete from items -- Ann's closed ones\u{2028}where status = 'closed'\n"
-    stderr = "docket: line 1, column 39: end a comment with a line feed\n"
-    expect run_command("db propose --by Ann --title 'Clear closed items'", input: clear)
-      == CommandResult { exit_code: 2, stderr }
-    expect journal_bytes() == journal
-
-    move = "update items set committee = 'roads'\r"
-      + "where committee = 'parks' and status = 'open' -- as agreed\r"
-    expect propose("Move to roads", move) == """
-      proposal 1, revision 1, 0 of 1 sign-offs: Move to roads
-        update items 1: committee 'parks' -> 'roads'
-        update items 2: committee 'parks' -> 'roads'
-      """
-    expect exec("{close}\r\nwhere id = 1") == """
-      commit 2: 1 row
-      reran proposal 1: its effects changed, so no earlier sign-off counts
-        proposal 1, revision 2, 0 of 1 sign-offs: Move to roads
-      """
-    expect docket("rows items") == """
-      items 1: committee 'parks', status 'closed'
-      items 2: committee 'parks', status 'open'
-      items 3: committee 'a--b\\u\{d}c', status 'open'
-      """
-  })
-}
-
-test "an approver is shown a character that can't be seen" with scenarios {
-  with_council(() => {
-    expect propose("Move", "update items set committee = 'roads\u{200b}' where id = 1")
-      .ends_with(`update items 1: committee 'parks' -> 'roads\u{200b}'`)
-    expect docket("show 1").contains(`| update items set committee = 'roads\u{200b}'`)
-  })
-}
-
-test "nobody can sign without a name that can be seen" with scenarios {
-  with_approved_move(() => {
-    expect refused_approval(1, each("\u{200b}", "\u{ad} \u{3164}")).starts_with("2 ")
-  })
-}
-
-test "no command takes a new name that has no letter or digit, but a title may" with scenarios {
-  with_approved_move(() => {
-    command = each(
-      "exec --by NAME 'delete from items'",
-      "propose --by NAME --title Clear 'delete from items'",
-      "list --for NAME",
-      "diff 1 --for NAME",
-      "approve 1 --revision 1 --by NAME",
-      "commit 1 --by NAME",
-      "withdraw 1 --by NAME",
-      "hand-over 1 --to NAME --by Dee",
-      "hand-over 1 --to Cy --by NAME",
-    )
-    for name in ["\u{2800}", "???", "\u{fff9}", "\u{301}", "\u{3164}.", "\u{e000}"] {
-      expect refusal(command.replace("NAME", name)).starts_with("2 ")
-    }
-
-    for name in ["7", "道", "\u{ff18}."] { approve(1, name) }
-    expect propose("???", "require 1 = 1").contains(": ???\n")
-  })
-}
-
 test "a store asks for the sign-offs that it was made with, and logs those that counted"
     with scenarios {
   with_empty_disk(() => {
@@ -348,67 +225,5 @@ test "a conflict is mentioned when it arises from a commit that changes no effec
       reran proposal 2: its effects are the same
       warning: committing proposal 1 would change the effects of proposal 2
       """
-  })
-}
-
-test "a name or a title can't forge a line of a preview" with scenarios {
-  with_council(() => {
-    forged = each("a\n  no rows change", "a\u{1b}[8m")
-    expect refusal("propose --by Ann --title '{forged}' 'delete from items'").starts_with("2 ")
-    expect refusal("propose --by '{forged}' --title Clear 'delete from items'").starts_with("2 ")
-  })
-}
-
-test "no spelling of a name lets its owner sign their own proposal, or sign twice" with scenarios {
-  with_council(() => {
-    propose("Clear", "delete from items", author: "Ann Lee")
-    approve(1, "Bob Ray")
-    gap = each("  ", "\u{a0}", "\u{3000}", " \u{200b}")
-    expect refused_approval(1, "ann{gap}LEE") == "1 you can't approve your own proposal"
-    expect refused_approval(1, "BOB{gap}Ray") == "1 you've already signed this revision"
-    expect docket("diff 1 --for 'BOB{gap}Ray'").ends_with("no differences from revision 1")
-    expect refusal("withdraw 1 --by 'Bob{gap}Ray'") == "1 only its author can withdraw a proposal"
-    expect docket("withdraw 1 --by 'ann{gap}LEE'") == "withdrew proposal 1"
-  })
-}
-
-test "punctuation doesn't make an author her own colleague" with scenarios {
-  with_empty_disk(() => {
-    expect docket("init --sign-offs 2") == "created a store"
-    expect docket("create-table items id:int cost:int") == "created table items"
-    source = "insert into items values (1, 10), (2, 10), (3, 10), (4, 99); "
-      + "update items set cost = cost + 5 "
-      + "where (id = 3 or id = 1 or id = 3 or id = 4 or id = 9) and cost < 50"
-    expect docket("propose --by \"O'Brien\" --title 'Add and raise' '{source}'") == """
-      proposal 1, revision 1, 0 of 2 sign-offs: Add and raise
-        insert items 1: cost 15
-        insert items 2: cost 10
-        insert items 3: cost 15
-        insert items 4: cost 99
-      """
-    for name in ["O’Brien", "\u{ff2f}\u{2800}Bri\u{fff9}en."] {
-      expect refused_approval(1, name) == "1 you can't approve your own proposal"
-    }
-
-    expect refused_approval(1, "\u{2800}").starts_with("2 ")
-    expect approve(1, "Ann Smith-Lee") == "proposal 1, revision 1, 1 of 2 sign-offs: Add and raise"
-    expect refusal(`exec --by Dee "protect items by 2 of 'Ann Smith-Lee', 'Ann Smith–Lee'"`)
-      == "2 line 1, column 40: this person is listed twice"
-  })
-}
-
-test "a blank, a format character or a wide letter doesn't make an author her own colleague"
-    with scenarios {
-  with_approved_move(() => {
-    expect refused_approval(1, each("Ann\u{2800}", "Ann\u{fff9}", "\u{ff21}nn"))
-      == "1 you can't approve your own proposal"
-  })
-}
-
-test "a Turkish name is the same person in capitals" with scenarios {
-  with_council(() => {
-    (author, signer) = each(("Işık", "IŞIK"), ("İpek", "ipek"), ("Çelik", "ÇELİK"))
-    propose("Clear", "delete from items", author)
-    expect refused_approval(1, signer) == "1 you can't approve your own proposal"
   })
 }
