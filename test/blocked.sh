@@ -1,23 +1,18 @@
 #!/bin/sh
 # Blocks a large proposal again and again. Every command loads the checkpoint, so that mustn't grow.
 set -eu
+. "$(dirname "$0")/helpers.sh"
+
 rows=100000
-
-docket() { "$PROGRAM" db "$@"; }
-
-same() {
-  [ "$1" = "$2" ] || { echo "expected '$2', but got '$1'"; exit 1; }
-}
 
 is_still_small() {
   size=$(wc -c < db/checkpoint)
-  [ "$size" -lt $((before + 10000)) ] || { echo "the checkpoint grew from $before to $size"; exit 1; }
+  [ "$size" -lt $((before + 10000)) ] || fail "the checkpoint grew from $before to $size"
 }
 
-docket init
-docket create-table items id:int title:text cost:int
+new_store id:int title:text cost:int
 docket create-table minutes id:int
-seq "$rows" | sed "s/.*/insert into items values (&, 'Item &', 10);/" | docket exec --by Dee
+add_items 1 "$rows" "&, 'Item &', 10"
 docket propose --by Ann --title Raise \
   'require (select count(*) from minutes) = 0; update items set cost = 20' > /dev/null
 before=$(wc -c < db/checkpoint)

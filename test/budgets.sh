@@ -2,35 +2,26 @@
 # Edits one of 100,000 items while many small proposals wait, each of which reads the whole table. No
 # command may compute for more than 10 s.
 set -eu
+. "$(dirname "$0")/helpers.sh"
 
-docket() { (ulimit -t 10; exec "$PROGRAM" db "$@" > out); }
-
-printed() {
-  count=$(grep -c -- "$2" out) || true
-  [ "$count" = "$1" ] || { echo "expected $1 lines with '$2', but got $count"; exit 1; }
-}
-
-add_items() {
-  seq "$1" "$2" | sed "s/.*/insert into items values (&, 'Item &', 10);/" | docket exec --by Dee
-}
+cpu_seconds=10
+item="&, 'Item &', 10"
 
 # Proposes the script for each of 300 items. In it, & stands for the item's number.
 try() {
-  rm -rf db
-  docket init
-  docket create-table items id:int title:text cost:int
-  add_items 1 300
+  new_store id:int title:text cost:int
+  add_items 1 300 "$item"
   seq 300 | sed "s/.*/$1/" | while read -r script; do
-    docket propose --by Ann --title Raise "$script"
+    capture propose --by Ann --title Raise "$script"
   done
-  add_items 301 100000
+  add_items 301 100000 "$item"
 
   for edit in "title = 'x'" 'cost = 11'; do
-    docket exec --by Dee "update items set $edit where id = 99999"
+    capture exec --by Dee "update items set $edit where id = 99999"
     printed 300 'its effects are the same'
     printed 0 '^warning'
   done
-  docket conflicts
+  capture conflicts
   printed 0 '^warning'
 }
 

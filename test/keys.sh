@@ -1,20 +1,14 @@
 #!/bin/sh
 # Lists 20,000 of a million items in one condition. No command may compute for more than 5 s.
 set -eu
+. "$(dirname "$0")/helpers.sh"
 
-docket() { (ulimit -t 5; exec "$PROGRAM" db "$@" > out); }
-
-printed() {
-  count=$(grep -c -- "$2" out) || true
-  [ "$count" = "$1" ] || { echo "expected $1 lines with '$2', but got $count"; exit 1; }
-}
-
-# In the row, & stands for its number.
+# In the row, & stands for its number. Filling the table isn't timed.
 make_store() {
-  rm -rf db
-  "$PROGRAM" db init
-  "$PROGRAM" db create-table items "$1" title:text cost:int
-  seq 1000000 | sed "s/.*/insert into items values ($2);/" | "$PROGRAM" db exec --by Dee
+  cpu_seconds=
+  new_store "$1" title:text cost:int
+  add_items 1 1000000 "$2"
+  cpu_seconds=5
   proposal=0
 }
 
@@ -23,11 +17,11 @@ any_of() { seq 20000 | sed "s/.*/$1/; 1!s/^/or /"; }
 # Proposes to change the items that meet the first condition, and edits one that meets the second.
 try() {
   proposal=$((proposal + 1))
-  echo "update items set cost = 2 where $1" | docket propose --by Ann --title Cut
+  echo "update items set cost = 2 where $1" | capture propose --by Ann --title Cut
   printed 20000 'cost 10 -> 2'
-  docket exec --by Dee "update items set title = 'Edit $proposal' where $2"
+  capture exec --by Dee "update items set title = 'Edit $proposal' where $2"
   printed 1 '^reran'
-  docket withdraw "$proposal" --by Ann
+  capture withdraw "$proposal" --by Ann
 }
 
 make_store id:int "&, 'Item &', 10"

@@ -1,15 +1,9 @@
 #!/bin/sh
 # Runs the built program, $PROGRAM, on real files, with many clerks at work at once.
 set -eu
+. "$(dirname "$0")/helpers.sh"
 
-docket() { "$PROGRAM" db "$@"; }
-
-same() {
-  [ "$1" = "$2" ] || { echo "expected '$2', but got '$1'"; exit 1; }
-}
-
-docket init
-docket create-table items id:int cost:int
+new_store id:int cost:int
 echo 'insert into items values (1, 0)' | docket exec --by Dee
 
 for clerk in $(seq 20); do
