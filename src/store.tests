@@ -217,6 +217,20 @@ test "damage to an earlier revision is reported" {
   expect diff_since(1) fails StoreError.damaged("journal")
 }
 
+test "a store that's in use can be backed up by copying its checkpoint, head and journal in turn" {
+  fill(1)
+  io.make_folders("backup")
+  var expected = Engine.new(1)
+  for at, name in ["checkpoint", "head", "journal"] {
+    if name == "head" { expected = snapshot("db") }
+    io.copy_file("db/{name}", "backup/{name}")
+    if each(false, true) { io.remove("db/checkpoint") }  // Then the next change saves one.
+    _ = add_item(at + 1)
+  }
+
+  expect snapshot("backup") == expected
+}
+
 fn back_up() {
   io.make_folders("backup")
   for name in io.list_names("db") { io.copy_file("db/{name}", "backup/{name}") }
