@@ -58,6 +58,7 @@
   other than those two has to propose it and be its author.
 
 ### Hand-overs
+- A proposal keeps its number, title and script. It can be handed over again, or while it's blocked.
 - Whoever is handed a proposal is no colleague until it's handed on, so a hand-over can leave a ready
   proposal short of a sign-off. Then, unless they proposed it, they can sign it, and a sign-off that
   they gave for this revision counts again.
