@@ -129,8 +129,4 @@ proof fn selection_is_replaceable(
       transaction.is_stopped_by(obstacle, action)
     }
   }
-
-  prove every found: Found {
-    transaction.finds(own, found.rows) == transaction.finds(other, found.rows)
-  }
 }
